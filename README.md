@@ -1,0 +1,5 @@
+# Telethon Patience Line
+
+A waiting line for a telethon's donors, served over TCP. SPEC.md says what it's to become.
+
+So far a donor can send `call` to join the line, and `hangup` to leave it.

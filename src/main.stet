@@ -1,0 +1,32 @@
+// A waiting line for a telethon's donors. README.md describes the protocol.
+
+import cli
+import net
+import tasks
+import server/listener
+import ./callers { Capacity }
+import ./state { Shared }
+import ./talk
+
+// A waiting line for a telethon's donors.
+data Options is cli.Cli {
+  listen: net.Address,           // where everyone connects
+  max_waiting: Capacity = 1000,  // how many callers may be on hold
+}
+
+// The exit code is 2 for a bad option, and 1 for any other failure.
+fn main() {
+  options = cli.read<Options>("patience-line")
+  address = options.listen
+  with Shared = state.new(options.max_waiting) {
+    has_listened = listener.serve(
+      address.host,
+      address.port,
+      talk.options,
+      port => Console.line("listening on {address.line_with_port(port)}"),
+      connection => talk.handle_connection(edit connection),
+      talk.send_goodbye,
+    )
+    if not has_listened { tasks.quit(1) }
+  }
+}

@@ -1,0 +1,12 @@
+// The state that all connections share. A change runs on a draft, so if it fails or panics, the
+// state stays as it was and the other connections carry on.
+import shared_state { SharedState }
+import ./callers { Callers, Capacity }
+
+pub shared port Shared = SharedState<State>
+
+pub data State { callers: Callers }
+
+pub fn new(capacity: Capacity) -> SharedState<State> {
+  shared_state.new(State { callers: Callers(capacity) })
+}

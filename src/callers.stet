@@ -1,23 +1,37 @@
 // Accounts for everyone who has rung. Other modules can read where a caller is, but only the
 // methods here can move one.
-
-// Callers are numbered from 1, in the order that they rang.
-pub type CallerId = distinct Int
+import ./ids { CallerId, VolunteerId }
 
 // How many callers may be on hold at once.
 pub type Capacity = Int where 1 <= it <= 10_000
 
 pub data Caller { id: CallerId }
+pub data Call { volunteer: VolunteerId }
 
 pub type Callers {
   pub readonly capacity: Capacity,
   pub readonly waiting: List<Caller> = [],
+  pub readonly talking: Map<CallerId, Call> = Map(),
   pub readonly rung: Int = 0,
+  pub readonly finished: Int = 0,
   pub readonly abandoned: Int = 0,
   pub readonly turned_away: Int = 0,
 }
   // Every caller is counted exactly once.
-  claim @rung == @waiting.size + @abandoned + @turned_away
+  claim @rung == @waiting.size + @talking.size + @finished + @abandoned + @turned_away
+
+  // The line is in the order that callers rang, and nobody has been answered ahead of it. So no
+  // caller is in two places.
+  claim every j in 0..@waiting.size {
+    every i in 0..j { @waiting[i].id < @waiting[j].id }
+  }
+  claim every caller in @waiting {
+    every id, _ in @talking { id < caller.id }
+  }
+
+  // The next caller's number is new.
+  claim every caller in @waiting { Int(caller.id) <= @rung }
+  claim every id, _ in @talking { Int(id) <= @rung }
 
 pub fn Callers.new(capacity: Capacity) -> Callers { Callers { capacity } }
 
@@ -36,9 +50,22 @@ pub fn Callers.ring(edit self) -> CallerId? {
   id
 }
 
-// Takes a caller out of the line. It does nothing if they aren't on hold.
-pub fn Callers.abandon(edit self, id: CallerId) {
-  place = @waiting.find_where(caller => caller.id == id) else return
-  @waiting.remove(place)
-  @abandoned += 1
+// Answers the caller at the front of the line.
+pub fn Callers.answer(edit self, volunteer: VolunteerId) -> CallerId {
+  require not @waiting.is_empty()
+
+  caller = @waiting.remove(0)
+  @talking[caller.id] = Call { volunteer }
+  caller.id
+}
+
+// A caller who leaves while on hold has abandoned, and one who was answered has finished. It does
+// nothing for a caller who has already left.
+pub fn Callers.leave(edit self, id: CallerId) {
+  if @talking.swap_remove(id) is not none {
+    @finished += 1
+  } else if @waiting.find_where(caller => caller.id == id) is some(place) {
+    @waiting.remove(place)
+    @abandoned += 1
+  }
 }

@@ -3,6 +3,7 @@
 import cli
 import net
 import tasks
+import server/config
 import server/listener
 import ./callers { Capacity }
 import ./state { Shared }
@@ -14,17 +15,18 @@ data Options is cli.Cli {
   max_waiting: Capacity = 1000,  // how many callers may be on hold
 }
 
-// The exit code is 2 for a bad option, and 1 for any other failure.
+// The exit code is 2 for a bad option or setting, and 1 for any other failure.
 fn main() {
   options = cli.read<Options>("patience-line")
   address = options.listen
+  staff = talk.Staff { volunteers: config.tokens_from_env("VOLUNTEER_TOKENS") }
   with Shared = state.new(options.max_waiting) {
     has_listened = listener.serve(
       address.host,
       address.port,
       talk.options,
       port => Console.line("listening on {address.line_with_port(port)}"),
-      connection => talk.handle_connection(edit connection),
+      connection => talk.handle_connection(edit connection, staff),
       talk.send_goodbye,
     )
     if not has_listened { tasks.quit(1) }

@@ -5,8 +5,11 @@ import server/scenarios { checkpoint, close, send_sigterm, wait, write_bytes }
 
 with scenarios
 
+fn token(name: Str) -> Text { "{name}-0123456789abcdef" }
+
 fn with_server(flags: [Str] = [], scenario: fn()) {
-  var settings: List<Str> = ["--listen", "127.0.0.1:8090"]
+  volunteers = "VOLUNTEER_TOKENS=ann:{token("ann")},bo:{token("bo")},cy:{token("cy")}"
+  var settings: List<Str> = [volunteers, "--listen", "127.0.0.1:8090"]
   settings.extend(flags)
   scenarios.run(main, settings: settings, scenario)
 }
@@ -23,6 +26,9 @@ fn last_words(connection: Str, text: Str = "") -> Text? {
   reply = write_bytes(connection, text, 100ms)
   if reply.is_closed() { reply.bytes().utf8_lossy() } else { none }
 }
+
+// Signs a volunteer in, on a connection that has their name.
+fn sign_in(name: Str) { expect send(name, "volunteer {token(name)}\n") == "paused\n" }
 
 // ## Holding
 
@@ -75,5 +81,74 @@ test "a shutdown tells those on hold, and doesn't wait for them" {
     expect since.exit_codes() == [0]
     expect checkpoint().at - since.at < 1000
     expect last_words("a") == "closing\n"
+  })
+}
+
+// ## Answering
+
+test "callers are answered in order, each when a volunteer asks" {
+  with_server(() => {
+    sign_in("ann")
+    _ = send("a", "call\n")
+    _ = send("b", "call\n")
+    expect send("ann", "ready\n") == "call 1\n"
+    expect receive("a") == "answered ann\n"
+
+    expect send("ann", "hangup\n") == "ended\n"
+    expect last_words("a") == "ended\n"
+    expect receive("b") == ""
+    expect send("ann", "ready\n") == "call 2\n"
+  })
+}
+
+test "a new caller goes to whoever has been ready for longest, and not to one who paused" {
+  with_server(() => {
+    for name in ["ann", "bo", "cy"] { sign_in(name) }
+    for name in ["cy", "bo", "ann"] { expect send(name, "ready\n") == "ready\n" }
+    expect send("cy", "pause\n") == "paused\n"
+    expect send("a", "call\n") == "answered bo\n"
+    expect send("b", "call\n") == "answered ann\n"
+    expect send("c", "call\n") == "holding 1\n"
+  })
+}
+
+test "when either side drops, the other is told" {
+  with_server(() => {
+    sign_in("ann")
+    _ = send("a", "call\n")
+    _ = send("ann", "ready\n")
+    close("a")
+    expect receive("ann") == "ended\n"
+
+    _ = send("ann", "ready\n")
+    expect send("b", "call\n") == "answered ann\n"
+    close("ann")
+    expect last_words("b") == "ended\n"
+  })
+}
+
+test "commands that don't fit are refused" {
+  with_server(() => {
+    sign_in("ann")
+    expect send("ann", "hangup\n") == "error not-in-a-call\n"
+    expect send("a", "call\nready\n") == "holding 1\nerror bad-command\n"
+    expect send("ann", "ready\nready\npause\n") == "call 1\nerror in-a-call\nerror in-a-call\n"
+  })
+}
+
+test "a wrong token closes the connection" {
+  with_server(() => {
+    expect last_words("x", "volunteer guess\nready\n") == "error bad-token\n"
+  })
+}
+
+test "volunteers who ask at once don't get the same caller" {
+  with_server(() => {
+    names = ["ann", "bo", "cy"]
+    for name in names { sign_in(name) }
+    _ = send("a", "call\n")
+    _ = send("b", "call\n")
+    replies = simulate(only: [], () => tasks.map(names, name => send(name, "ready\n")))
+    expect replies.sorted() == ["call 1\n", "call 2\n", "ready\n"]
   })
 }

@@ -1,12 +1,85 @@
-// The state that all connections share. A change runs on a draft, so if it fails or panics, the
-// state stays as it was and the other connections carry on.
-import shared_state { SharedState }
-import ./callers { Callers, Capacity }
+// The state that all connections share: the line, and an outbox for each caller and volunteer. A
+// change runs on a draft, so if it panics, the state stays as it was and the others carry on.
+import shared_state { SharedState, Table, Tx, Visitor }
+import tasks
+import ./callers { Capacity }
+import ./ids { Party }
+import ./line { Line }
+import ./notices { Mail }
+import ./requests { Command }
+
+const caller_has_mail = tasks.Notify.new()
+const volunteer_has_mail = tasks.Notify.new()
 
 pub shared port Shared = SharedState<State>
 
-pub data State { callers: Callers }
+// What a client has yet to be sent. If `is_last` is set, its connection ends after that.
+pub data Outbox { text: Text = "", is_last: Bool = false }
+
+pub type State { pub readonly line: Line, outboxes: Table<Party, Outbox> = Table() }
+
+fn State.visit_tables(edit self, edit visitor: Visitor) { @outboxes.visit(edit visitor) }
 
 pub fn new(capacity: Capacity) -> SharedState<State> {
-  shared_state.new(State { callers: Callers(capacity) })
+  shared_state.new(State { line: Line(capacity) }, State.visit_tables)
+}
+
+// Wakes when something is added to this party's outbox.
+pub fn doorbell(party: Party) -> tasks.Notify {
+  match party {
+    :caller(id) => caller_has_mail.derive(Int(id))
+    :volunteer(id) => volunteer_has_mail.derive(Int(id))
+  }
+}
+
+pub fn State.ring(edit self, edit tx: Tx) -> Party? {
+  var mail = List<Mail>()
+  party = Party.caller(try @line.ring(edit mail))
+  @outboxes.put(party, Outbox {})
+  @deliver(edit tx, mail)
+  party
+}
+
+pub fn State.sign_in(edit self, edit tx: Tx, name: Str) -> Party? {
+  var mail = List<Mail>()
+  party = Party.volunteer(try @line.sign_in(name, edit mail))
+  @outboxes.put(party, Outbox {})
+  @deliver(edit tx, mail)
+  party
+}
+
+pub fn State.obey(edit self, edit tx: Tx, party: Party, command: Command, now: MonotonicTime) {
+  var mail = List<Mail>()
+  match (party, command) {
+    (_, :hang_up) => @line.hang_up(party, edit mail)
+    (:volunteer(id), :set(availability)) => @line.set_availability(id, availability, now, edit mail)
+    (:caller(_), :set(_)) => mail.push(Mail { to: party, notice: :refused(:bad_command) })
+  }
+
+  @deliver(edit tx, mail)
+}
+
+// It's safe to repeat this, as a cleanup that's interrupted does.
+pub fn State.disconnect(edit self, edit tx: Tx, party: Party) {
+  if not @outboxes.has(party) { return }
+  var mail = List<Mail>()
+  @line.disconnect(party, edit mail)
+  @deliver(edit tx, mail)
+  @outboxes.remove(party)
+}
+
+pub fn State.has_mail(self, party: Party) -> Bool { @outboxes.at(party).text != "" }
+
+pub fn State.take_outbox(edit self, party: Party) -> Outbox {
+  replace(edit @outboxes.at_to_edit(party), Outbox {})
+}
+
+fn State.deliver(edit self, edit tx: Tx, mail: [Mail]) {
+  for Mail { to, notice } in mail {
+    edit outbox = @outboxes.at_to_edit(to)
+    if outbox.is_last { continue }
+    outbox.text.add("{notice.line()}\n")
+    outbox.is_last = to is :caller(_) and notice is :ended
+    tx.wake_all(doorbell(to))
+  }
 }

@@ -2,9 +2,13 @@
 import net
 import shared_state
 import tasks
+import server/auth_throttle
+import server/config
 import server/listener
-import ./callers { CallerId }
-import ./state { Shared }
+import ./ids { Party }
+import ./notices { Notice, Problem }
+import ./requests
+import ./state { Shared, doorbell }
 
 const max_line_size = 1024
 
@@ -15,40 +19,78 @@ pub const options: listener.Options = listener.Options {
   limits: tasks.Limits { cpu: :per_slice(10s), memory: 16 << 20 },
 }
 
-// However a connection ends, even in a panic, this is dropped and its caller is accounted for.
-unique type Presence { id: CallerId } cleanup leave(id)
+// Who may sign in to each role.
+pub data Staff { volunteers: config.Tokens }
 
-fn leave(id: CallerId) {
-  shared_state.change(Shared, (state, _) => state.callers.abandon(id))
-}
-
-pub fn handle_connection(edit connection: listener.Connection) {
+pub fn handle_connection(edit connection: listener.Connection, staff: Staff) {
   connection.mark_idle()
 
   // A bad first line closes the connection, since the client may be speaking some other protocol.
-  if connection.read_line(max_line_size) != "call" {
-    return connection.send("error bad-greeting\n")
+  greeting = requests.parse_greeting(connection.read_line(max_line_size))
+    else return connection.send("error bad-greeting\n")
+  match greeting {
+    :call => {
+      party = shared_state.change(Shared, (state, tx) => state.ring(edit tx))
+        else return connection.send("busy\n")
+      serve_party(edit connection, Presence { party })
+    }
+    :volunteer(token) => {
+      name = check_token(edit connection, token, staff.volunteers) else return
+      party = shared_state.change(Shared, (state, tx) => state.sign_in(edit tx, name))
+        else return connection.send("error too-many-volunteers\n")
+      serve_party(edit connection, Presence { party })
+    }
   }
-
-  serve_caller(edit connection)
 }
 
-fn serve_caller(edit connection: listener.Connection) {
-  (id, place) = shared_state.change(Shared, (state, _) => {
-    rung = state.callers.ring() else return none
-    (rung, state.callers.waiting.size)
-  }) else return connection.send("busy\n")
-
-  _presence = Presence { id }
-  connection.send("holding {place}\n")
-
-  // A caller may hold in silence. TCP keepalive drops a dead one.
-  connection.idle_timeout = forever
-  loop {
-    connection.mark_idle()
-    if connection.read_line(max_line_size) == "hangup" { return connection.send("ended\n") }
-    connection.send("error bad-command\n")
+// Returns the name of the token's owner, or else tells the client why it was refused.
+fn check_token(edit connection: listener.Connection, token: Str, tokens: config.Tokens) -> Text? {
+  match auth_throttle.verify_token_text(connection.socket, token, tokens) {
+    :valid(name) => return name
+    :invalid => connection.send("error bad-token\n")
+    :try_later => connection.send("error try-later\n")
   }
+
+  none
+}
+
+// However a connection ends, even in a panic, this is dropped and its party is accounted for.
+unique type Presence { party: Party } cleanup disconnect(party)
+
+fn disconnect(party: Party) {
+  shared_state.change(Shared, (state, tx) => state.disconnect(edit tx, party))
+}
+
+// Sends a caller or a volunteer their mail, and carries out their commands.
+fn serve_party(edit connection: listener.Connection, presence: Presence) {
+  party = presence.party
+  connection.idle_timeout = forever  // They may wait in silence. TCP keepalive drops a dead one.
+  loop {
+    outbox = shared_state.change(Shared, (state, _) => state.take_outbox(party))
+    connection.send(outbox.text)
+    if outbox.is_last { return }
+
+    connection.mark_idle()
+    line = connection.read_line_or(
+      max_line_size,
+      doorbell(party),
+      () => shared_state.read(Shared, state => state.has_mail(party)),
+    ) else continue
+
+    // A typo doesn't cost a donor their place.
+    if requests.parse_command(line) is some(command) {
+      shared_state.change(
+        Shared,
+        (state, tx) => state.obey(edit tx, party, command, Clock.monotonic()),
+      )
+    } else {
+      refuse(edit connection, :bad_command)
+    }
+  }
+}
+
+fn refuse(edit connection: listener.Connection, problem: Problem) {
+  connection.send("{Notice.refused(problem).line()}\n")
 }
 
 // The listener calls this whenever a connection ends, unless handle_connection returned normally.

@@ -1,0 +1,101 @@
+// Pairs callers with volunteers. Nothing here waits or sends. Each method is given the time, and
+// adds what has to be sent to `mail`.
+import ./callers { Callers, Capacity }
+import ./ids { CallerId, Party, VolunteerId }
+import ./notices { Mail }
+import ./roster { Roster }
+
+// What a volunteer can ask to do between calls.
+pub type Availability = ready | pause
+
+pub type Line { pub readonly callers: Callers, pub readonly roster: Roster }
+
+pub fn Line.new(capacity: Capacity) -> Line {
+  Line { callers: Callers(capacity), roster: Roster() }
+}
+
+// Returns none if the caller is turned away.
+pub fn Line.ring(edit self, edit mail: List<Mail>) -> CallerId? {
+  id = try @callers.ring()
+  if @roster.next_ready() is some(volunteer) {
+    connect(edit @callers, edit @roster, volunteer, edit mail)
+  } else {
+    mail.push(Mail { to: :caller(id), notice: :holding(@callers.waiting.size) })
+  }
+
+  id
+}
+
+// Returns none if there's no room for another volunteer.
+pub fn Line.sign_in(edit self, name: Str, edit mail: List<Mail>) -> VolunteerId? {
+  id = try @roster.sign_in(name)
+  mail.push(Mail { to: :volunteer(id), notice: :paused })
+  id
+}
+
+pub fn Line.set_availability(
+  edit self,
+  id: VolunteerId,
+  availability: Availability,
+  now: MonotonicTime,
+  edit mail: List<Mail>,
+) {
+  to = Party.volunteer(id)
+  if @roster.caller_of(id) is not none {
+    return mail.push(Mail { to, notice: :refused(:in_a_call) })
+  }
+
+  match availability {
+    :ready if not @callers.waiting.is_empty() => connect(edit @callers, edit @roster, id, edit mail)
+    :ready => {
+      @roster.set_status(id, :ready(now))
+      mail.push(Mail { to, notice: :ready })
+    }
+    :pause => {
+      @roster.set_status(id, :paused)
+      mail.push(Mail { to, notice: :paused })
+    }
+  }
+}
+
+pub fn Line.hang_up(edit self, party: Party, edit mail: List<Mail>) {
+  match party {
+    :caller(id) => @release(id, edit mail)
+    :volunteer(id) => {
+      caller = @roster.caller_of(id)
+        else return mail.push(Mail { to: party, notice: :refused(:not_in_a_call) })
+      @release(caller, edit mail)
+    }
+  }
+}
+
+// Accounts for a connection that has ended. It's safe to repeat.
+pub fn Line.disconnect(edit self, party: Party, edit mail: List<Mail>) {
+  @hang_up(party, edit mail)
+  if party is :volunteer(id) { @roster.sign_out(id) }
+}
+
+// Ends a caller's wait or their call. The volunteer gets no other call until they ask for one, so
+// that words still on their way to this donor can't reach the next.
+fn Line.release(edit self, id: CallerId, edit mail: List<Mail>) {
+  mail.push(Mail { to: :caller(id), notice: :ended })
+  if @callers.talking.get(id) is some(call) {
+    @roster.set_status(call.volunteer, :paused)
+    mail.push(Mail { to: :volunteer(call.volunteer), notice: :ended })
+  }
+
+  @callers.leave(id)
+}
+
+// Gives the caller at the front of the line to a volunteer.
+fn connect(
+  edit callers: Callers,
+  edit roster: Roster,
+  volunteer: VolunteerId,
+  edit mail: List<Mail>,
+) {
+  caller = callers.answer(volunteer)
+  roster.set_status(volunteer, :talking(caller))
+  mail.push(Mail { to: :caller(caller), notice: :answered(roster.volunteers[volunteer].name) })
+  mail.push(Mail { to: :volunteer(volunteer), notice: :call(caller) })
+}

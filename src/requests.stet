@@ -1,0 +1,23 @@
+// Parses the lines that clients send.
+import ./line { Availability }
+
+// A connection's first line says who is there.
+pub type Greeting = call | volunteer(token: Text)
+
+// What a caller or a volunteer may send after that.
+pub type Command = hang_up | set(Availability)
+
+pub fn parse_greeting(line: [u8]) -> Greeting? {
+  match (try line.utf8()).words().list() {
+    ["call"] => :call
+    ["volunteer", token] => :volunteer(token)
+    else => none
+  }
+}
+
+pub fn parse_command(line: [u8]) -> Command? {
+  match (try line.utf8()).trim() {
+    "hangup" => :hang_up
+    word => :set(try Availability.from_name(word))
+  }
+}

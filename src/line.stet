@@ -58,6 +58,14 @@ pub fn Line.set_availability(
   }
 }
 
+// The other person in this party's call.
+pub fn Line.partner_of(self, party: Party) -> Party? {
+  match party {
+    :caller(id) => :volunteer((try @callers.talking.get(id)).volunteer)
+    :volunteer(id) => :caller(try @roster.caller_of(id))
+  }
+}
+
 pub fn Line.hang_up(edit self, party: Party, edit mail: List<Mail>) {
   match party {
     :caller(id) => @release(id, edit mail)

@@ -152,3 +152,77 @@ test "volunteers who ask at once don't get the same caller" {
     expect replies.sorted() == ["call 1\n", "call 2\n", "ready\n"]
   })
 }
+
+// ## Conversations
+
+// Has a volunteer who is signed in take a call from a new caller.
+fn start_call(volunteer: Str, caller: Str) {
+  expect send(volunteer, "ready\n") == "ready\n"
+  expect send(caller, "call\n") == "answered {volunteer}\n"
+  expect receive(volunteer).starts_with("call ")
+}
+
+test "words reach the other person in the call, and nobody else" {
+  with_server(() => {
+    for name in ["ann", "bo"] { sign_in(name) }
+    start_call("ann", "a")
+    start_call("bo", "b")
+    _ = send("c", "call\n")
+
+    expect send("a", "say I'd like to give €20\r\n") == ""
+    expect send("bo", "say Hello\nsay How much?\n") == ""
+    expect send("c", "say Anyone there?\n") == "error not-in-a-call\n"
+    heard = ["ann", "bo", "a", "b"].map(name => receive(name))
+    expect heard == ["heard I'd like to give €20\n", "", "", "heard Hello\nheard How much?\n"]
+  })
+}
+
+test "words for a donor who has just left don't reach the next one" {
+  with_server(() => {
+    sign_in("ann")
+    start_call("ann", "a")
+    _ = send("b", "call\n")
+    simulate(only: [], () => {
+      _ = tasks.all(
+        () => send("a", "hangup\n"),
+        () => send("ann", "say So that's card 4111\nready\n"),
+      )
+    })
+
+    expect not receive("b").contains("4111")
+  })
+}
+
+test "last words arrive before the end of the call" {
+  with_server(() => {
+    sign_in("ann")
+    start_call("ann", "a")
+    _ = send("ann", "say Thank you\nhangup\n")
+    expect last_words("a") == "heard Thank you\nended\n"
+  })
+}
+
+test "control characters and overlong lines are refused, and the call goes on" {
+  with_server(() => {
+    sign_in("ann")
+    start_call("ann", "a")
+    for line in ["say hi\rended\n", "say \x1b[2J\n", "say\n"] {
+      expect send("a", line) == "error bad-command\n"
+    }
+
+    expect send("a", "say {"x".repeat(1021)}\n") == "error too-long\n"
+    expect send("a", "say {"x".repeat(1020)}\n") == ""
+    expect receive("ann") == "heard {"x".repeat(1020)}\n"
+  })
+}
+
+test "a caller who floods a slow volunteer is refused, and the volunteer stays" {
+  with_server(() => {
+    sign_in("ann")
+    start_call("ann", "a")
+    refused = send("a", "say {"x".repeat(1000)}\n".repeat(200)).count("error not-delivered\n")
+    expect refused > 0
+    expect receive("ann").count("heard ") == 200 - refused
+    expect send("ann", "hangup\n") == "ended\n"
+  })
+}

@@ -1,12 +1,17 @@
 // What the server tells callers and volunteers.
 import ./ids { CallerId, Party }
 
-pub type Problem = bad_command | in_a_call | not_in_a_call
+pub type Problem = bad_command | too_long | in_a_call | not_in_a_call | not_delivered
+
+// Something that's said in a call. With a control character, it could pass for a line from the
+// server, or take over the listener's terminal.
+pub type Speech = Text where not it.is_empty() and not it.chars.any(c => c.is_unsafe_to_print())
 
 pub type Notice =
   | holding(place: Int)
   | answered(volunteer_name: Text)
   | call(CallerId)
+  | heard(Speech)
   | ended
   | ready
   | paused
@@ -20,6 +25,7 @@ pub fn Notice.line(self) -> Text {
     :holding(place) => "holding {place}"
     :answered(name) => "answered {name}"
     :call(id) => "call {Int(id)}"
+    :heard(speech) => "heard {speech}"
     :ended => "ended"
     :ready => "ready"
     :paused => "paused"

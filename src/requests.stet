@@ -1,11 +1,12 @@
 // Parses the lines that clients send.
 import ./line { Availability }
+import ./notices { Speech }
 
 // A connection's first line says who is there.
 pub type Greeting = call | volunteer(token: Text)
 
 // What a caller or a volunteer may send after that.
-pub type Command = hang_up | set(Availability)
+pub type Command = say(Speech) | hang_up | set(Availability)
 
 pub fn parse_greeting(line: [u8]) -> Greeting? {
   match (try line.utf8()).words().list() {
@@ -16,8 +17,10 @@ pub fn parse_greeting(line: [u8]) -> Greeting? {
 }
 
 pub fn parse_command(line: [u8]) -> Command? {
-  match (try line.utf8()).trim() {
-    "hangup" => :hang_up
-    word => :set(try Availability.from_name(word))
+  match (try line.utf8()).trim().cut(' ') {
+    ("say", some(words)) => :say(try Speech.of(words))
+    ("hangup", none) => :hang_up
+    (word, none) => :set(try Availability.from_name(word))
+    else => none
   }
 }

@@ -5,9 +5,10 @@ import tasks
 import ./callers { Capacity }
 import ./ids { Party }
 import ./line { Line }
-import ./notices { Mail }
+import ./notices { Mail, Speech }
 import ./requests { Command }
 
+const max_unread_size = 16 << 10
 const caller_has_mail = tasks.Notify.new()
 const volunteer_has_mail = tasks.Notify.new()
 
@@ -51,12 +52,25 @@ pub fn State.sign_in(edit self, edit tx: Tx, name: Str) -> Party? {
 pub fn State.obey(edit self, edit tx: Tx, party: Party, command: Command, now: MonotonicTime) {
   var mail = List<Mail>()
   match (party, command) {
+    (_, :say(speech)) => mail.push(@relay(party, speech))
     (_, :hang_up) => @line.hang_up(party, edit mail)
     (:volunteer(id), :set(availability)) => @line.set_availability(id, availability, now, edit mail)
     (:caller(_), :set(_)) => mail.push(Mail { to: party, notice: :refused(:bad_command) })
   }
 
   @deliver(edit tx, mail)
+}
+
+// If the listener has fallen behind, it's the speaker who is refused. Dropping the listener would
+// let any caller cut a volunteer off by flooding them.
+fn State.relay(self, speaker: Party, speech: Speech) -> Mail {
+  partner = @line.partner_of(speaker)
+    else return Mail { to: speaker, notice: :refused(:not_in_a_call) }
+  if @outboxes.at(partner).text.size >= max_unread_size {
+    return Mail { to: speaker, notice: :refused(:not_delivered) }
+  }
+
+  Mail { to: partner, notice: :heard(speech) }
 }
 
 // It's safe to repeat this, as a cleanup that's interrupted does.

@@ -14,6 +14,8 @@ const max_line_size = 1024
 
 pub const options: listener.Options = listener.Options {
   files_per_connection: 0,
+  memory_per_connection: 64 << 10,
+  read_timeout: 60s,
   shutdown_timeout: 4s,
   // A change's draft of the state counts toward the memory of the connection that makes it.
   limits: tasks.Limits { cpu: :per_slice(10s), memory: 16 << 20 },
@@ -71,11 +73,7 @@ fn serve_party(edit connection: listener.Connection, presence: Presence) {
     if outbox.is_last { return }
 
     connection.mark_idle()
-    line = connection.read_line_or(
-      max_line_size,
-      doorbell(party),
-      () => shared_state.read(Shared, state => state.has_mail(party)),
-    ) else continue
+    line = next_line(edit connection, party) else continue
 
     // A typo doesn't cost a donor their place.
     if requests.parse_command(line) is some(command) {
@@ -86,6 +84,19 @@ fn serve_party(edit connection: listener.Connection, presence: Presence) {
     } else {
       refuse(edit connection, :bad_command)
     }
+  }
+}
+
+// Returns none if mail comes first, or if the line is refused for its length.
+fn next_line(edit connection: listener.Connection, party: Party) -> List<u8>? {
+  connection.read_line_or(
+    max_line_size,
+    doorbell(party),
+    () => shared_state.read(Shared, state => state.has_mail(party)),
+  ) catch :too_long {
+    connection.skip_line()
+    refuse(edit connection, :too_long)
+    none
   }
 }
 

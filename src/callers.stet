@@ -2,23 +2,46 @@
 // methods here can move one.
 import ./ids { CallerId, VolunteerId }
 
+const max_appeals = 1000
+
 // How many callers may be on hold at once.
 pub type Capacity = Int where 1 <= it <= 10_000
 
-pub data Caller { id: CallerId }
-pub data Call { volunteer: VolunteerId }
+// A caller belongs to the appeal that was on air when they rang, whenever they leave.
+pub data Caller { id: CallerId, appeal: Size }
+pub data Call { appeal: Size, volunteer: VolunteerId }
+
+// How many have rung during an appeal, and what became of those who have left.
+pub data Appeal {
+  name: Text,
+  calls: Size = 0,
+  finished: Size = 0,
+  abandoned: Size = 0,
+  turned_away: Size = 0,
+}
+
+pub data Counts { waiting: Int, talking: Int, finished: Int, abandoned: Int, turned_away: Int }
 
 pub type Callers {
   pub readonly capacity: Capacity,
   pub readonly waiting: List<Caller> = [],
   pub readonly talking: Map<CallerId, Call> = Map(),
+  pub readonly appeals: List<Appeal> = [Appeal { name: "Before the first appeal" }],
   pub readonly rung: Int = 0,
-  pub readonly finished: Int = 0,
-  pub readonly abandoned: Int = 0,
-  pub readonly turned_away: Int = 0,
 }
-  // Every caller is counted exactly once.
-  claim @rung == @waiting.size + @talking.size + @finished + @abandoned + @turned_away
+  // Every caller is counted in exactly one appeal, and exactly once there.
+  claim @rung == @appeals.sum(appeal => appeal.calls)
+  claim every number, appeal in @appeals {
+    appeal.calls
+      == @waiting.count(caller => caller.appeal == number)
+        + @talking.values().count(call => call.appeal == number)
+        + appeal.finished
+        + appeal.abandoned
+        + appeal.turned_away
+  }
+  claim @appeals.size > 0
+  claim every caller in @waiting { caller.appeal < @appeals.size }
+  claim every _, call in @talking { call.appeal < @appeals.size }
 
   // The line is in the order that callers rang, and nobody has been answered ahead of it. So no
   // caller is in two places.
@@ -35,18 +58,42 @@ pub type Callers {
 
 pub fn Callers.new(capacity: Capacity) -> Callers { Callers { capacity } }
 
+// Returns the new appeal's number, or none if there's no room for another.
+pub fn Callers.start_appeal(edit self, name: Str) -> Size? {
+  if @appeals.size > max_appeals { return none }
+  @appeals.push(Appeal { name })
+  @appeals.size - 1
+}
+
+pub fn Callers.counts(self, number: Size) -> Counts {
+  require number < @appeals.size
+  claim result.waiting + result.talking + result.finished + result.abandoned + result.turned_away
+    == @appeals[number].calls
+
+  appeal = @appeals[number]
+  Counts {
+    waiting: @waiting.count(caller => caller.appeal == number),
+    talking: @talking.count((_, call) => call.appeal == number),
+    finished: appeal.finished,
+    abandoned: appeal.abandoned,
+    turned_away: appeal.turned_away,
+  }
+}
+
 // Puts a new caller at the back of the line, or turns them away and returns none if it's full.
 pub fn Callers.ring(edit self) -> CallerId? {
   claim (result is none) == (old @waiting.size >= @capacity)
 
+  appeal = @appeals.size - 1
   @rung += 1
+  @appeals[appeal].calls += 1
   if @waiting.size >= @capacity {
-    @turned_away += 1
+    @appeals[appeal].turned_away += 1
     return none
   }
 
   id = CallerId(@rung)
-  @waiting.push(Caller { id })
+  @waiting.push(Caller { id, appeal })
   id
 }
 
@@ -55,17 +102,17 @@ pub fn Callers.answer(edit self, volunteer: VolunteerId) -> CallerId {
   require not @waiting.is_empty()
 
   caller = @waiting.remove(0)
-  @talking[caller.id] = Call { volunteer }
+  @talking[caller.id] = Call { appeal: caller.appeal, volunteer }
   caller.id
 }
 
 // A caller who leaves while on hold has abandoned, and one who was answered has finished. It does
 // nothing for a caller who has already left.
 pub fn Callers.leave(edit self, id: CallerId) {
-  if @talking.swap_remove(id) is not none {
-    @finished += 1
+  if @talking.swap_remove(id) is some(call) {
+    @appeals[call.appeal].finished += 1
   } else if @waiting.find_where(caller => caller.id == id) is some(place) {
-    @waiting.remove(place)
-    @abandoned += 1
+    caller = @waiting.remove(place)
+    @appeals[caller.appeal].abandoned += 1
   }
 }

@@ -5,7 +5,8 @@ test "a full line turns a caller away, until someone leaves it" {
 
   callers.leave(CallerId(1))
   expect callers.ring() == CallerId(3)
-  expect (callers.rung, callers.abandoned, callers.turned_away) == (3, 1, 1)
+  expect callers.counts(0)
+    == Counts { waiting: 1, talking: 0, finished: 0, abandoned: 1, turned_away: 1 }
 }
 
 test "a caller can only abandon once" {
@@ -13,7 +14,7 @@ test "a caller can only abandon once" {
   _ = callers.ring()
   callers.leave(CallerId(1))
   callers.leave(CallerId(1))
-  expect callers.abandoned == 1
+  expect callers.counts(0).abandoned == 1
 }
 
 test "the first to ring is answered first, and then finishes instead of abandoning" {
@@ -24,5 +25,12 @@ test "the first to ring is answered first, and then finishes instead of abandoni
 
   callers.leave(CallerId(1))
   callers.leave(CallerId(1))
-  expect (callers.waiting.size, callers.finished, callers.abandoned) == (1, 1, 0)
+  expect callers.counts(0)
+    == Counts { waiting: 1, talking: 0, finished: 1, abandoned: 0, turned_away: 0 }
+}
+
+test "there's room for a thousand appeals" {
+  var callers = Callers(1)
+  for number in 1..=1000 { expect callers.start_appeal("again") == number }
+  expect callers.start_appeal("one more") is none
 }

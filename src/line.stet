@@ -14,6 +14,8 @@ pub fn Line.new(capacity: Capacity) -> Line {
   Line { callers: Callers(capacity), roster: Roster() }
 }
 
+pub fn Line.start_appeal(edit self, name: Str) -> Size? { @callers.start_appeal(name) }
+
 // Returns none if the caller is turned away.
 pub fn Line.ring(edit self, edit mail: List<Mail>) -> CallerId? {
   id = try @callers.ring()

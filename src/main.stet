@@ -19,7 +19,11 @@ data Options is cli.Cli {
 fn main() {
   options = cli.read<Options>("patience-line")
   address = options.listen
-  staff = talk.Staff { volunteers: config.tokens_from_env("VOLUNTEER_TOKENS") }
+  staff = talk.Staff {
+    volunteers: config.tokens_from_env("VOLUNTEER_TOKENS"),
+    producers: config.tokens_from_env("PRODUCER_TOKENS"),
+  }
+
   with Shared = state.new(options.max_waiting) {
     has_listened = listener.serve(
       address.host,

@@ -9,7 +9,8 @@ fn token(name: Str) -> Text { "{name}-0123456789abcdef" }
 
 fn with_server(flags: [Str] = [], scenario: fn()) {
   volunteers = "VOLUNTEER_TOKENS=ann:{token("ann")},bo:{token("bo")},cy:{token("cy")}"
-  var settings: List<Str> = [volunteers, "--listen", "127.0.0.1:8090"]
+  producers = "PRODUCER_TOKENS=pat:{token("pat")}"
+  var settings: List<Str> = [volunteers, producers, "--listen", "127.0.0.1:8090"]
   settings.extend(flags)
   scenarios.run(main, settings: settings, scenario)
 }
@@ -224,5 +225,78 @@ test "a caller who floods a slow volunteer is refused, and the volunteer stays" 
     expect refused > 0
     expect receive("ann").count("heard ") == 200 - refused
     expect send("ann", "hangup\n") == "ended\n"
+  })
+}
+
+// ## Appeals
+
+fn sign_in_producer() { expect send("pat", "producer {token("pat")}\n") == "ok\n" }
+
+fn appeal_row(number: Int) -> Text {
+  send("pat", "report\n").lines().first_where(row => row.starts_with("appeal {number} "))
+    else panic("there's no such appeal")
+}
+
+test "each caller is counted once, in the appeal that they rang during" {
+  with_server(["--max-waiting", "2"], () => {
+    sign_in("ann")
+    sign_in_producer()
+    expect send("pat", "appeal The new ward\n") == "on-air 1\n"
+    start_call("ann", "a")
+    for caller in ["b", "c", "d"] { _ = send(caller, "call\n") }
+
+    expect send("pat", "appeal Last hour\n") == "on-air 2\n"
+    close("b")
+    _ = send("ann", "hangup\nready\n")
+    _ = send("e", "call\n")
+    expect send("pat", "report\n").lines() == [
+      "appeal 0 calls=0 waiting=0 talking=0 finished=0 abandoned=0 turned-away=0 name=Before the first appeal",
+      "appeal 1 calls=4 waiting=0 talking=1 finished=1 abandoned=1 turned-away=1 name=The new ward",
+      "appeal 2 calls=1 waiting=1 talking=0 finished=0 abandoned=0 turned-away=0 name=Last hour",
+      "end",
+    ]
+  })
+}
+
+test "a caller who hangs up just as they're answered is counted once" {
+  with_server(() => {
+    sign_in("ann")
+    sign_in_producer()
+    _ = send("a", "call\n")
+    (to_ann, _) =
+      simulate(only: [], () => tasks.all(() => send("ann", "ready\n"), () => send("a", "hangup\n")))
+    outcome = if to_ann == "ready\n" { "finished=0 abandoned=1" } else { "finished=1 abandoned=0" }
+    expect appeal_row(0).contains(" calls=1 waiting=0 talking=0 {outcome} ")
+  })
+}
+
+test "a call that both sides drop at once finishes once" {
+  with_server(() => {
+    sign_in("ann")
+    sign_in_producer()
+    start_call("ann", "a")
+    simulate(only: [], () => {
+      _ = tasks.all(() => close("ann"), () => send("a", "hangup\n"))
+    })
+
+    expect appeal_row(0).contains(" calls=1 waiting=0 talking=0 finished=1 abandoned=0 ")
+  })
+}
+
+test "each role has its own tokens and its own commands" {
+  with_server(() => {
+    expect last_words("x", "producer {token("ann")}\nreport\n") == "error bad-token\n"
+    expect last_words("y", "volunteer {token("pat")}\nready\n") == "error bad-token\n"
+    expect last_words("z", "report\n") == "error bad-greeting\n"
+
+    sign_in("ann")
+    sign_in_producer()
+    _ = send("a", "call\n")
+    for name in ["ann", "a"] {
+      expect send(name, "report\nappeal Mine\n") == "error bad-command\n".repeat(2)
+    }
+
+    expect send("pat", "ready\nappeal\n") == "error bad-command\n".repeat(2)
+    expect send("pat", "appeal {"x".repeat(2000)}\nappeal Ward\n") == "error too-long\non-air 1\n"
   })
 }

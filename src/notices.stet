@@ -3,8 +3,8 @@ import ./ids { CallerId, Party }
 
 pub type Problem = bad_command | too_long | in_a_call | not_in_a_call | not_delivered
 
-// Something that's said in a call. With a control character, it could pass for a line from the
-// server, or take over the listener's terminal.
+// Text that one client writes and another reads. With a control character, it could pass for a
+// line from the server, or take over the reader's terminal.
 pub type Speech = Text where not it.is_empty() and not it.chars.any(c => c.is_unsafe_to_print())
 
 pub type Notice =

@@ -3,15 +3,19 @@ import ./line { Availability }
 import ./notices { Speech }
 
 // A connection's first line says who is there.
-pub type Greeting = call | volunteer(token: Text)
+pub type Greeting = call | volunteer(token: Text) | producer(token: Text)
 
 // What a caller or a volunteer may send after that.
 pub type Command = say(Speech) | hang_up | set(Availability)
+
+// What a producer may send.
+pub type Order = appeal(name: Speech) | report
 
 pub fn parse_greeting(line: [u8]) -> Greeting? {
   match (try line.utf8()).words().list() {
     ["call"] => :call
     ["volunteer", token] => :volunteer(token)
+    ["producer", token] => :producer(token)
     else => none
   }
 }
@@ -21,6 +25,14 @@ pub fn parse_command(line: [u8]) -> Command? {
     ("say", some(words)) => :say(try Speech.of(words))
     ("hangup", none) => :hang_up
     (word, none) => :set(try Availability.from_name(word))
+    else => none
+  }
+}
+
+pub fn parse_order(line: [u8]) -> Order? {
+  match (try line.utf8()).trim().cut(' ') {
+    ("appeal", some(name)) => :appeal(try Speech.of(name))
+    ("report", none) => :report
     else => none
   }
 }

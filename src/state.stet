@@ -33,6 +33,8 @@ pub fn doorbell(party: Party) -> tasks.Notify {
   }
 }
 
+pub fn State.start_appeal(edit self, name: Str) -> Size? { @line.start_appeal(name) }
+
 pub fn State.ring(edit self, edit tx: Tx) -> Party? {
   var mail = List<Mail>()
   party = Party.caller(try @line.ring(edit mail))

@@ -7,7 +7,8 @@ import server/config
 import server/listener
 import ./ids { Party }
 import ./notices { Notice, Problem }
-import ./requests
+import ./reports
+import ./requests { Order }
 import ./state { Shared, doorbell }
 
 const max_line_size = 1024
@@ -22,7 +23,7 @@ pub const options: listener.Options = listener.Options {
 }
 
 // Who may sign in to each role.
-pub data Staff { volunteers: config.Tokens }
+pub data Staff { volunteers: config.Tokens, producers: config.Tokens }
 
 pub fn handle_connection(edit connection: listener.Connection, staff: Staff) {
   connection.mark_idle()
@@ -41,6 +42,10 @@ pub fn handle_connection(edit connection: listener.Connection, staff: Staff) {
       party = shared_state.change(Shared, (state, tx) => state.sign_in(edit tx, name))
         else return connection.send("error too-many-volunteers\n")
       serve_party(edit connection, Presence { party })
+    }
+    :producer(token) => {
+      if check_token(edit connection, token, staff.producers) is none { return }
+      serve_producer(edit connection)
     }
   }
 }
@@ -97,6 +102,36 @@ fn next_line(edit connection: listener.Connection, party: Party) -> List<u8>? {
     connection.skip_line()
     refuse(edit connection, :too_long)
     none
+  }
+}
+
+fn serve_producer(edit connection: listener.Connection) {
+  connection.send("ok\n")
+  connection.idle_timeout = forever
+  loop {
+    connection.mark_idle()
+    line = connection.read_line(max_line_size) catch :too_long {
+      connection.skip_line()
+      refuse(edit connection, :too_long)
+      continue
+    }
+
+    if requests.parse_order(line) is some(order) {
+      connection.send(carry_out(order))
+    } else {
+      refuse(edit connection, :bad_command)
+    }
+  }
+}
+
+fn carry_out(order: Order) -> Text {
+  match order {
+    :appeal(name) => {
+      number = shared_state.change(Shared, (state, _) => state.start_appeal(name))
+        else return "error too-many-appeals\n"
+      "on-air {number}\n"
+    }
+    :report => shared_state.read(Shared, state => reports.report(state.line))
   }
 }
 

@@ -9,11 +9,12 @@ fn main() {
   program = Env.get("PROGRAM") else panic("PROGRAM isn't set")
   port = settings.port("PORT") else panic("PORT isn't set")
   command = exec.any_program(program, ["--listen", "127.0.0.1:{port}"])
-  tokens = exec.EnvVar { name: "VOLUNTEER_TOKENS", value: "ann:ann-0123456789abcdef" }
+  producers = exec.EnvVar { name: "PRODUCER_TOKENS", value: "pat:pat-0123456789abcdef" }
+  volunteers = exec.EnvVar { name: "VOLUNTEER_TOKENS", value: "ann:ann-0123456789abcdef" }
   :started(server) = exec.start(command, exec.Start {
     output: :pipe,
     error: :inherit,
-    settings: [tokens],
+    settings: [volunteers, producers],
   }) else panic("the server didn't start")
 
   if Exec.stream(server, :output)?.next() is none { panic("the server didn't start") }

@@ -1,6 +1,7 @@
 // Accounts for everyone who has rung. Other modules can read where a caller is, but only the
 // methods here can move one.
 import ./ids { CallerId, VolunteerId }
+import ./patience { Curve, Patience }
 
 const max_appeals = 1000
 
@@ -8,7 +9,7 @@ const max_appeals = 1000
 pub type Capacity = Int where 1 <= it <= 10_000
 
 // A caller belongs to the appeal that was on air when they rang, whenever they leave.
-pub data Caller { id: CallerId, appeal: Size }
+pub data Caller { id: CallerId, appeal: Size, rang_at: MonotonicTime }
 pub data Call { appeal: Size, volunteer: VolunteerId }
 
 // How many have rung during an appeal, and what became of those who have left.
@@ -28,6 +29,7 @@ pub type Callers {
   pub readonly talking: Map<CallerId, Call> = Map(),
   pub readonly appeals: List<Appeal> = [Appeal { name: "Before the first appeal" }],
   pub readonly rung: Int = 0,
+  pub readonly patience: Patience = Patience(),
 }
   // Every caller is counted in exactly one appeal, and exactly once there.
   claim @rung == @appeals.sum(appeal => appeal.calls)
@@ -42,6 +44,11 @@ pub type Callers {
   claim @appeals.size > 0
   claim every caller in @waiting { caller.appeal < @appeals.size }
   claim every _, call in @talking { call.appeal < @appeals.size }
+
+  // The estimate of patience has one hang-up for each caller who abandoned, and no other. Everyone
+  // who was answered is in it once, as answered.
+  claim @patience.hang_ups() == @appeals.sum(appeal => appeal.abandoned)
+  claim @patience.answers() == @talking.size + @appeals.sum(appeal => appeal.finished)
 
   // The line is in the order that callers rang, and nobody has been answered ahead of it. So no
   // caller is in two places.
@@ -80,8 +87,15 @@ pub fn Callers.counts(self, number: Size) -> Counts {
   }
 }
 
+// How long each caller in line has held, from the front to the back.
+pub fn Callers.holds(self, now: MonotonicTime) -> List<Duration> {
+  @waiting.map(caller => now - caller.rang_at)
+}
+
+pub fn Callers.curve(self, now: MonotonicTime) -> Curve { @patience.curve(@holds(now)) }
+
 // Puts a new caller at the back of the line, or turns them away and returns none if it's full.
-pub fn Callers.ring(edit self) -> CallerId? {
+pub fn Callers.ring(edit self, now: MonotonicTime) -> CallerId? {
   claim (result is none) == (old @waiting.size >= @capacity)
 
   appeal = @appeals.size - 1
@@ -93,26 +107,28 @@ pub fn Callers.ring(edit self) -> CallerId? {
   }
 
   id = CallerId(@rung)
-  @waiting.push(Caller { id, appeal })
+  @waiting.push(Caller { id, appeal, rang_at: now })
   id
 }
 
 // Answers the caller at the front of the line.
-pub fn Callers.answer(edit self, volunteer: VolunteerId) -> CallerId {
+pub fn Callers.answer(edit self, volunteer: VolunteerId, now: MonotonicTime) -> CallerId {
   require not @waiting.is_empty()
 
   caller = @waiting.remove(0)
+  @patience.record_answer(now - caller.rang_at)
   @talking[caller.id] = Call { appeal: caller.appeal, volunteer }
   caller.id
 }
 
 // A caller who leaves while on hold has abandoned, and one who was answered has finished. It does
 // nothing for a caller who has already left.
-pub fn Callers.leave(edit self, id: CallerId) {
+pub fn Callers.leave(edit self, id: CallerId, now: MonotonicTime) {
   if @talking.swap_remove(id) is some(call) {
     @appeals[call.appeal].finished += 1
   } else if @waiting.find_where(caller => caller.id == id) is some(place) {
     caller = @waiting.remove(place)
+    @patience.record_hang_up(now - caller.rang_at)
     @appeals[caller.appeal].abandoned += 1
   }
 }

@@ -1,30 +1,32 @@
+const start = MonotonicTime.distant_past()
+
 test "a full line turns a caller away, until someone leaves it" {
   var callers = Callers(1)
-  expect callers.ring() == CallerId(1)
-  expect callers.ring() is none
+  expect callers.ring(start) == CallerId(1)
+  expect callers.ring(start) is none
 
-  callers.leave(CallerId(1))
-  expect callers.ring() == CallerId(3)
+  callers.leave(CallerId(1), start)
+  expect callers.ring(start) == CallerId(3)
   expect callers.counts(0)
     == Counts { waiting: 1, talking: 0, finished: 0, abandoned: 1, turned_away: 1 }
 }
 
 test "a caller can only abandon once" {
   var callers = Callers(1)
-  _ = callers.ring()
-  callers.leave(CallerId(1))
-  callers.leave(CallerId(1))
+  _ = callers.ring(start)
+  callers.leave(CallerId(1), start)
+  callers.leave(CallerId(1), start)
   expect callers.counts(0).abandoned == 1
 }
 
 test "the first to ring is answered first, and then finishes instead of abandoning" {
   var callers = Callers(2)
-  _ = callers.ring()
-  _ = callers.ring()
-  expect callers.answer(VolunteerId(7)) == CallerId(1)
+  _ = callers.ring(start)
+  _ = callers.ring(start)
+  expect callers.answer(VolunteerId(7), start) == CallerId(1)
 
-  callers.leave(CallerId(1))
-  callers.leave(CallerId(1))
+  callers.leave(CallerId(1), start)
+  callers.leave(CallerId(1), start)
   expect callers.counts(0)
     == Counts { waiting: 1, talking: 0, finished: 1, abandoned: 0, turned_away: 0 }
 }

@@ -17,10 +17,10 @@ pub fn Line.new(capacity: Capacity) -> Line {
 pub fn Line.start_appeal(edit self, name: Str) -> Size? { @callers.start_appeal(name) }
 
 // Returns none if the caller is turned away.
-pub fn Line.ring(edit self, edit mail: List<Mail>) -> CallerId? {
-  id = try @callers.ring()
+pub fn Line.ring(edit self, now: MonotonicTime, edit mail: List<Mail>) -> CallerId? {
+  id = try @callers.ring(now)
   if @roster.next_ready() is some(volunteer) {
-    connect(edit @callers, edit @roster, volunteer, edit mail)
+    connect(edit @callers, edit @roster, volunteer, now, edit mail)
   } else {
     mail.push(Mail { to: :caller(id), notice: :holding(@callers.waiting.size) })
   }
@@ -48,7 +48,8 @@ pub fn Line.set_availability(
   }
 
   match availability {
-    :ready if not @callers.waiting.is_empty() => connect(edit @callers, edit @roster, id, edit mail)
+    :ready if not @callers.waiting.is_empty() =>
+      connect(edit @callers, edit @roster, id, now, edit mail)
     :ready => {
       @roster.set_status(id, :ready(now))
       mail.push(Mail { to, notice: :ready })
@@ -68,33 +69,33 @@ pub fn Line.partner_of(self, party: Party) -> Party? {
   }
 }
 
-pub fn Line.hang_up(edit self, party: Party, edit mail: List<Mail>) {
+pub fn Line.hang_up(edit self, party: Party, now: MonotonicTime, edit mail: List<Mail>) {
   match party {
-    :caller(id) => @release(id, edit mail)
+    :caller(id) => @release(id, now, edit mail)
     :volunteer(id) => {
       caller = @roster.caller_of(id)
         else return mail.push(Mail { to: party, notice: :refused(:not_in_a_call) })
-      @release(caller, edit mail)
+      @release(caller, now, edit mail)
     }
   }
 }
 
 // Accounts for a connection that has ended. It's safe to repeat.
-pub fn Line.disconnect(edit self, party: Party, edit mail: List<Mail>) {
-  @hang_up(party, edit mail)
+pub fn Line.disconnect(edit self, party: Party, now: MonotonicTime, edit mail: List<Mail>) {
+  @hang_up(party, now, edit mail)
   if party is :volunteer(id) { @roster.sign_out(id) }
 }
 
 // Ends a caller's wait or their call. The volunteer gets no other call until they ask for one, so
 // that words still on their way to this donor can't reach the next.
-fn Line.release(edit self, id: CallerId, edit mail: List<Mail>) {
+fn Line.release(edit self, id: CallerId, now: MonotonicTime, edit mail: List<Mail>) {
   mail.push(Mail { to: :caller(id), notice: :ended })
   if @callers.talking.get(id) is some(call) {
     @roster.set_status(call.volunteer, :paused)
     mail.push(Mail { to: :volunteer(call.volunteer), notice: :ended })
   }
 
-  @callers.leave(id)
+  @callers.leave(id, now)
 }
 
 // Gives the caller at the front of the line to a volunteer.
@@ -102,9 +103,10 @@ fn connect(
   edit callers: Callers,
   edit roster: Roster,
   volunteer: VolunteerId,
+  now: MonotonicTime,
   edit mail: List<Mail>,
 ) {
-  caller = callers.answer(volunteer)
+  caller = callers.answer(volunteer, now)
   roster.set_status(volunteer, :talking(caller))
   mail.push(Mail { to: :caller(caller), notice: :answered(roster.volunteers[volunteer].name) })
   mail.push(Mail { to: :volunteer(volunteer), notice: :call(caller) })

@@ -300,3 +300,53 @@ test "each role has its own tokens and its own commands" {
     expect send("pat", "appeal {"x".repeat(2000)}\nappeal Ward\n") == "error too-long\non-air 1\n"
   })
 }
+
+// ## Patience
+
+test "the curve learns from hang-ups, answers and those still holding" {
+  with_server(() => {
+    sign_in("ann")
+    sign_in_producer()
+    _ = tasks.map(["a", "b", "c", "d"], caller => send(caller, "call\n"))
+    wait(10s)
+    close("d")
+    wait(5s)
+    _ = send("ann", "ready\n")
+    wait(5s)
+    expect send("ann", "hangup\n") == "ended\n"
+    waiting = ["a", "b", "c"].filter(caller => receive(caller) == "")
+    close(waiting[0])
+    wait(5s)
+    expect send("pat", "curve\n").lines() == [
+      "second 10 at-risk=4 hung-up=1 holding=0.750",
+      "second 20 at-risk=2 hung-up=1 holding=0.375",
+      "end",
+    ]
+  })
+}
+
+test "an answered call isn't a hang-up, however it ends" {
+  with_server(() => {
+    sign_in("ann")
+    sign_in_producer()
+    _ = send("a", "call\n")
+    wait(5s)
+    _ = send("ann", "ready\n")
+    side = each("a", "ann")
+    if each(true, false) { close(side) } else { _ = send(side, "hangup\n") }
+    wait(1s)
+    expect send("pat", "curve\n") == "end\n"
+    expect appeal_row(0).contains(" finished=1 abandoned=0 ")
+  })
+}
+
+test "a caller who is turned away says nothing about patience" {
+  with_server(["--max-waiting", "1"], () => {
+    sign_in_producer()
+    _ = send("a", "call\n")
+    expect last_words("b", "call\n") == "busy\n"
+    close("a")
+    wait(1s)
+    expect send("pat", "curve\n") == "second 0 at-risk=1 hung-up=1 holding=0.000\nend\n"
+  })
+}

@@ -9,7 +9,7 @@ pub type Greeting = call | volunteer(token: Text) | producer(token: Text)
 pub type Command = say(Speech) | hang_up | set(Availability)
 
 // What a producer may send.
-pub type Order = appeal(name: Speech) | report
+pub type Order = appeal(name: Speech) | report | curve
 
 pub fn parse_greeting(line: [u8]) -> Greeting? {
   match (try line.utf8()).words().list() {
@@ -33,6 +33,7 @@ pub fn parse_order(line: [u8]) -> Order? {
   match (try line.utf8()).trim().cut(' ') {
     ("appeal", some(name)) => :appeal(try Speech.of(name))
     ("report", none) => :report
+    ("curve", none) => :curve
     else => none
   }
 }

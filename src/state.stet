@@ -35,9 +35,9 @@ pub fn doorbell(party: Party) -> tasks.Notify {
 
 pub fn State.start_appeal(edit self, name: Str) -> Size? { @line.start_appeal(name) }
 
-pub fn State.ring(edit self, edit tx: Tx) -> Party? {
+pub fn State.ring(edit self, edit tx: Tx, now: MonotonicTime) -> Party? {
   var mail = List<Mail>()
-  party = Party.caller(try @line.ring(edit mail))
+  party = Party.caller(try @line.ring(now, edit mail))
   @outboxes.put(party, Outbox {})
   @deliver(edit tx, mail)
   party
@@ -55,7 +55,7 @@ pub fn State.obey(edit self, edit tx: Tx, party: Party, command: Command, now: M
   var mail = List<Mail>()
   match (party, command) {
     (_, :say(speech)) => mail.push(@relay(party, speech))
-    (_, :hang_up) => @line.hang_up(party, edit mail)
+    (_, :hang_up) => @line.hang_up(party, now, edit mail)
     (:volunteer(id), :set(availability)) => @line.set_availability(id, availability, now, edit mail)
     (:caller(_), :set(_)) => mail.push(Mail { to: party, notice: :refused(:bad_command) })
   }
@@ -76,10 +76,10 @@ fn State.relay(self, speaker: Party, speech: Speech) -> Mail {
 }
 
 // It's safe to repeat this, as a cleanup that's interrupted does.
-pub fn State.disconnect(edit self, edit tx: Tx, party: Party) {
+pub fn State.disconnect(edit self, edit tx: Tx, party: Party, now: MonotonicTime) {
   if not @outboxes.has(party) { return }
   var mail = List<Mail>()
-  @line.disconnect(party, edit mail)
+  @line.disconnect(party, now, edit mail)
   @deliver(edit tx, mail)
   @outboxes.remove(party)
 }

@@ -33,7 +33,7 @@ pub fn handle_connection(edit connection: listener.Connection, staff: Staff) {
     else return connection.send("error bad-greeting\n")
   match greeting {
     :call => {
-      party = shared_state.change(Shared, (state, tx) => state.ring(edit tx))
+      party = shared_state.change(Shared, (state, tx) => state.ring(edit tx, Clock.monotonic()))
         else return connection.send("busy\n")
       serve_party(edit connection, Presence { party })
     }
@@ -65,7 +65,7 @@ fn check_token(edit connection: listener.Connection, token: Str, tokens: config.
 unique type Presence { party: Party } cleanup disconnect(party)
 
 fn disconnect(party: Party) {
-  shared_state.change(Shared, (state, tx) => state.disconnect(edit tx, party))
+  shared_state.change(Shared, (state, tx) => state.disconnect(edit tx, party, Clock.monotonic()))
 }
 
 // Sends a caller or a volunteer their mail, and carries out their commands.
@@ -132,6 +132,7 @@ fn carry_out(order: Order) -> Text {
       "on-air {number}\n"
     }
     :report => shared_state.read(Shared, state => reports.report(state.line))
+    :curve => shared_state.read(Shared, state => reports.curve(state.line, Clock.monotonic()))
   }
 }
 

@@ -1,0 +1,83 @@
+// Estimates how long donors will hold, by the Kaplan-Meier method.
+//
+// A hang-up shows exactly how patient a donor was. One who was answered, or is still holding, shows
+// only that they'd hold at least that long. So they count among those at risk for as long as they
+// held, and never as a hang-up.
+
+// The curve covers the first hour of a hold. All longer holds are recorded together, after that.
+const curve_seconds = 3600
+
+// A share of all donors, in billionths.
+pub const everyone = 1_000_000_000
+pub type Share = Int where 0 <= it <= everyone
+
+// The holds that ended in one second. Those that didn't end in a hang-up are "censored".
+pub data Second { hung_up: Size = 0, censored: Size = 0 }
+
+// Every hold that has ended, indexed by how many whole seconds it lasted.
+pub type Patience { pub readonly seconds: List<Second> = [] }
+
+pub fn Patience.new() -> Patience { Patience {} }
+
+pub spec fn Patience.hang_ups(self) -> Int { @seconds.sum(second => second.hung_up) }
+
+pub spec fn Patience.answers(self) -> Int { @seconds.sum(second => second.censored) }
+
+pub fn Patience.record_hang_up(edit self, held: Duration) {
+  claim @hang_ups() == (old self).hang_ups() + 1 and @answers() == (old self).answers()
+
+  at = make_room(edit @seconds, held)
+  @seconds[at].hung_up += 1
+}
+
+pub fn Patience.record_answer(edit self, held: Duration) {
+  claim @hang_ups() == (old self).hang_ups() and @answers() == (old self).answers() + 1
+
+  at = make_room(edit @seconds, held)
+  @seconds[at].censored += 1
+}
+
+// Returns the index for a hold of this length, and grows the list to reach it.
+fn make_room(edit seconds: List<Second>, held: Duration) -> Size {
+  require held >= 0s
+
+  at = min(held.seconds(), curve_seconds)
+  seconds.grow_to(at + 1, Second {})
+  at
+}
+
+// One second of the curve. `holding` is the share of donors who would outlast it.
+pub data Step { at_risk: Size, hung_up: Size, holding: Share }
+
+// It has a step for each second up to the longest hold so far.
+pub data Curve { steps: List<Step> }
+
+// `still_holding` is how long each caller now in line has held. If they were left out, the first
+// few hang-ups of a surge would seem to speak for everyone.
+pub fn Patience.curve(self, still_holding: [Duration]) -> Curve {
+  var seconds = copy @seconds
+  for held in still_holding {
+    at = make_room(edit seconds, held)
+    seconds[at].censored += 1
+  }
+
+  var steps = kaplan_meier(seconds)
+  steps.truncate(curve_seconds)
+  Curve { steps }
+}
+
+fn kaplan_meier(seconds: [Second]) -> List<Step> {
+  var steps = List<Step>(), holding: Share = everyone
+  var at_risk = seconds.sum(second => second.hung_up + second.censored)
+  for second in seconds {
+    // Rounding up keeps the share above zero for as long as anyone is known to hold.
+    if second.hung_up > 0 {
+      holding = (holding * (at_risk - second.hung_up)).ceil_div(at_risk)
+    }
+
+    steps.push(Step { at_risk, hung_up: second.hung_up, holding })
+    at_risk -= second.hung_up + second.censored
+  }
+
+  steps
+}

@@ -1,0 +1,91 @@
+import random
+import ./patience { Patience }
+
+fn outlook_of(patience: Patience, holds: [Duration], free_in: [Duration]) -> Outlook {
+  curve = patience.curve(holds)
+  Outlook { mean_patience: mean_patience(curve, 2m), curve, holds, free_in }
+}
+
+// So many that those in line hardly move the curve. A quarter each give up at 10, 20, 30 and 40 s.
+fn quarters() -> Patience {
+  var patience = Patience()
+  for n in 0..40_000 { patience.record_hang_up((n % 4 + 1) * 10s) }
+  patience
+}
+
+fn shown(risks: [F64]) -> Text { risks.map(risk => risk.to_fixed(2)).join(" ") }
+
+test "a caller's risk allows for how long they've held already" {
+  patience = quarters()
+  expect shown(outlook_of(patience, [0s], [15s]).risks(1m)) == "0.25"
+  expect shown(outlook_of(patience, [22s], [15s]).risks(1m)) == "0.50"
+}
+
+test "each caller waits for those ahead, less the chance that they hang up" {
+  // The waits are 0, 12, 12 + 9 and 21 + 6 seconds.
+  risks = outlook_of(quarters(), [0s; 4], [0s]).risks(12s)
+  expect shown(risks) == "0.00 0.25 0.50 0.50"
+  expect total(risks) == 1.25
+}
+
+test "with nobody on duty, everyone is lost" {
+  expect total(outlook_of(Patience(), [5s, 0s], []).risks(1m)) == 2
+}
+
+test "before anyone has hung up, the guess stands in" {
+  // The curve ends after 1 s, and a wait of one mean patience more loses 1 - 1/e.
+  expect shown(outlook_of(Patience(), [0s], [121s]).risks(1m)) == "0.63"
+}
+
+test "the guess fades as donors are seen to hold" {
+  var patience = Patience()
+  for _ in 0..10 { patience.record_answer(30s) }
+  for _ in 0..4 { patience.record_hang_up(20s) }
+  expect mean_patience(patience.curve([]), 2m) == (120s + 300s + 80s) / 5
+}
+
+test "a caller who has held for days has the same risk as any past the curve" {
+  outlook = Outlook { ..outlook_of(Patience(), [100h], [1m]), mean_patience: 1m }
+  expect shown(outlook.risks(1m)) == "0.63"
+}
+
+type Seconds = Int where 0 <= it <= 90
+
+test "risks are chances, and nobody who gets a free volunteer is at risk" (
+  hung_up: List<Seconds>,
+  holds: List<Seconds>,
+  free_in: List<Seconds>,
+  call_length: Seconds,
+) {
+  var patience = Patience()
+  for seconds in hung_up { patience.record_hang_up(seconds * 1s) }
+  risks =
+    outlook_of(patience, holds.map(n => n * 1s), free_in.map(n => n * 1s)).risks(call_length * 1s)
+  expect risks.size == holds.size and risks.all(risk => 0.0 <= risk <= 1.0)
+  expect risks.first_items(free_in.count(n => n == 0)).all(risk => risk == 0.0)
+}
+
+// Plays the line out with real donors, each of whom has a patience of their own.
+fn play_out(edit rng: random.Rng, holds: [Duration], free_in: [Duration], length: Duration) -> Int {
+  var free_at = copy free_in, lost = 0
+  for held in holds {
+    patience = held + rng.below((3m - held).ms()) * 1ms
+    free_at.sort()
+    if held + free_at[0] > patience { lost += 1 } else { free_at[0] += length }
+  }
+
+  lost
+}
+
+test "the forecast is close to what happens, when patience is spread evenly over three minutes" {
+  var rng = random.new(1), patience = Patience()
+  for n in 0..18_000 { patience.record_hang_up(n * 10ms) }
+  callers = each(5, 20, 80)
+  length = each(20s, 60s)
+  holds = List.filled_by(callers, place => (callers - place) * 500ms)
+  free_in = List.filled_by(each(1, 4, 12), n => (n + 1) * 4s)
+
+  predicted = outlook_of(patience, holds, free_in).risks(length).sum()
+  actual = F64((List.filled_by(400, _ => play_out(edit rng, holds, free_in, length))).sum()) / 400.0
+  expect (predicted - actual).abs() <= 0.25 + actual * 0.1
+}

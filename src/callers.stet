@@ -10,7 +10,7 @@ pub type Capacity = Int where 1 <= it <= 10_000
 
 // A caller belongs to the appeal that was on air when they rang, whenever they leave.
 pub data Caller { id: CallerId, appeal: Size, rang_at: MonotonicTime }
-pub data Call { appeal: Size, volunteer: VolunteerId }
+pub data Call { appeal: Size, volunteer: VolunteerId, answered_at: MonotonicTime }
 
 // How many have rung during an appeal, and what became of those who have left.
 pub data Appeal {
@@ -117,7 +117,7 @@ pub fn Callers.answer(edit self, volunteer: VolunteerId, now: MonotonicTime) -> 
 
   caller = @waiting.remove(0)
   @patience.record_answer(now - caller.rang_at)
-  @talking[caller.id] = Call { appeal: caller.appeal, volunteer }
+  @talking[caller.id] = Call { appeal: caller.appeal, volunteer, answered_at: now }
   caller.id
 }
 

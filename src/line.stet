@@ -1,17 +1,27 @@
 // Pairs callers with volunteers. Nothing here waits or sends. Each method is given the time, and
 // adds what has to be sent to `mail`.
 import ./callers { Callers, Capacity }
+import ./forecast { Outlook }
 import ./ids { CallerId, Party, VolunteerId }
 import ./notices { Mail }
+import ./planner { Planner, Policy }
 import ./roster { Roster }
 
 // What a volunteer can ask to do between calls.
 pub type Availability = ready | pause
 
-pub type Line { pub readonly callers: Callers, pub readonly roster: Roster }
+pub type Line {
+  pub readonly callers: Callers,
+  pub readonly roster: Roster,
+  pub readonly planner: Planner,
+}
 
-pub fn Line.new(capacity: Capacity) -> Line {
-  Line { callers: Callers(capacity), roster: Roster() }
+pub fn Line.new(capacity: Capacity, policy: Policy) -> Line {
+  Line { callers: Callers(capacity), roster: Roster(), planner: Planner(policy) }
+}
+
+pub fn Line.outlook(self, now: MonotonicTime) -> Outlook {
+  @planner.outlook(@callers, @roster, now)
 }
 
 pub fn Line.start_appeal(edit self, name: Str) -> Size? { @callers.start_appeal(name) }
@@ -45,6 +55,10 @@ pub fn Line.set_availability(
   to = Party.volunteer(id)
   if @roster.caller_of(id) is not none {
     return mail.push(Mail { to, notice: :refused(:in_a_call) })
+  }
+
+  if availability is :ready and @roster.volunteers[id].status is :wrapping_up(since) {
+    @planner.record_wrap_up(now - since)
   }
 
   match availability {
@@ -91,7 +105,8 @@ pub fn Line.disconnect(edit self, party: Party, now: MonotonicTime, edit mail: L
 fn Line.release(edit self, id: CallerId, now: MonotonicTime, edit mail: List<Mail>) {
   mail.push(Mail { to: :caller(id), notice: :ended })
   if @callers.talking.get(id) is some(call) {
-    @roster.set_status(call.volunteer, :paused)
+    @planner.record_talk(now - call.answered_at)
+    @roster.set_status(call.volunteer, :wrapping_up(now))
     mail.push(Mail { to: :volunteer(call.volunteer), notice: :ended })
   }
 

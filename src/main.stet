@@ -6,6 +6,8 @@ import tasks
 import server/config
 import server/listener
 import ./callers { Capacity }
+import ./line { Line }
+import ./planner { Guess, Policy }
 import ./state { Shared }
 import ./talk
 
@@ -13,6 +15,8 @@ import ./talk
 data Options is cli.Cli {
   listen: net.Address,           // where everyone connects
   max_waiting: Capacity = 1000,  // how many callers may be on hold
+  patience: Guess = 2m,          // a first guess at how long donors will hold
+  call: Guess = 2m,              // a first guess at how long a call takes
 }
 
 // The exit code is 2 for a bad option or setting, and 1 for any other failure.
@@ -24,7 +28,8 @@ fn main() {
     producers: config.tokens_from_env("PRODUCER_TOKENS"),
   }
 
-  with Shared = state.new(options.max_waiting) {
+  policy = Policy { patience: options.patience, call: options.call }
+  with Shared = state.new(Line(options.max_waiting, policy)) {
     has_listened = listener.serve(
       address.host,
       address.port,

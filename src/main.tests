@@ -249,10 +249,12 @@ test "each caller is counted once, in the appeal that they rang during" {
     close("b")
     _ = send("ann", "hangup\nready\n")
     _ = send("e", "call\n")
+
+    // With one hang-up so far, patience is put at 60 s, and e has twice that to wait: 1 - 1/e².
     expect send("pat", "report\n").lines() == [
-      "appeal 0 calls=0 waiting=0 talking=0 finished=0 abandoned=0 turned-away=0 name=Before the first appeal",
-      "appeal 1 calls=4 waiting=0 talking=1 finished=1 abandoned=1 turned-away=1 name=The new ward",
-      "appeal 2 calls=1 waiting=1 talking=0 finished=0 abandoned=0 turned-away=0 name=Last hour",
+      "appeal 0 calls=0 waiting=0 talking=0 finished=0 abandoned=0 turned-away=0 predicted=0.00 losses=0.00 name=Before the first appeal",
+      "appeal 1 calls=4 waiting=0 talking=1 finished=1 abandoned=1 turned-away=1 predicted=0.00 losses=2.00 name=The new ward",
+      "appeal 2 calls=1 waiting=1 talking=0 finished=0 abandoned=0 turned-away=0 predicted=0.86 losses=0.86 name=Last hour",
       "end",
     ]
   })
@@ -348,5 +350,26 @@ test "a caller who is turned away says nothing about patience" {
     close("a")
     wait(1s)
     expect send("pat", "curve\n") == "second 0 at-risk=1 hung-up=1 holding=0.000\nend\n"
+  })
+}
+
+// ## Estimated losses
+
+test "each appeal's losses include its own callers who are predicted to hang up" {
+  with_server(() => {
+    sign_in("ann")
+    sign_in_producer()
+    for caller in ["a", "b"] { _ = send(caller, "call\n") }
+    _ = send("pat", "appeal Ward\n")
+    _ = send("c", "call\n")
+
+    // Nobody is on duty, so they'd all be lost.
+    expect appeal_row(0).contains(" predicted=2.00 losses=2.00 ")
+    expect appeal_row(1).contains(" predicted=1.00 losses=1.00 ")
+
+    close("b")
+    _ = send("ann", "ready\nhangup\nready\n")
+    expect appeal_row(0).contains(" predicted=0.00 losses=1.00 ")
+    expect appeal_row(1).contains(" predicted=0.00 losses=0.00 ")
   })
 }

@@ -1,15 +1,25 @@
 // What producers are shown. A listing is some rows, and then a line that says `end`.
+import ./forecast { Losses }
 import ./line { Line }
 import ./patience
 
-// One row for each appeal, oldest first.
-pub fn report(line: Line) -> Text {
+// One row for each appeal, oldest first. An appeal's estimated losses are the callers it has lost
+// already, and those of its callers on hold who are predicted to hang up.
+pub fn report(line: Line, now: MonotonicTime) -> Text {
+  var risks_by_appeal = List.filled(line.callers.appeals.size, List<F64>())
+  for place, risk in line.outlook(now).risks(line.planner.call_length()) {
+    risks_by_appeal[line.callers.waiting[place].appeal].push(risk)
+  }
+
   var rows = ""
   for number, appeal in line.callers.appeals {
     counts = line.callers.counts(number)
+    predicted = forecast.total(risks_by_appeal[number])
+    losses = predicted + Losses.units(100 * (counts.abandoned + counts.turned_away))
     rows.add("appeal {number} calls={appeal.calls} waiting={counts.waiting}")
     rows.add(" talking={counts.talking} finished={counts.finished} abandoned={counts.abandoned}")
-    rows.add(" turned-away={counts.turned_away} name={appeal.name}\n")
+    rows.add(" turned-away={counts.turned_away} predicted={predicted} losses={losses}")
+    rows.add(" name={appeal.name}\n")
   }
 
   rows + "end\n"

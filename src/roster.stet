@@ -3,7 +3,11 @@ import ./ids { CallerId, VolunteerId }
 
 pub const max_volunteers = 1000
 
-pub type Status = paused | ready(since: MonotonicTime) | talking(CallerId)
+pub type Status =
+  | paused
+  | ready(since: MonotonicTime)
+  | talking(CallerId)
+  | wrapping_up(since: MonotonicTime)
 
 pub data Volunteer { name: Text, status: Status = :paused }
 

@@ -2,7 +2,6 @@
 // change runs on a draft, so if it panics, the state stays as it was and the others carry on.
 import shared_state { SharedState, Table, Tx, Visitor }
 import tasks
-import ./callers { Capacity }
 import ./ids { Party }
 import ./line { Line }
 import ./notices { Mail, Speech }
@@ -21,8 +20,8 @@ pub type State { pub readonly line: Line, outboxes: Table<Party, Outbox> = Table
 
 fn State.visit_tables(edit self, edit visitor: Visitor) { @outboxes.visit(edit visitor) }
 
-pub fn new(capacity: Capacity) -> SharedState<State> {
-  shared_state.new(State { line: Line(capacity) }, State.visit_tables)
+pub fn new(take line: Line) -> SharedState<State> {
+  shared_state.new(State { line }, State.visit_tables)
 }
 
 // Wakes when something is added to this party's outbox.

@@ -131,7 +131,7 @@ fn carry_out(order: Order) -> Text {
         else return "error too-many-appeals\n"
       "on-air {number}\n"
     }
-    :report => shared_state.read(Shared, state => reports.report(state.line))
+    :report => shared_state.read(Shared, state => reports.report(state.line, Clock.monotonic()))
     :curve => shared_state.read(Shared, state => reports.curve(state.line, Clock.monotonic()))
   }
 }

@@ -1,0 +1,72 @@
+// Learns how fast the volunteers work, and applies the forecast to the line as it stands.
+import ./callers { Callers }
+import ./forecast { Outlook }
+import ./roster { Roster, Status }
+
+// A volunteer who hasn't asked for another call this long after their last is taken to be away.
+const max_wrap_up = 30s
+
+// A guess at a length counts for this many measurements.
+const guess_weight = 5
+
+pub type Guess = Duration where 1s <= it <= 1h
+
+// What to assume until the night's calls show otherwise.
+pub data Policy { patience: Guess, call: Guess }
+
+type Average { total: Duration, count: Int } where count > 0
+
+fn Average.new(guess: Duration) -> Average {
+  Average { total: guess * guess_weight, count: guess_weight }
+}
+
+fn Average.add(edit self, length: Duration) {
+  @total += length
+  @count += 1
+}
+
+fn Average.mean(self) -> Duration { @total / @count }
+
+pub type Planner { pub readonly policy: Policy, talk: Average, wrap_up: Average }
+
+pub fn Planner.new(policy: Policy) -> Planner {
+  Planner { policy, talk: Average(policy.call), wrap_up: Average(0s) }
+}
+
+pub fn Planner.record_talk(edit self, length: Duration) { @talk.add(length) }
+
+// Records how long a volunteer took after a call to ask for the next, unless that was a break.
+pub fn Planner.record_wrap_up(edit self, length: Duration) {
+  if length <= max_wrap_up { @wrap_up.add(length) }
+}
+
+// How long a call takes a volunteer, from answering it to being ready for the next.
+pub fn Planner.call_length(self) -> Duration { @talk.mean() + @wrap_up.mean() }
+
+pub fn Planner.outlook(self, callers: Callers, roster: Roster, now: MonotonicTime) -> Outlook {
+  curve = callers.curve(now)
+  Outlook {
+    mean_patience: forecast.mean_patience(curve, @policy.patience),
+    curve,
+    holds: callers.holds(now),
+    free_in: roster.volunteers.filter_map(
+      (_, volunteer) => @free_in(volunteer.status, callers, now)
+    ),
+  }
+}
+
+// How long until a volunteer should be able to take a call, or none if they can't be counted on.
+fn Planner.free_in(self, status: Status, callers: Callers, now: MonotonicTime) -> Duration? {
+  match status {
+    :ready(_) => 0s
+    :talking(caller) => {
+      call = callers.talking[caller]
+      time_left(@talk.mean(), now - call.answered_at) + @wrap_up.mean()
+    }
+    :wrapping_up(since) if now - since <= max_wrap_up => time_left(@wrap_up.mean(), now - since)
+    :wrapping_up(_) | :paused => none
+  }
+}
+
+// Something that has run over isn't about to end, so it's always given a quarter of the usual time.
+fn time_left(usual: Duration, so_far: Duration) -> Duration { max(usual - so_far, usual / 4) }

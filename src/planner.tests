@@ -1,0 +1,32 @@
+const start = MonotonicTime.distant_past()
+const policy = Policy { patience: 2m, call: 60s }
+
+test "the length of a call moves from the guess toward what's measured" {
+  var planner = Planner(policy)
+  expect planner.call_length() == 60s
+  for _ in 0..5 {
+    planner.record_talk(20s)
+    planner.record_wrap_up(6s)
+    planner.record_wrap_up(10m)
+  }
+
+  expect planner.call_length() == 40s + 3s
+}
+
+test "only volunteers on duty are counted on, each from when they should be free" {
+  var callers = Callers(5), roster = Roster()
+  [paused, ready, wrapping_up, talking] = List.filled_by(
+    4,
+    _ => roster.sign_in("ann") else panic("there's room"),
+  ) else panic("there are four")
+  _ = callers.ring(start)
+  roster.set_status(paused, :paused)
+  roster.set_status(ready, :ready(start))
+  roster.set_status(wrapping_up, :wrapping_up(start))
+  roster.set_status(talking, :talking(callers.answer(talking, start)))
+
+  planner = Planner(policy)
+  expect planner.outlook(callers, roster, start + 20s).free_in == [0s, 0s, 40s]
+  expect planner.outlook(callers, roster, start + 31s).free_in == [0s, 29s]
+  expect planner.outlook(callers, roster, start + 1h).free_in == [0s, 15s]
+}

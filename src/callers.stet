@@ -2,6 +2,7 @@
 // methods here can move one.
 import ./ids { CallerId, VolunteerId }
 import ./patience { Curve, Patience }
+import ./script { Script }
 
 const max_appeals = 1000
 
@@ -10,7 +11,7 @@ pub type Capacity = Int where 1 <= it <= 10_000
 
 // A caller belongs to the appeal that was on air when they rang, whenever they leave.
 pub data Caller { id: CallerId, appeal: Size, rang_at: MonotonicTime }
-pub data Call { appeal: Size, volunteer: VolunteerId, answered_at: MonotonicTime }
+pub data Call { appeal: Size, volunteer: VolunteerId, script: Script, answered_at: MonotonicTime }
 
 // How many have rung during an appeal, and what became of those who have left.
 pub data Appeal {
@@ -63,6 +64,13 @@ pub type Callers {
   claim every caller in @waiting { Int(caller.id) <= @rung }
   claim every id, _ in @talking { Int(id) <= @rung }
 
+  // A call keeps its script and its volunteer until it ends.
+  claim every method {
+    every id, call in (old self).talking {
+      if @talking.get(id) is some(same) { same == call }
+    }
+  }
+
 pub fn Callers.new(capacity: Capacity) -> Callers { Callers { capacity } }
 
 // Returns the new appeal's number, or none if there's no room for another.
@@ -112,12 +120,17 @@ pub fn Callers.ring(edit self, now: MonotonicTime) -> CallerId? {
 }
 
 // Answers the caller at the front of the line.
-pub fn Callers.answer(edit self, volunteer: VolunteerId, now: MonotonicTime) -> CallerId {
+pub fn Callers.answer(
+  edit self,
+  volunteer: VolunteerId,
+  script: Script,
+  now: MonotonicTime,
+) -> CallerId {
   require not @waiting.is_empty()
 
   caller = @waiting.remove(0)
   @patience.record_answer(now - caller.rang_at)
-  @talking[caller.id] = Call { appeal: caller.appeal, volunteer, answered_at: now }
+  @talking[caller.id] = Call { appeal: caller.appeal, volunteer, script, answered_at: now }
   caller.id
 }
 

@@ -23,7 +23,7 @@ test "the first to ring is answered first, and then finishes instead of abandoni
   var callers = Callers(2)
   _ = callers.ring(start)
   _ = callers.ring(start)
-  expect callers.answer(VolunteerId(7), start) == CallerId(1)
+  expect callers.answer(VolunteerId(7), :long, start) == CallerId(1)
 
   callers.leave(CallerId(1), start)
   callers.leave(CallerId(1), start)

@@ -30,7 +30,7 @@ pub fn Line.start_appeal(edit self, name: Str) -> Size? { @callers.start_appeal(
 pub fn Line.ring(edit self, now: MonotonicTime, edit mail: List<Mail>) -> CallerId? {
   id = try @callers.ring(now)
   if @roster.next_ready() is some(volunteer) {
-    connect(edit @callers, edit @roster, volunteer, now, edit mail)
+    connect(edit @callers, edit @roster, @planner, volunteer, now, edit mail)
   } else {
     mail.push(Mail { to: :caller(id), notice: :holding(@callers.waiting.size) })
   }
@@ -62,11 +62,10 @@ pub fn Line.set_availability(
   }
 
   match availability {
-    :ready if not @callers.waiting.is_empty() =>
-      connect(edit @callers, edit @roster, id, now, edit mail)
     :ready => {
       @roster.set_status(id, :ready(now))
-      mail.push(Mail { to, notice: :ready })
+      if @callers.waiting.is_empty() { return mail.push(Mail { to, notice: :ready }) }
+      connect(edit @callers, edit @roster, @planner, id, now, edit mail)
     }
     :pause => {
       @roster.set_status(id, :paused)
@@ -105,7 +104,7 @@ pub fn Line.disconnect(edit self, party: Party, now: MonotonicTime, edit mail: L
 fn Line.release(edit self, id: CallerId, now: MonotonicTime, edit mail: List<Mail>) {
   mail.push(Mail { to: :caller(id), notice: :ended })
   if @callers.talking.get(id) is some(call) {
-    @planner.record_talk(now - call.answered_at)
+    @planner.record_talk(call.script, now - call.answered_at)
     @roster.set_status(call.volunteer, :wrapping_up(now))
     mail.push(Mail { to: :volunteer(call.volunteer), notice: :ended })
   }
@@ -113,16 +112,18 @@ fn Line.release(edit self, id: CallerId, now: MonotonicTime, edit mail: List<Mai
   @callers.leave(id, now)
 }
 
-// Gives the caller at the front of the line to a volunteer.
+// Gives the caller at the front of the line to a volunteer who is ready.
 fn connect(
   edit callers: Callers,
   edit roster: Roster,
+  planner: Planner,
   volunteer: VolunteerId,
   now: MonotonicTime,
   edit mail: List<Mail>,
 ) {
-  caller = callers.answer(volunteer, now)
+  script = planner.next_script(planner.outlook(callers, roster, now))
+  caller = callers.answer(volunteer, script, now)
   roster.set_status(volunteer, :talking(caller))
   mail.push(Mail { to: :caller(caller), notice: :answered(roster.volunteers[volunteer].name) })
-  mail.push(Mail { to: :volunteer(volunteer), notice: :call(caller) })
+  mail.push(Mail { to: :volunteer(volunteer), notice: :call(caller, script) })
 }

@@ -6,6 +6,7 @@ import tasks
 import server/config
 import server/listener
 import ./callers { Capacity }
+import ./forecast { Losses }
 import ./line { Line }
 import ./planner { Guess, Policy }
 import ./state { Shared }
@@ -15,8 +16,10 @@ import ./talk
 data Options is cli.Cli {
   listen: net.Address,           // where everyone connects
   max_waiting: Capacity = 1000,  // how many callers may be on hold
+  limit: Losses = 1,             // how many predicted hang-ups to put up with
   patience: Guess = 2m,          // a first guess at how long donors will hold
-  call: Guess = 2m,              // a first guess at how long a call takes
+  long_call: Guess = 2m,         // a first guess at how long the long script takes
+  short_call: Guess = 45s,       // a first guess at how long the short script takes
 }
 
 // The exit code is 2 for a bad option or setting, and 1 for any other failure.
@@ -28,7 +31,13 @@ fn main() {
     producers: config.tokens_from_env("PRODUCER_TOKENS"),
   }
 
-  policy = Policy { patience: options.patience, call: options.call }
+  policy = Policy {
+    limit: options.limit,
+    patience: options.patience,
+    long_call: options.long_call,
+    short_call: options.short_call,
+  }
+
   with Shared = state.new(Line(options.max_waiting, policy)) {
     has_listened = listener.serve(
       address.host,

@@ -92,13 +92,13 @@ test "callers are answered in order, each when a volunteer asks" {
     sign_in("ann")
     _ = send("a", "call\n")
     _ = send("b", "call\n")
-    expect send("ann", "ready\n") == "call 1\n"
+    expect send("ann", "ready\n") == "call 1 long\n"
     expect receive("a") == "answered ann\n"
 
     expect send("ann", "hangup\n") == "ended\n"
     expect last_words("a") == "ended\n"
     expect receive("b") == ""
-    expect send("ann", "ready\n") == "call 2\n"
+    expect send("ann", "ready\n") == "call 2 long\n"
   })
 }
 
@@ -133,7 +133,7 @@ test "commands that don't fit are refused" {
     sign_in("ann")
     expect send("ann", "hangup\n") == "error not-in-a-call\n"
     expect send("a", "call\nready\n") == "holding 1\nerror bad-command\n"
-    expect send("ann", "ready\nready\npause\n") == "call 1\nerror in-a-call\nerror in-a-call\n"
+    expect send("ann", "ready\nready\npause\n") == "call 1 long\nerror in-a-call\nerror in-a-call\n"
   })
 }
 
@@ -150,7 +150,7 @@ test "volunteers who ask at once don't get the same caller" {
     _ = send("a", "call\n")
     _ = send("b", "call\n")
     replies = simulate(only: [], () => tasks.map(names, name => send(name, "ready\n")))
-    expect replies.sorted() == ["call 1\n", "call 2\n", "ready\n"]
+    expect replies.sorted() == ["call 1 long\n", "call 2 long\n", "ready\n"]
   })
 }
 
@@ -371,5 +371,79 @@ test "each appeal's losses include its own callers who are predicted to hang up"
     _ = send("ann", "ready\nhangup\nready\n")
     expect appeal_row(0).contains(" predicted=0.00 losses=1.00 ")
     expect appeal_row(1).contains(" predicted=0.00 losses=0.00 ")
+  })
+}
+
+// ## Scripts
+
+// Has this many new callers join the line, on connections named caller-0 and so on.
+fn surge(count: Size) {
+  for n in 0..count { expect send("caller-{n}", "call\n").starts_with("holding ") }
+}
+
+test "a surge brings the short script, and the long one returns when it's over" {
+  with_server(() => {
+    sign_in("ann")
+    surge(6)
+    expect send("ann", "ready\n") == "call 1 short\n"
+    for n in 1..5 { close("caller-{n}") }
+    wait(1s)
+    expect send("ann", "hangup\nready\n") == "ended\ncall 6 long\n"
+  })
+}
+
+test "the script depends on the limit" {
+  (limit, script) = each(("0", "short"), ("0.6", "short"), ("0.7", "long"))
+  with_server(["--limit", limit], () => {
+    sign_in("ann")
+    surge(2)  // The second would wait for one mean patience, which loses 0.63 of a caller.
+    expect send("ann", "ready\n") == "call 1 {script}\n"
+  })
+}
+
+test "a caller with nobody behind them gets the long script, even at a limit of 0" {
+  with_server(["--limit", "0", "--patience", "1s"], () => {
+    sign_in("ann")
+    surge(1)
+    wait(1m)
+    expect send("ann", "ready\n") == "call 1 long\n"
+  })
+}
+
+test "a surge doesn't disturb a call that has begun" {
+  with_server(() => {
+    for name in ["ann", "bo"] { sign_in(name) }
+    start_call("ann", "a")
+    surge(10)
+    wait(5s)
+    expect send("bo", "ready\n") == "call 2 short\n"
+    expect receive("ann") == ""
+  })
+}
+
+test "the same queue gets the long script once donors have proved patient" {
+  with_server(["--patience", "10s", "--long-call", "30s"], () => {
+    sign_in("ann")
+    surge(4)
+    expect send("ann", "ready\n") == "call 1 short\n"
+    wait(3m)
+    _ = send("ann", "hangup\n" + "ready\nhangup\n".repeat(3))
+    for n in 0..4 { expect last_words("caller-{n}") is not none }
+
+    surge(4)
+    expect send("ann", "ready\n") == "call 5 long\n"
+  })
+}
+
+test "a producer sees what the next script is chosen by" {
+  with_server(["--limit", "0.25"], () => {
+    sign_in("ann")
+    sign_in_producer()
+    start_call("ann", "a")
+    surge(2)
+
+    // They'd wait 119 s past the curve's end, and then 163 s or 135 s, at a mean patience of 120 s.
+    expect send("pat", "status\n")
+      == "line waiting=2 talking=1 on-duty=1 script=short limit=0.25 long-losses=1.37 long-seconds=120 short-losses=1.30 short-seconds=45\nend\n"
   })
 }

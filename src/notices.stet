@@ -1,5 +1,6 @@
 // What the server tells callers and volunteers.
 import ./ids { CallerId, Party }
+import ./script { Script }
 
 pub type Problem = bad_command | too_long | in_a_call | not_in_a_call | not_delivered
 
@@ -10,7 +11,7 @@ pub type Speech = Text where not it.is_empty() and not it.chars.any(c => c.is_un
 pub type Notice =
   | holding(place: Int)
   | answered(volunteer_name: Text)
-  | call(CallerId)
+  | call(CallerId, Script)
   | heard(Speech)
   | ended
   | ready
@@ -24,7 +25,7 @@ pub fn Notice.line(self) -> Text {
   match self {
     :holding(place) => "holding {place}"
     :answered(name) => "answered {name}"
-    :call(id) => "call {Int(id)}"
+    :call(id, script) => "call {Int(id)} {script.name}"
     :heard(speech) => "heard {speech}"
     :ended => "ended"
     :ready => "ready"

@@ -1,7 +1,8 @@
-// Learns how fast the volunteers work, and applies the forecast to the line as it stands.
+// Learns how fast the volunteers work, and decides from the forecast what to ask of them.
 import ./callers { Callers }
-import ./forecast { Outlook }
+import ./forecast { Losses, Outlook }
 import ./roster { Roster, Status }
+import ./script { Script }
 
 // A volunteer who hasn't asked for another call this long after their last is taken to be away.
 const max_wrap_up = 30s
@@ -11,8 +12,8 @@ const guess_weight = 5
 
 pub type Guess = Duration where 1s <= it <= 1h
 
-// What to assume until the night's calls show otherwise.
-pub data Policy { patience: Guess, call: Guess }
+// The limit on predicted losses, and what to assume until the night's calls show otherwise.
+pub data Policy { limit: Losses, patience: Guess, long_call: Guess, short_call: Guess }
 
 type Average { total: Duration, count: Int } where count > 0
 
@@ -27,13 +28,30 @@ fn Average.add(edit self, length: Duration) {
 
 fn Average.mean(self) -> Duration { @total / @count }
 
-pub type Planner { pub readonly policy: Policy, talk: Average, wrap_up: Average }
+pub type Planner { pub readonly policy: Policy, long: Average, short: Average, wrap_up: Average }
 
 pub fn Planner.new(policy: Policy) -> Planner {
-  Planner { policy, talk: Average(policy.call), wrap_up: Average(0s) }
+  Planner {
+    policy,
+    long: Average(policy.long_call),
+    short: Average(policy.short_call),
+    wrap_up: Average(0s),
+  }
 }
 
-pub fn Planner.record_talk(edit self, length: Duration) { @talk.add(length) }
+pub fn Planner.record_talk(edit self, script: Script, length: Duration) {
+  match script {
+    :long => @long.add(length)
+    :short => @short.add(length)
+  }
+}
+
+fn Planner.talk_length(self, script: Script) -> Duration {
+  match script {
+    :long => @long.mean()
+    :short => @short.mean()
+  }
+}
 
 // Records how long a volunteer took after a call to ask for the next, unless that was a break.
 pub fn Planner.record_wrap_up(edit self, length: Duration) {
@@ -41,7 +59,18 @@ pub fn Planner.record_wrap_up(edit self, length: Duration) {
 }
 
 // How long a call takes a volunteer, from answering it to being ready for the next.
-pub fn Planner.call_length(self) -> Duration { @talk.mean() + @wrap_up.mean() }
+pub fn Planner.call_length(self, script: Script) -> Duration {
+  @talk_length(script) + @wrap_up.mean()
+}
+
+// How many of those on hold would hang up, if every call from now on got this script.
+pub fn Planner.losses(self, outlook: Outlook, script: Script) -> Losses {
+  forecast.total(outlook.risks(@call_length(script)))
+}
+
+pub fn Planner.next_script(self, outlook: Outlook) -> Script {
+  script.choose(@losses(outlook, :long), @policy.limit)
+}
 
 pub fn Planner.outlook(self, callers: Callers, roster: Roster, now: MonotonicTime) -> Outlook {
   curve = callers.curve(now)
@@ -61,7 +90,7 @@ fn Planner.free_in(self, status: Status, callers: Callers, now: MonotonicTime) -
     :ready(_) => 0s
     :talking(caller) => {
       call = callers.talking[caller]
-      time_left(@talk.mean(), now - call.answered_at) + @wrap_up.mean()
+      time_left(@talk_length(call.script), now - call.answered_at) + @wrap_up.mean()
     }
     :wrapping_up(since) if now - since <= max_wrap_up => time_left(@wrap_up.mean(), now - since)
     :wrapping_up(_) | :paused => none

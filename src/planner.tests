@@ -1,16 +1,17 @@
 const start = MonotonicTime.distant_past()
-const policy = Policy { patience: 2m, call: 60s }
+const policy = Policy { limit: 1, patience: 2m, long_call: 60s, short_call: 20s }
 
 test "the length of a call moves from the guess toward what's measured" {
   var planner = Planner(policy)
-  expect planner.call_length() == 60s
+  expect planner.call_length(:long) == 60s
   for _ in 0..5 {
-    planner.record_talk(20s)
+    planner.record_talk(:long, 20s)
     planner.record_wrap_up(6s)
     planner.record_wrap_up(10m)
   }
 
-  expect planner.call_length() == 40s + 3s
+  expect planner.call_length(:long) == 40s + 3s
+  expect planner.call_length(:short) == 20s + 3s
 }
 
 test "only volunteers on duty are counted on, each from when they should be free" {
@@ -23,7 +24,7 @@ test "only volunteers on duty are counted on, each from when they should be free
   roster.set_status(paused, :paused)
   roster.set_status(ready, :ready(start))
   roster.set_status(wrapping_up, :wrapping_up(start))
-  roster.set_status(talking, :talking(callers.answer(talking, start)))
+  roster.set_status(talking, :talking(callers.answer(talking, :long, start)))
 
   planner = Planner(policy)
   expect planner.outlook(callers, roster, start + 20s).free_in == [0s, 0s, 40s]

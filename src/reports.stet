@@ -2,12 +2,31 @@
 import ./forecast { Losses }
 import ./line { Line }
 import ./patience
+import ./script { Script }
+
+// One row about the line as a whole, with the figures that the next script is chosen by.
+pub fn status(line: Line, now: MonotonicTime) -> Text {
+  outlook = line.outlook(now)
+  planner = line.planner
+  var row = "line waiting={line.callers.waiting.size} talking={line.callers.talking.size}"
+  row.add(" on-duty={outlook.free_in.size} script={planner.next_script(outlook).name}")
+  row.add(" limit={planner.policy.limit}")
+  for script in Script.all {
+    row.add(" {script.name}-losses={planner.losses(outlook, script)}")
+    row.add(" {script.name}-seconds={planner.call_length(script).seconds()}")
+  }
+
+  row + "\nend\n"
+}
 
 // One row for each appeal, oldest first. An appeal's estimated losses are the callers it has lost
-// already, and those of its callers on hold who are predicted to hang up.
+// already, and those of its callers on hold who are predicted to hang up, under the script
+// that the next call would get.
 pub fn report(line: Line, now: MonotonicTime) -> Text {
+  outlook = line.outlook(now)
+  call_length = line.planner.call_length(line.planner.next_script(outlook))
   var risks_by_appeal = List.filled(line.callers.appeals.size, List<F64>())
-  for place, risk in line.outlook(now).risks(line.planner.call_length()) {
+  for place, risk in outlook.risks(call_length) {
     risks_by_appeal[line.callers.waiting[place].appeal].push(risk)
   }
 

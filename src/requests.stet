@@ -9,7 +9,7 @@ pub type Greeting = call | volunteer(token: Text) | producer(token: Text)
 pub type Command = say(Speech) | hang_up | set(Availability)
 
 // What a producer may send.
-pub type Order = appeal(name: Speech) | report | curve
+pub type Order = appeal(name: Speech) | status | report | curve
 
 pub fn parse_greeting(line: [u8]) -> Greeting? {
   match (try line.utf8()).words().list() {
@@ -32,6 +32,7 @@ pub fn parse_command(line: [u8]) -> Command? {
 pub fn parse_order(line: [u8]) -> Order? {
   match (try line.utf8()).trim().cut(' ') {
     ("appeal", some(name)) => :appeal(try Speech.of(name))
+    ("status", none) => :status
     ("report", none) => :report
     ("curve", none) => :curve
     else => none

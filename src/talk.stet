@@ -131,6 +131,7 @@ fn carry_out(order: Order) -> Text {
         else return "error too-many-appeals\n"
       "on-air {number}\n"
     }
+    :status => shared_state.read(Shared, state => reports.status(state.line, Clock.monotonic()))
     :report => shared_state.read(Shared, state => reports.report(state.line, Clock.monotonic()))
     :curve => shared_state.read(Shared, state => reports.curve(state.line, Clock.monotonic()))
   }

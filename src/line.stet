@@ -7,8 +7,11 @@ import ./notices { Mail }
 import ./planner { Planner, Policy }
 import ./roster { Roster }
 
+const summons_timeout = 30s
+const stand_down_after = 60s
+
 // What a volunteer can ask to do between calls.
-pub type Availability = ready | pause
+pub type Availability = ready | pause | reserve
 
 pub type Line {
   pub readonly callers: Callers,
@@ -68,9 +71,39 @@ pub fn Line.set_availability(
       connect(edit @callers, edit @roster, @planner, id, now, edit mail)
     }
     :pause => {
+      @roster.set_reserve(id, false)
       @roster.set_status(id, :paused)
       mail.push(Mail { to, notice: :paused })
     }
+    :reserve => {
+      @roster.set_reserve(id, true)
+      @roster.set_status(id, :standing_by(now))
+      mail.push(Mail { to, notice: :standing_by })
+    }
+  }
+}
+
+// Gives up on reserves who haven't come, stands down those who are idle, and summons those who are
+// needed. Call it regularly, since time alone changes the forecast.
+pub fn Line.review_reserves(edit self, now: MonotonicTime, edit mail: List<Mail>) {
+  for id in @roster.volunteers.keys() {
+    volunteer = @roster.volunteers[id]
+    if volunteer.status is :summoned(since) and now - since >= summons_timeout {
+      @roster.set_status(id, :paused)
+      mail.push(Mail { to: :volunteer(id), notice: :paused })
+    } else if volunteer.is_reserve
+        and volunteer.status is :ready(since)
+        and now - since >= stand_down_after {
+      @roster.set_status(id, :standing_by(now))
+      mail.push(Mail { to: :volunteer(id), notice: :standing_by })
+    }
+  }
+
+  reserves = @roster.standing_by()
+  needed = @planner.reserves_needed(@outlook(now), reserves.size, @roster.summoned_count())
+  for id in reserves[..needed] {
+    @roster.set_status(id, :summoned(now))
+    mail.push(Mail { to: :volunteer(id), notice: :summoned })
   }
 }
 

@@ -2,6 +2,7 @@
 
 import cli
 import net
+import shared_state
 import tasks
 import server/config
 import server/listener
@@ -46,7 +47,18 @@ fn main() {
       port => Console.line("listening on {address.line_with_port(port)}"),
       connection => talk.handle_connection(edit connection, staff),
       talk.send_goodbye,
+      background: keep_reviewing_reserves,
     )
     if not has_listened { tasks.quit(1) }
+  }
+}
+
+fn keep_reviewing_reserves() {
+  while tasks.sleep(1s) is :woke {
+    tasks.isolated(() => {
+      shared_state.change(Shared, (state, tx) => state.review_reserves(edit tx, Clock.monotonic()))
+    }) catch why {
+      Log.line("couldn't review the reserves: {why}")
+    }
   }
 }

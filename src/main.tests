@@ -444,6 +444,76 @@ test "a producer sees what the next script is chosen by" {
 
     // They'd wait 119 s past the curve's end, and then 163 s or 135 s, at a mean patience of 120 s.
     expect send("pat", "status\n")
-      == "line waiting=2 talking=1 on-duty=1 script=short limit=0.25 long-losses=1.37 long-seconds=120 short-losses=1.30 short-seconds=45\nend\n"
+      == "line waiting=2 talking=1 on-duty=1 summoned=0 standing-by=0 script=short limit=0.25 long-losses=1.37 long-seconds=120 short-losses=1.30 short-seconds=45\nend\n"
+  })
+}
+
+// ## Reserves
+
+fn stand_by(name: Str) {
+  sign_in(name)
+  expect send(name, "reserve\n") == "standing-by\n"
+}
+
+test "no reserve is summoned while the short script is enough" {
+  with_server(["--limit", "1.5", "--short-call", "10s"], () => {
+    sign_in("ann")
+    stand_by("bo")
+    surge(5)
+    expect send("ann", "ready\n") == "call 1 short\n"
+    wait(5s)
+    expect receive("bo") == ""
+  })
+}
+
+test "a surge summons as many reserves as it needs, and they're stood down afterward" {
+  with_server(["--long-call", "5m"], () => {
+    sign_in("ann")
+    for name in ["bo", "cy"] { stand_by(name) }
+    start_call("ann", "a")
+    surge(2)
+    wait(5s)
+    expect receive("bo") == "summoned\n"
+    expect receive("cy") == ""
+
+    expect send("bo", "ready\n").starts_with("call 2 ")
+    expect send("bo", "hangup\nready\nhangup\nready\n") == "ended\ncall 3 long\nended\nready\n"
+    wait(58s)
+    expect receive("bo") == ""
+    wait(3s)
+    expect receive("bo") == "standing-by\n"
+    expect receive("cy") == ""
+  })
+}
+
+test "a lone caller isn't left with nobody on duty, whatever the limit" {
+  with_server(["--limit", "100"], () => {
+    for name in ["bo", "cy"] { stand_by(name) }
+    surge(1)
+    wait(2s)
+    expect [receive("bo"), receive("cy")] == ["summoned\n", ""]
+  })
+}
+
+test "when a reserve doesn't come, the next is summoned" {
+  with_server(() => {
+    for name in ["bo", "cy"] { stand_by(name) }
+    surge(1)
+    wait(29s)
+    expect [receive("bo"), receive("cy")] == ["summoned\n", ""]
+    wait(3s)
+    expect [receive("bo"), receive("cy")] == ["paused\n", "summoned\n"]
+  })
+}
+
+test "a reserve only gets a call when no other volunteer is ready, and isn't stood down in one" {
+  with_server(() => {
+    stand_by("bo")
+    sign_in("ann")
+    for name in ["bo", "ann"] { _ = send(name, "ready\n") }
+    expect send("a", "call\n") == "answered ann\n"
+    expect send("b", "call\n") == "answered bo\n"
+    wait(2m)
+    expect receive("bo") == "call 2 long\n"
   })
 }

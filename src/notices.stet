@@ -16,6 +16,8 @@ pub type Notice =
   | ended
   | ready
   | paused
+  | standing_by
+  | summoned
   | refused(Problem)
 
 pub data Mail { to: Party, notice: Notice }
@@ -30,6 +32,8 @@ pub fn Notice.line(self) -> Text {
     :ended => "ended"
     :ready => "ready"
     :paused => "paused"
+    :standing_by => "standing-by"
+    :summoned => "summoned"
     :refused(problem) => "error {problem.name.replace("_", "-")}"
   }
 }

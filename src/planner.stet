@@ -7,6 +7,9 @@ import ./script { Script }
 // A volunteer who hasn't asked for another call this long after their last is taken to be away.
 const max_wrap_up = 30s
 
+// How long a reserve is expected to take to answer a summons.
+const reserve_delay = 15s
+
 // A guess at a length counts for this many measurements.
 const guess_weight = 5
 
@@ -72,6 +75,26 @@ pub fn Planner.next_script(self, outlook: Outlook) -> Script {
   script.choose(@losses(outlook, :long), @policy.limit)
 }
 
+// How many more reserves to summon: the fewest with whom the short script keeps to the limit, or
+// else all who could be of use. The outlook already counts on the `summoned` who are on their way.
+pub fn Planner.reserves_needed(self, outlook: Outlook, available: Size, summoned: Size) -> Size {
+  claim result <= available
+  claim result == 0 or summoned + result <= outlook.holds.size
+
+  useful = min(available, outlook.holds.size - summoned)
+  if useful <= 0 or @is_enough(outlook, 0) { return 0 }
+  1 + List
+    .filled_by(useful - 1, n => n + 1)
+    .partition_point(extra => not @is_enough(outlook, extra))
+}
+
+// Whatever the limit, callers aren't left to hold with nobody on duty.
+fn Planner.is_enough(self, outlook: Outlook, extra_reserves: Int) -> Bool {
+  var helped = copy outlook
+  helped.free_in.grow_by(extra_reserves, reserve_delay)
+  not helped.free_in.is_empty() and @losses(helped, :short) <= @policy.limit
+}
+
 pub fn Planner.outlook(self, callers: Callers, roster: Roster, now: MonotonicTime) -> Outlook {
   curve = callers.curve(now)
   Outlook {
@@ -93,7 +116,8 @@ fn Planner.free_in(self, status: Status, callers: Callers, now: MonotonicTime) -
       time_left(@talk_length(call.script), now - call.answered_at) + @wrap_up.mean()
     }
     :wrapping_up(since) if now - since <= max_wrap_up => time_left(@wrap_up.mean(), now - since)
-    :wrapping_up(_) | :paused => none
+    :summoned(since) => time_left(reserve_delay, now - since)
+    :wrapping_up(_) | :paused | :standing_by(_) => none
   }
 }
 

@@ -31,3 +31,19 @@ test "only volunteers on duty are counted on, each from when they should be free
   expect planner.outlook(callers, roster, start + 31s).free_in == [0s, 29s]
   expect planner.outlook(callers, roster, start + 1h).free_in == [0s, 15s]
 }
+
+test "the fewest reserves are summoned who keep to the limit" {
+  var callers = Callers(50)
+  for _ in 0..each(0, 1, 2, 7, 50) { _ = callers.ring(start) }
+  planner = Planner(Policy { ..policy, limit: Losses.units(each(0, 100, 400)) })
+  outlook = Outlook {
+    ..planner.outlook(callers, Roster(), start),
+    free_in: List.filled(each(0, 2), 30s),
+  }
+
+  available = each(0, 3, 100)
+  useful = min(available, callers.waiting.size)
+  var fewest = 0
+  while fewest < useful and not planner.is_enough(outlook, fewest) { fewest += 1 }
+  expect planner.reserves_needed(outlook, available, 0) == fewest
+}

@@ -9,8 +9,9 @@ pub fn status(line: Line, now: MonotonicTime) -> Text {
   outlook = line.outlook(now)
   planner = line.planner
   var row = "line waiting={line.callers.waiting.size} talking={line.callers.talking.size}"
-  row.add(" on-duty={outlook.free_in.size} script={planner.next_script(outlook).name}")
-  row.add(" limit={planner.policy.limit}")
+  row.add(" on-duty={outlook.free_in.size} summoned={line.roster.summoned_count()}")
+  row.add(" standing-by={line.roster.standing_by().size}")
+  row.add(" script={planner.next_script(outlook).name} limit={planner.policy.limit}")
   for script in Script.all {
     row.add(" {script.name}-losses={planner.losses(outlook, script)}")
     row.add(" {script.name}-seconds={planner.call_length(script).seconds()}")

@@ -8,8 +8,10 @@ pub type Status =
   | ready(since: MonotonicTime)
   | talking(CallerId)
   | wrapping_up(since: MonotonicTime)
+  | standing_by(since: MonotonicTime)
+  | summoned(since: MonotonicTime)
 
-pub data Volunteer { name: Text, status: Status = :paused }
+pub data Volunteer { name: Text, status: Status = :paused, is_reserve: Bool = false }
 
 pub type Roster { pub readonly volunteers: Map<VolunteerId, Volunteer> = Map(), sign_ins: Int = 0 }
   // The next volunteer's number is new.
@@ -32,19 +34,38 @@ pub fn Roster.set_status(edit self, id: VolunteerId, status: Status) {
   @volunteers[id].status = status
 }
 
+pub fn Roster.set_reserve(edit self, id: VolunteerId, is_reserve: Bool) {
+  @volunteers[id].is_reserve = is_reserve
+}
+
 // The caller whom this volunteer is talking to.
 pub fn Roster.caller_of(self, id: VolunteerId) -> CallerId? {
   if (try @volunteers.get(id)).status is :talking(caller) { caller } else { none }
 }
 
-// The next call goes to whoever has been ready for longest.
+// The next call goes to whoever has been ready for longest. Reserves come after the others, so that
+// they fall idle and can be stood down.
 pub fn Roster.next_ready(self) -> VolunteerId? {
-  var best: (MonotonicTime, VolunteerId)? = none
+  var best: (Bool, MonotonicTime, VolunteerId)? = none
   for id, volunteer in @volunteers {
     :ready(since) = volunteer.status else continue
-    if best is some(other) and other < (since, id) { continue }
-    best = (since, id)
+    rank = (volunteer.is_reserve, since, id)
+    if best is some(other) and other < rank { continue }
+    best = rank
   }
 
-  best?.1
+  best?.2
+}
+
+// The reserves who can be summoned, starting with whoever has stood by for longest.
+pub fn Roster.standing_by(self) -> List<VolunteerId> {
+  reserves = @volunteers.filter_map((id, volunteer) => {
+    if volunteer.status is :standing_by(since) { (since, id) } else { none }
+  })
+
+  reserves.sorted().map(((_, id)) => id)
+}
+
+pub fn Roster.summoned_count(self) -> Size {
+  @volunteers.count((_, volunteer) => volunteer.status is :summoned(_))
 }

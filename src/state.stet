@@ -62,6 +62,12 @@ pub fn State.obey(edit self, edit tx: Tx, party: Party, command: Command, now: M
   @deliver(edit tx, mail)
 }
 
+pub fn State.review_reserves(edit self, edit tx: Tx, now: MonotonicTime) {
+  var mail = List<Mail>()
+  @line.review_reserves(now, edit mail)
+  @deliver(edit tx, mail)
+}
+
 // If the listener has fallen behind, it's the speaker who is refused. Dropping the listener would
 // let any caller cut a volunteer off by flooding them.
 fn State.relay(self, speaker: Party, speech: Speech) -> Mail {

@@ -18,6 +18,22 @@ pub type Line {
   pub readonly roster: Roster,
   pub readonly planner: Planner,
 }
+  // Nobody holds while a volunteer is ready.
+  claim @callers.waiting.is_empty()
+    or every _, volunteer in @roster.volunteers { volunteer.status is not :ready(_) }
+
+  // A caller and a volunteer always agree that they're talking to each other.
+  claim every id, call in @callers.talking { @roster.caller_of(call.volunteer) == id }
+  claim every id, volunteer in @roster.volunteers {
+    if volunteer.status is :talking(caller) { @callers.talking.get(caller)?.volunteer == id }
+  }
+
+  // A call keeps its script and its volunteer until it ends.
+  claim every method {
+    every id, call in (old self).callers.talking {
+      if @callers.talking.get(id) is some(same) { same == call }
+    }
+  }
 
 pub fn Line.new(capacity: Capacity, policy: Policy) -> Line {
   Line { callers: Callers(capacity), roster: Roster(), planner: Planner(policy) }
@@ -115,6 +131,11 @@ pub fn Line.partner_of(self, party: Party) -> Party? {
   }
 }
 
+// Partners are mutual, so no third person can speak into a call or hear it.
+pub proof fn partners_are_mutual(line: Line, speaker: Party) {
+  claim if line.partner_of(speaker) is some(listener) { line.partner_of(listener) == speaker }
+}
+
 pub fn Line.hang_up(edit self, party: Party, now: MonotonicTime, edit mail: List<Mail>) {
   match party {
     :caller(id) => @release(id, now, edit mail)
@@ -154,6 +175,17 @@ fn connect(
   now: MonotonicTime,
   edit mail: List<Mail>,
 ) {
+  require not callers.waiting.is_empty()
+
+  spec first = old callers.waiting[0].id
+  spec predicted = planner.losses(planner.outlook(old callers, old roster, now), :long)
+
+  // The script is short exactly when the losses predicted for the line as it stood are over the
+  // limit, and it's the one that the volunteer is told.
+  claim (callers.talking[first].script is :short) == (predicted > planner.policy.limit)
+  claim mail.last()
+    == Mail { to: :volunteer(volunteer), notice: :call(first, callers.talking[first].script) }
+
   script = planner.next_script(planner.outlook(callers, roster, now))
   caller = callers.answer(volunteer, script, now)
   roster.set_status(volunteer, :talking(caller))

@@ -6,12 +6,15 @@ import shared_state
 import tasks
 import server/config
 import server/listener
-import ./callers { Capacity }
+import ./callers { Callers, Capacity }
 import ./forecast { Losses }
 import ./line { Line }
 import ./planner { Guess, Policy }
 import ./state { Shared }
 import ./talk
+
+// Every call is started by `connect`, so its claims about the script cover them all.
+claim never uses Callers.answer except [line.connect]
 
 // A waiting line for a telethon's donors.
 data Options is cli.Cli {

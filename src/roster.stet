@@ -46,6 +46,11 @@ pub fn Roster.caller_of(self, id: VolunteerId) -> CallerId? {
 // The next call goes to whoever has been ready for longest. Reserves come after the others, so that
 // they fall idle and can be stood down.
 pub fn Roster.next_ready(self) -> VolunteerId? {
+  claim if result is some(id) { @volunteers.has(id) and @volunteers[id].status is :ready(_) }
+  claim if result is none {
+    every _, volunteer in @volunteers { volunteer.status is not :ready(_) }
+  }
+
   var best: (Bool, MonotonicTime, VolunteerId)? = none
   for id, volunteer in @volunteers {
     :ready(since) = volunteer.status else continue

@@ -71,6 +71,10 @@ pub fn State.review_reserves(edit self, edit tx: Tx, now: MonotonicTime) {
 // If the listener has fallen behind, it's the speaker who is refused. Dropping the listener would
 // let any caller cut a volunteer off by flooding them.
 fn State.relay(self, speaker: Party, speech: Speech) -> Mail {
+  claim if result.notice is :heard(words) {
+    words == speech and @line.partner_of(speaker) == result.to
+  }
+
   partner = @line.partner_of(speaker)
     else return Mail { to: speaker, notice: :refused(:not_in_a_call) }
   if @outboxes.at(partner).text.size >= max_unread_size {

@@ -106,6 +106,15 @@ pub fn Callers.curve(self, now: MonotonicTime) -> Curve { @patience.curve(@holds
 pub fn Callers.ring(edit self, now: MonotonicTime) -> CallerId? {
   claim (result is none) == (old @waiting.size >= @capacity)
 
+  spec on_air = old @appeals.size - 1
+  claim @rung == old @rung + 1 and @appeals[on_air].calls == (old @appeals)[on_air].calls + 1
+  claim if result is some(id) {
+    @waiting == old @waiting + [Caller { id, appeal: on_air, rang_at: now }]
+  } else {
+    @waiting == old @waiting
+      and @appeals[on_air].turned_away == (old @appeals)[on_air].turned_away + 1
+  }
+
   appeal = @appeals.size - 1
   @rung += 1
   @appeals[appeal].calls += 1
@@ -127,6 +136,8 @@ pub fn Callers.answer(
   now: MonotonicTime,
 ) -> CallerId {
   require not @waiting.is_empty()
+  claim result == (old @waiting)[0].id and @waiting == (old @waiting)[1..]
+  claim @talking.has(result) and @appeals == old @appeals
 
   caller = @waiting.remove(0)
   @patience.record_answer(now - caller.rang_at)
@@ -137,6 +148,18 @@ pub fn Callers.answer(
 // A caller who leaves while on hold has abandoned, and one who was answered has finished. It does
 // nothing for a caller who has already left.
 pub fn Callers.leave(edit self, id: CallerId, now: MonotonicTime) {
+  claim not @talking.has(id) and every caller in @waiting { caller.id != id }
+
+  spec was_talking = (old @talking).has(id)
+  spec was_waiting = any caller in old @waiting { caller.id == id }
+  claim @appeals.sum(appeal => appeal.finished)
+    == (old @appeals).sum(appeal => appeal.finished) + if was_talking { 1 } else { 0 }
+  claim @appeals.sum(appeal => appeal.abandoned)
+    == (old @appeals).sum(appeal => appeal.abandoned) + if was_waiting { 1 } else { 0 }
+
+  // The end of a call changes nothing that's known about patience.
+  claim if was_talking { @patience.seconds == old @patience.seconds }
+
   if @talking.swap_remove(id) is some(call) {
     @appeals[call.appeal].finished += 1
   } else if @waiting.find_where(caller => caller.id == id) is some(place) {

@@ -55,8 +55,16 @@ pub data Curve { steps: List<Step> }
 // `still_holding` is how long each caller now in line has held. If they were left out, the first
 // few hang-ups of a surge would seem to speak for everyone.
 pub fn Patience.curve(self, still_holding: [Duration]) -> Curve {
+  // The curve never rises, and only falls in a second in which a hang-up was recorded.
+  claim every at, step in result.steps {
+    step.holding <= share_before(result.steps, at)
+      and (step.holding == share_before(result.steps, at) or hang_ups_at(@seconds, at) > 0)
+  }
+
   var seconds = copy @seconds
   for held in still_holding {
+    invariant every at in 0..seconds.size { seconds[at].hung_up == hang_ups_at(@seconds, at) }
+
     at = make_room(edit seconds, held)
     seconds[at].censored += 1
   }
@@ -66,10 +74,38 @@ pub fn Patience.curve(self, still_holding: [Duration]) -> Curve {
   Curve { steps }
 }
 
+spec fn hang_ups_at(seconds: [Second], at: Int) -> Int { seconds.get(at)?.hung_up else 0 }
+
+spec fn share_before(steps: [Step], at: Int) -> Int { steps.get(at - 1)?.holding else everyone }
+
+// In each second, the share still holding shrinks by the part of those at risk who hung up.
+spec fn is_estimate(seconds: [Second], steps: [Step], at: Int) -> Bool {
+  if not (0 <= at < steps.size and at < seconds.size) { return false }
+  step = steps[at]
+  before = share_before(steps, at)
+  step.at_risk == seconds[at..].sum(second => second.hung_up + second.censored)
+    and step.hung_up == seconds[at].hung_up
+    and step.holding <= before
+    and if step.hung_up == 0 {
+      step.holding == before
+    } else {
+      (step.holding - 1) * step.at_risk
+        < before * (step.at_risk - step.hung_up)
+        <= step.holding * step.at_risk
+    }
+}
+
 fn kaplan_meier(seconds: [Second]) -> List<Step> {
+  claim result.size == seconds.size
+  claim every at in 0..seconds.size { is_estimate(seconds, result, at) }
+
   var steps = List<Step>(), holding: Share = everyone
   var at_risk = seconds.sum(second => second.hung_up + second.censored)
-  for second in seconds {
+  for done, second in seconds {
+    invariant steps.size == done and holding == share_before(steps, done)
+    invariant at_risk == seconds[done..].sum(each => each.hung_up + each.censored)
+    invariant every at in 0..done { is_estimate(seconds, steps, at) }
+
     // Rounding up keeps the share above zero for as long as anyone is known to hold.
     if second.hung_up > 0 {
       holding = (holding * (at_risk - second.hung_up)).ceil_div(at_risk)

@@ -1,4 +1,5 @@
 // Runs generated evenings on both the real state and a plain model of README.md's protocol.
+import random
 import ./planner { Policy }
 import ./reports
 
@@ -187,7 +188,7 @@ fn Model.compare(edit self, edit state: State) {
   expect hang_ups == @callers().count(person => person.fate is :abandoned)
 }
 
-test "the state agrees with a plain model" (opening: Recent, actions: List<Action>) {
+fn check_against_model(actions: [Action]) {
   var state = State {
     line: Line(capacity, Policy { limit: 0.5, patience: 1m, long_call: 1m, short_call: 20s }),
   }
@@ -198,10 +199,34 @@ test "the state agrees with a plain model" (opening: Recent, actions: List<Actio
     model.people.push(Person { party: state.sign_in(edit tx, desk.name) })
   }
 
-  for _ in 0..opening { model.act(edit state, :ring) }
-
   for action in actions {
     model.act(edit state, action)
     model.compare(edit state)
   }
+}
+
+test "the state agrees with a plain model" (actions: List<Action>) { check_against_model(actions) }
+
+// Volunteers never drop here, since the evening would soon have none left.
+fn random_action(edit rng: random.Rng) -> Action {
+  desk = Desk.all[rng.below(3)]
+  caller = Who.caller(rng.below(4))
+  who = if rng.below(3) == 0 { caller } else { :volunteer(desk) }
+  match rng.below(20) {
+    0..=3 => :ring
+    4..=8 => :ready(desk)
+    9 => :pause(desk)
+    10 => :reserve(desk)
+    11..=12 => :say(who)
+    13..=16 => :hang_up(who)
+    17 => :drop(caller)
+    18 => :wait(u8(rng.below(70)))
+    else => :appeal
+  }
+}
+
+// Generated lists are too short to have several volunteers ready at once very often.
+test "the state agrees with the model over long evenings" {
+  var rng = random.new(u64(each(0..20)))
+  check_against_model(List.filled_by(200, _ => random_action(edit rng)))
 }

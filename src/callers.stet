@@ -14,13 +14,7 @@ pub data Caller { id: CallerId, appeal: Size, rang_at: MonotonicTime }
 pub data Call { appeal: Size, volunteer: VolunteerId, script: Script, answered_at: MonotonicTime }
 
 // How many have rung during an appeal, and what became of those who have left.
-pub data Appeal {
-  name: Text,
-  calls: Size = 0,
-  finished: Size = 0,
-  abandoned: Size = 0,
-  turned_away: Size = 0,
-}
+pub data Appeal { calls: Size = 0, finished: Size = 0, abandoned: Size = 0, turned_away: Size = 0 }
 
 pub data Counts { waiting: Int, talking: Int, finished: Int, abandoned: Int, turned_away: Int }
 
@@ -28,7 +22,9 @@ pub type Callers {
   pub readonly capacity: Capacity,
   pub readonly waiting: List<Caller> = [],
   pub readonly talking: Map<CallerId, Call> = Map(),
-  pub readonly appeals: List<Appeal> = [Appeal { name: "Before the first appeal" }],
+  pub readonly appeals: List<Appeal> = [Appeal {}],
+  // These are apart from the counts so that each draft of the line can share them.
+  pub readonly appeal_names: Frozen<List<Text>> = Frozen.of(["Before the first appeal"]),
   pub readonly rung: Int = 0,
   pub readonly patience: Patience = Patience(),
 }
@@ -42,7 +38,7 @@ pub type Callers {
         + appeal.abandoned
         + appeal.turned_away
   }
-  claim @appeals.size > 0
+  claim @appeals.size == @appeal_names.value.size > 0
   claim every caller in @waiting { caller.appeal < @appeals.size }
   claim every _, call in @talking { call.appeal < @appeals.size }
 
@@ -76,7 +72,8 @@ pub fn Callers.new(capacity: Capacity) -> Callers { Callers { capacity } }
 // Returns the new appeal's number, or none if there's no room for another.
 pub fn Callers.start_appeal(edit self, name: Str) -> Size? {
   if @appeals.size > max_appeals { return none }
-  @appeals.push(Appeal { name })
+  @appeals.push(Appeal {})
+  @appeal_names.edit_value(names => names.push(name))
   @appeals.size - 1
 }
 

@@ -39,7 +39,7 @@ pub fn report(line: Line, now: MonotonicTime) -> Text {
     rows.add("appeal {number} calls={appeal.calls} waiting={counts.waiting}")
     rows.add(" talking={counts.talking} finished={counts.finished} abandoned={counts.abandoned}")
     rows.add(" turned-away={counts.turned_away} predicted={predicted} losses={losses}")
-    rows.add(" name={appeal.name}\n")
+    rows.add(" name={line.callers.appeal_names.value[number]}\n")
   }
 
   rows + "end\n"

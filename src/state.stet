@@ -16,12 +16,13 @@ pub shared port Shared = SharedState<State>
 // What a client has yet to be sent. If `is_last` is set, its connection ends after that.
 pub data Outbox { text: Text = "", is_last: Bool = false }
 
-pub type State { pub readonly line: Line, outboxes: Table<Party, Outbox> = Table() }
+// Most changes only move mail. The line is frozen so that their drafts don't have to copy it.
+pub type State { pub readonly line: Frozen<Line>, outboxes: Table<Party, Outbox> = Table() }
 
 fn State.visit_tables(edit self, edit visitor: Visitor) { @outboxes.visit(edit visitor) }
 
 pub fn new(take line: Line) -> SharedState<State> {
-  shared_state.new(State { line }, State.visit_tables)
+  shared_state.new(State { line: Frozen.of(line) }, State.visit_tables)
 }
 
 // Wakes when something is added to this party's outbox.
@@ -32,11 +33,13 @@ pub fn doorbell(party: Party) -> tasks.Notify {
   }
 }
 
-pub fn State.start_appeal(edit self, name: Str) -> Size? { @line.start_appeal(name) }
+pub fn State.start_appeal(edit self, name: Str) -> Size? {
+  @line.edit_value(line => line.start_appeal(name))
+}
 
 pub fn State.ring(edit self, edit tx: Tx, now: MonotonicTime) -> Party? {
   var mail = List<Mail>()
-  party = Party.caller(try @line.ring(now, edit mail))
+  party = Party.caller(try @line.edit_value(line => line.ring(now, edit mail)))
   @outboxes.put(party, Outbox {})
   @deliver(edit tx, mail)
   party
@@ -44,7 +47,7 @@ pub fn State.ring(edit self, edit tx: Tx, now: MonotonicTime) -> Party? {
 
 pub fn State.sign_in(edit self, edit tx: Tx, name: Str) -> Party? {
   var mail = List<Mail>()
-  party = Party.volunteer(try @line.sign_in(name, edit mail))
+  party = Party.volunteer(try @line.edit_value(line => line.sign_in(name, edit mail)))
   @outboxes.put(party, Outbox {})
   @deliver(edit tx, mail)
   party
@@ -54,8 +57,10 @@ pub fn State.obey(edit self, edit tx: Tx, party: Party, command: Command, now: M
   var mail = List<Mail>()
   match (party, command) {
     (_, :say(speech)) => mail.push(@relay(party, speech))
-    (_, :hang_up) => @line.hang_up(party, now, edit mail)
-    (:volunteer(id), :set(availability)) => @line.set_availability(id, availability, now, edit mail)
+    (_, :hang_up) => @line.edit_value(line => line.hang_up(party, now, edit mail))
+    (:volunteer(id), :set(availability)) => {
+      @line.edit_value(line => line.set_availability(id, availability, now, edit mail))
+    }
     (:caller(_), :set(_)) => mail.push(Mail { to: party, notice: :refused(:bad_command) })
   }
 
@@ -64,7 +69,7 @@ pub fn State.obey(edit self, edit tx: Tx, party: Party, command: Command, now: M
 
 pub fn State.review_reserves(edit self, edit tx: Tx, now: MonotonicTime) {
   var mail = List<Mail>()
-  @line.review_reserves(now, edit mail)
+  @line.edit_value(line => line.review_reserves(now, edit mail))
   @deliver(edit tx, mail)
 }
 
@@ -88,7 +93,7 @@ fn State.relay(self, speaker: Party, speech: Speech) -> Mail {
 pub fn State.disconnect(edit self, edit tx: Tx, party: Party, now: MonotonicTime) {
   if not @outboxes.has(party) { return }
   var mail = List<Mail>()
-  @line.disconnect(party, now, edit mail)
+  @line.edit_value(line => line.disconnect(party, now, edit mail))
   @deliver(edit tx, mail)
   @outboxes.remove(party)
 }

@@ -189,9 +189,8 @@ fn Model.compare(edit self, edit state: State) {
 }
 
 fn check_against_model(actions: [Action]) {
-  var state = State {
-    line: Line(capacity, Policy { limit: 0.5, patience: 1m, long_call: 1m, short_call: 20s }),
-  }
+  policy = Policy { limit: 0.5, patience: 1m, long_call: 1m, short_call: 20s }
+  var state = State { line: Frozen.of(Line(capacity, policy)) }
 
   var tx = Tx.for_test()
   var model = Model { people: [] }

@@ -1,33 +1,149 @@
-// A short check of the built server, on real sockets. It needs the program's path in PROGRAM, and a
-// free port in PORT.
+// Runs the built server at its largest sizes, on real sockets: 10,000 callers on hold, 1,000
+// volunteers and 1,000 appeals. It needs the program's path in PROGRAM, and a free port in PORT.
 import exec
 import net
 import settings
 import unix
 
+const max_waiting = 10_000
+const max_volunteers = 1000
+const max_appeals = 1000
+const volunteer_token: Literal = "ann-0123456789abcdef"
+const producer_token: Literal = "pat-0123456789abcdef"
+
+type Client { socket: net.Conn, unread: List<u8> = [] }
+
+fn Client.send(self, line: Str) { @socket.add("{line}\n".bytes) }
+
+fn Client.receive(edit self) -> Text {
+  loop {
+    if @unread.find('\n') is some(end) {
+      line = @unread[..end].utf8_lossy()
+      @unread.remove_range(0, end + 1)
+      return line
+    }
+
+    @unread.extend(@socket.next() else panic("the server closed a connection"))
+  }
+}
+
+// Reads a line that has to begin this way, and returns the rest of it.
+fn Client.expect_line(edit self, start: Str) -> Text {
+  line = @receive()
+  line.strip_prefix(start) else panic("expected {start}, but got {line}")
+}
+
+fn greet(port: net.Port, greeting: Str, reply: Str) -> Client {
+  var client = Client { socket: net.connect("127.0.0.1", port) }
+  client.send(greeting)
+  _ = client.expect_line(reply)
+  client
+}
+
+// Adds up one field of the report over all the appeals.
+fn totals(edit producer: Client, fields: [Str]) -> List<Int> {
+  producer.send("report")
+  var sums = List.filled(fields.size, 0)
+  loop {
+    row = producer.receive()
+    if row == "end" { return sums }
+    for n, field in fields {
+      value = row.words().filter_map(word => word.strip_prefix("{field}=")).first()
+      sums[n] += (value else "").to_int() else panic("no {field} in {row}")
+    }
+  }
+}
+
+fn timed<E>(step: Literal, work: fn() fails E) {
+  began = Clock.monotonic()
+  work()
+  Console.line("{step}: {(Clock.monotonic() - began).ms()} ms")
+}
+
+fn run_evening(port: net.Port) {
+  var producer = greet(port, "producer {producer_token}", "ok")
+  var callers = List<Client>(), volunteers = List<Client>()
+  timed("fill the line", () => {
+    for n in 0..max_waiting {
+      if n % (max_waiting / max_appeals) == 0 {
+        producer.send("appeal {"x".repeat(1000)}")
+        _ = producer.expect_line("on-air ")
+      }
+
+      callers.push(greet(port, "call", "holding {n + 1}"))
+    }
+  })
+
+  _ = greet(port, "call", "busy")
+
+  timed("summon every reserve", () => {
+    for _ in 0..max_volunteers {
+      volunteers.push(greet(port, "volunteer {volunteer_token}", "paused"))
+    }
+
+    for volunteer in volunteers { volunteer.send("reserve") }
+    for edit volunteer in volunteers {
+      _ = volunteer.expect_line("standing-by")
+      _ = volunteer.expect_line("summoned")
+    }
+  })
+
+  _ = greet(port, "volunteer {volunteer_token}", "error too-many-volunteers")
+
+  timed("report", () => {
+    if totals(edit producer, ["waiting"]) != [max_waiting] { panic("the line isn't full") }
+  })
+
+  // Every volunteer takes a call at once, and passes on a line of the largest size.
+  timed("answer half of the line", () => {
+    for _ in 0..5 {
+      for volunteer in volunteers { volunteer.send("ready") }
+      for edit volunteer in volunteers {
+        number = volunteer.expect_line("call ").trim_suffix(" short").to_int()
+          else panic("a surge needs the short script")
+        edit caller = callers[number - 1]
+        _ = caller.expect_line("answered ann")
+        words = "{number}".pad_end(1020, fill: '!')
+        caller.send("say {words}")
+        _ = volunteer.expect_line("heard {words}")
+        volunteer.send("hangup")
+        _ = volunteer.expect_line("ended")
+        _ = caller.expect_line("ended")
+      }
+    }
+  })
+
+  timed("the rest hang up", () => {
+    for caller in callers[max_waiting / 2..] { caller.send("hangup") }
+    for edit caller in callers[max_waiting / 2..] { _ = caller.expect_line("ended") }
+  })
+
+  counts =
+    totals(edit producer, ["calls", "waiting", "talking", "finished", "abandoned", "turned-away"])
+  if counts != [10_001, 0, 0, 5000, 5000, 1] { panic("the counts are {counts}") }
+}
+
 fn main() {
   program = Env.get("PROGRAM") else panic("PROGRAM isn't set")
   port = settings.port("PORT") else panic("PORT isn't set")
-  command = exec.any_program(program, ["--listen", "127.0.0.1:{port}"])
-  producers = exec.EnvVar { name: "PRODUCER_TOKENS", value: "pat:pat-0123456789abcdef" }
-  volunteers = exec.EnvVar { name: "VOLUNTEER_TOKENS", value: "ann:ann-0123456789abcdef" }
-  :started(server) = exec.start(command, exec.Start {
-    output: :pipe,
-    error: :inherit,
-    settings: [volunteers, producers],
-  }) else panic("the server didn't start")
-
+  flags: List<Text> = [
+    "--listen",
+    "127.0.0.1:{port}",
+    "--max-waiting",
+    "{max_waiting}",
+    "--limit",
+    "0",
+  ]
+  tokens: List<exec.EnvVar> = [
+    exec.EnvVar { name: "VOLUNTEER_TOKENS", value: "ann:{volunteer_token}" },
+    exec.EnvVar { name: "PRODUCER_TOKENS", value: "pat:{producer_token}" },
+  ]
+  start = exec.Start { output: :pipe, error: :inherit, settings: tokens }
+  :started(server) =
+    exec.start(exec.any_program(program, flags), start) else panic("the server didn't start")
   if Exec.stream(server, :output)?.next() is none { panic("the server didn't start") }
 
-  var clients = List<net.Conn>(), places = List<Int>()
-  for _ in 0..100 { clients.push(net.connect("127.0.0.1", port)) }
-  for client in clients { client.add("call\n".bytes) }
-  for client in clients {
-    reply = (client.next() else []).utf8_lossy()
-    places.push(reply.trim().trim_prefix("holding ").to_int() else panic("not on hold"))
-  }
-
-  if places.sorted() != List.filled_by(100, i => i + 1) { panic("wrong places") }
+  run_evening(port)
 
   // On Windows, :term is a kill.
   stopped = exec.stop(server, :term, 10s)

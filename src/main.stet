@@ -29,6 +29,7 @@ data Options is cli.Cli {
 // The exit code is 2 for a bad option or setting, and 1 for any other failure.
 fn main() {
   options = cli.read<Options>("patience-line")
+  check_room(options.max_waiting)
   address = options.listen
   staff = talk.Staff {
     volunteers: config.tokens_from_env("VOLUNTEER_TOKENS"),
@@ -53,6 +54,15 @@ fn main() {
       background: keep_reviewing_reserves,
     )
     if not has_listened { tasks.quit(1) }
+  }
+}
+
+// If those on hold could take every connection, no volunteer could sign in to answer them, and
+// later callers would be refused without being counted.
+fn check_room(max_waiting: Capacity) {
+  room = talk.options.effective_max_connections() * 3 / 4
+  if max_waiting > room {
+    fail config.exit_error(2, "the limits on open files and memory only allow --max-waiting {room}")
   }
 }
 

@@ -1,9 +1,12 @@
 // Runs the built server at its largest sizes, on real sockets: 10,000 callers on hold, 1,000
 // volunteers and 1,000 appeals. It needs the program's path in PROGRAM, and a free port in PORT.
 import exec
+import io
 import net
 import settings
+import system
 import unix
+import server/listener
 
 const max_waiting = 10_000
 const max_volunteers = 1000
@@ -124,6 +127,11 @@ fn run_evening(port: net.Port) {
 }
 
 fn main() {
+  if listener.Options { files_per_connection: 0 }.effective_max_connections() < 14_000 {
+    skip_file = Env.get("SKIP_FILE") else panic("this needs about 19,000 open files")
+    return io.save(system.any_path(skip_file), "this needs about 19,000 open files")
+  }
+
   program = Env.get("PROGRAM") else panic("PROGRAM isn't set")
   port = settings.port("PORT") else panic("PORT isn't set")
   flags: List<Text> = [

@@ -61,6 +61,17 @@ test "a caller keeps their place through silence and a typo" {
   })
 }
 
+test "a line that's left unfinished for a minute ends the hold" {
+  with_server(() => {
+    _ = send("a", "call\nhang")
+    wait(58s)
+    expect last_words("a") is none
+    wait(3s)
+    expect last_words("a") == ""
+    expect send("b", "call\n") == "holding 1\n"
+  })
+}
+
 test "callers who ring at once don't overfill the line" {
   with_server(["--max-waiting", "2"], () => {
     replies = simulate(only: [], () => tasks.map_index(3, i => send("caller-{i}", "call\n")))

@@ -14,3 +14,36 @@ SPEC.md is a brief, so these were decided without the owner.
 5. Donors are answered in the order that they rang, and nobody holds while a volunteer is ready.
 6. What's said in a call reaches the other person in that call, and nobody else.
 7. Only a volunteer can take calls, and only a producer can start an appeal or see the figures.
+
+## Other rules
+**Callers**
+- A connection becomes a caller when it sends `call`. One that's refused with `error overloaded` hasn't said who it is, so it isn't counted.
+- Callers before the first appeal belong to appeal 0. A caller stays in the appeal that they rang during.
+- A call that either side drops has finished. The donor isn't put back in line.
+- A caller who is turned away says nothing about patience.
+- Silence never ends a hold or a call, but leaving a line unfinished for 60 s does, and so does blocking the server's writes for that long.
+- Speech and appeals' names can't be empty, or have control characters or marks that change the direction of text.
+- If a listener has 16 KB of unsent lines, more speech is refused with `error not-delivered`. The listener stays connected.
+
+**Volunteers**
+- A volunteer has to send `ready` after each call, so that late words for one donor can't reach the next.
+- A call goes to whoever has been ready for longest, and to a reserve only if no other volunteer is ready.
+- Several volunteers may share a token. Up to 1,000 may be signed in, and there may be 1,000 appeals after appeal 0.
+
+**The forecast**
+- Holds are measured in whole seconds. Someone who was answered in the same second as a hang-up was at risk for it.
+- The curve ends at the longest hold so far, or at an hour. Beyond that, donors are taken to give up at the average rate seen so far, in which `--patience` counts as one donor.
+- A call takes the mean of its script's calls, plus the mean gap before `ready`. Each first guess counts as five calls, and the gap's is 0.
+- A call that's under way is always expected to last at least a quarter of the mean more.
+- On duty means ready, talking, summoned, or within 30 s of a call's end. With nobody on duty, everyone on hold is predicted lost.
+- Predicted losses are rounded to a hundredth before they're compared with the limit.
+- A report's `predicted` assumes the script that the next call would get.
+
+**Reserves**
+- Once a second, the fewest reserves are summoned with whom the short script would keep to the limit, if each takes 15 s to come. Whoever has stood by for longest goes first, and a summons never takes those on their way above the number on hold.
+- If someone holds and nobody is on duty, a reserve is summoned whatever the limit.
+- A reserve who doesn't answer in 30 s is told `paused`. One who is ready for 60 s with no call is told `standing-by`.
+- A volunteer is a reserve from `reserve` until they send `pause`.
+
+**Starting**
+- The server exits with 2 if `--max-waiting` is over three quarters of the connections that the machine allows.

@@ -459,6 +459,72 @@ test "a producer sees what the next script is chosen by" {
   })
 }
 
+test "a report predicts losses under the script that the next call would get" {
+  // This is the line above, which would lose 1.37 under the long script and 1.30 under the short.
+  (limit, predicted) = each(("1.36", "1.30"), ("1.37", "1.37"))
+  with_server(["--limit", limit], () => {
+    sign_in("ann")
+    sign_in_producer()
+    start_call("ann", "a")
+    surge(2)
+    expect appeal_row(0).contains(" predicted={predicted} losses={predicted} ")
+  })
+}
+
+// ## What the forecast goes by
+
+fn status_of(field: Str) -> Text {
+  send("pat", "status\n").words().filter_map(word => word.strip_prefix("{field}=")).join("")
+}
+
+// How many seconds a call is expected to take, under the long script and under the short.
+fn call_lengths() -> Text { "{status_of("long-seconds")} {status_of("short-seconds")}" }
+
+test "the first guess at patience comes from its option" {
+  // The wait is 119 s past the curve's end, which loses 1 - 1/e^(119 s / guess) of a caller.
+  (guess, losses) = each(("1m", "0.86"), ("2m", "0.63"), ("8m", "0.22"))
+  with_server(["--patience", guess], () => {
+    sign_in("ann")
+    sign_in_producer()
+    start_call("ann", "a")
+    surge(1)
+    expect status_of("long-losses") == losses
+  })
+}
+
+test "a call's length is learned for its own script, whoever ends it and however" {
+  // A call of 90 s is averaged with a guess that counts as five calls.
+  (limit, script, lengths) = each(("9", "long", "65 30"), ("0", "short", "60 40"))
+  with_server(["--limit", limit, "--long-call", "60s", "--short-call", "30s"], () => {
+    sign_in("ann")
+    sign_in_producer()
+    surge(2)
+    wait(20s)  // The hold is no part of the call.
+    expect send("ann", "ready\n") == "call 1 {script}\n"
+    wait(90s)
+    expect call_lengths() == "60 30"
+
+    side = each("caller-0", "ann")
+    if each(true, false) { close(side) } else { _ = send(side, "hangup\n") }
+    wait(1s)
+    expect call_lengths() == lengths
+  })
+}
+
+test "the gap before ready is learned for both scripts, unless it was a break" {
+  (gap, lengths) = each((12s, "52 32"), (29s, "54 34"), (31s, "50 30"))
+  with_server(["--long-call", "60s", "--short-call", "30s"], () => {
+    sign_in("ann")
+    sign_in_producer()
+    start_call("ann", "a")
+    _ = send("ann", "hangup\n")
+    expect call_lengths() == "50 30"
+    wait(gap)
+    expect send("ann", "ready\n") == "ready\n"
+    expect call_lengths() == lengths
+  })
+}
+
 // ## Reserves
 
 fn stand_by(name: Str) {
@@ -503,6 +569,19 @@ test "a lone caller isn't left with nobody on duty, whatever the limit" {
     surge(1)
     wait(2s)
     expect [receive("bo"), receive("cy")] == ["summoned\n", ""]
+  })
+}
+
+test "no more reserves are on their way than there are callers on hold" {
+  // No number of reserves could meet this limit.
+  with_server(["--limit", "0"], () => {
+    for name in ["ann", "bo", "cy"] { stand_by(name) }
+    surge(1)
+    wait(5s)
+    expect ["ann", "bo", "cy"].map(name => receive(name)) == ["summoned\n", "", ""]
+    _ = send("b", "call\n")
+    wait(5s)
+    expect ["ann", "bo", "cy"].map(name => receive(name)) == ["", "summoned\n", ""]
   })
 }
 

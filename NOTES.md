@@ -28,6 +28,7 @@ SPEC.md is a brief, so these were decided without the owner.
 **Volunteers**
 - A volunteer has to send `ready` after each call, so that late words for one donor can't reach the next.
 - A call goes to whoever has been ready for longest, and to a reserve only if no other volunteer is ready.
+- Repeating `ready` or `reserve` doesn't restart a volunteer's wait.
 - Several volunteers may share a token. Up to 1,000 may be signed in, and there may be 1,000 appeals after appeal 0.
 
 **The forecast**

@@ -76,13 +76,12 @@ pub fn Line.set_availability(
     return mail.push(Mail { to, notice: :refused(:in_a_call) })
   }
 
-  if availability is :ready and @roster.volunteers[id].status is :wrapping_up(since) {
-    @planner.record_wrap_up(now - since)
-  }
-
+  // Repeating a request doesn't cost a volunteer their turn.
+  status = @roster.volunteers[id].status
   match availability {
     :ready => {
-      @roster.set_status(id, :ready(now))
+      if status is :wrapping_up(since) { @planner.record_wrap_up(now - since) }
+      if status is not :ready(_) { @roster.set_status(id, :ready(now)) }
       if @callers.waiting.is_empty() { return mail.push(Mail { to, notice: :ready }) }
       connect(edit @callers, edit @roster, @planner, id, now, edit mail)
     }
@@ -93,7 +92,7 @@ pub fn Line.set_availability(
     }
     :reserve => {
       @roster.set_reserve(id, true)
-      @roster.set_status(id, :standing_by(now))
+      if status is not :standing_by(_) { @roster.set_status(id, :standing_by(now)) }
       mail.push(Mail { to, notice: :standing_by })
     }
   }

@@ -124,6 +124,14 @@ test "a new caller goes to whoever has been ready for longest, and not to one wh
   })
 }
 
+test "a volunteer who says ready twice keeps their turn" {
+  with_server(() => {
+    for name in ["ann", "bo"] { sign_in(name) }
+    for name in ["ann", "bo", "ann"] { expect send(name, "ready\n") == "ready\n" }
+    expect send("a", "call\n") == "answered ann\n"
+  })
+}
+
 test "when either side drops, the other is told" {
   with_server(() => {
     sign_in("ann")
@@ -582,6 +590,16 @@ test "no more reserves are on their way than there are callers on hold" {
     _ = send("b", "call\n")
     wait(5s)
     expect ["ann", "bo", "cy"].map(name => receive(name)) == ["", "summoned\n", ""]
+  })
+}
+
+test "a reserve who says reserve twice keeps their turn" {
+  with_server(() => {
+    for name in ["bo", "cy"] { stand_by(name) }
+    expect send("bo", "reserve\n") == "standing-by\n"
+    surge(1)
+    wait(2s)
+    expect [receive("bo"), receive("cy")] == ["summoned\n", ""]
   })
 }
 

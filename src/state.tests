@@ -100,7 +100,7 @@ fn Model.set(edit self, edit state: State, desk: Desk, availability: line.Availa
   edit person = @people[Int(desk)]
   state.obey(edit tx, person.party else return, :set(availability), @now)
   if person.partner is not none { return person.told.add("error in-a-call\n") }
-  person.ready_since = if availability is :ready { @now } else { none }
+  person.ready_since = if availability is :ready { person.ready_since else @now } else { none }
   if availability is not :ready { person.is_reserve = availability is :reserve }
   @pair_up()
 }

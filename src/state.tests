@@ -1,7 +1,12 @@
-// Runs generated evenings on both the real state and a plain model of README.md's protocol.
+// Runs generated evenings on both the real state and a plain model of README.md and NOTES.md. The
+// model works out for itself what a forecast goes by. It only borrows the step from an outlook to
+// its losses, which forecast.tests checks.
 import random
+import ./forecast { Losses, Outlook }
+import ./patience { Curve, Step, everyone }
 import ./planner { Policy }
 import ./reports
+import ./script { Script }
 
 const capacity = 3
 
@@ -21,28 +26,41 @@ type Action =
   | wait(u8)
 
 type Fate = waiting | talking | finished | abandoned | turned_away
+type Duty = paused | ready | talking | wrapping_up | standing_by | summoned
 
 // Callers and volunteers are both "people", and each has what they should have been told.
 data Person {
   party: Party?,  // This is none once their connection has ended.
   told: Text = "",
   partner: Size? = none,
+  since: MonotonicTime,  // When a caller rang, or a volunteer's duty began.
   // For a caller:
   appeal: Int = 0,
   fate: Fate = :waiting,
+  held: Duration? = none,  // This is set when their hold ends.
   // For a volunteer:
-  ready_since: MonotonicTime? = none,
+  duty: Duty = :paused,
+  script: Script = :long,
   is_reserve: Bool = false,
 }
 
 // The first three people are the volunteers, and the rest are callers in the order that they rang.
 data Model {
-  people: List<Person>,
+  policy: Policy,
+  people: List<Person> = [],
+  talks: List<(Script, Duration)> = [],
+  gaps: List<Duration> = [],
   appeal: Int = 0,
   now: MonotonicTime = MonotonicTime.distant_past(),
 }
 
 fn Model.callers(self) -> [Person] { @people[3..] }
+
+fn Model.waiting(self) -> List<Person> { @callers().filter(person => person.fate is :waiting) }
+
+fn Model.volunteers_who_are(self, duty: Duty) -> List<Int> {
+  [0, 1, 2].filter(n => @people[n].duty == duty).sorted_by(n => @people[n].since)
+}
 
 fn Model.index_of(self, who: Who) -> Size? {
   index = match who {
@@ -53,17 +71,91 @@ fn Model.index_of(self, who: Who) -> Size? {
   if @people[index].party is none { none } else { index }
 }
 
+// ## The forecast
+
+fn Model.curve(self) -> Curve {
+  holds = @callers()
+    .filter(person => person.fate is not :turned_away)
+    .map(person => ((person.held else (@now - person.since)).seconds(), person.fate))
+  longest = holds.map(hold => hold.0).max() else -1
+  var steps = List<Step>(), holding = everyone
+  for second in 0..min(longest + 1, 3600) {
+    at_risk = holds.count(hold => hold.0 >= second)
+    hung_up = holds.count(hold => hold == (second, :abandoned))
+    holding -= holding * hung_up / at_risk
+    steps.push(Step { at_risk, hung_up, holding })
+  }
+
+  Curve { steps }
+}
+
+fn mean(guess: Duration, lengths: [Duration]) -> Duration {
+  (guess * 5 + lengths.sum(length => length.ms()) * 1ms) / (5 + lengths.size)
+}
+
+fn Model.mean_talk(self, script: Script) -> Duration {
+  guess = if script is :long { @policy.long_call } else { @policy.short_call }
+  mean(guess, @talks.filter(talk => talk.0 == script).map(talk => talk.1))
+}
+
+fn Model.call_length(self, script: Script) -> Duration { @mean_talk(script) + mean(0s, @gaps) }
+
+fn Model.free_in(self, volunteer: Person) -> Duration? {
+  so_far = @now - volunteer.since
+  gap = mean(0s, @gaps)
+  (usual, afterward) = match volunteer.duty {
+    :ready => (0s, 0s)
+    :talking => (@mean_talk(volunteer.script), gap)
+    :wrapping_up if so_far <= 30s => (gap, 0s)
+    :summoned => (15s, 0s)
+    else => return none
+  }
+
+  max(usual - so_far, usual / 4) + afterward
+}
+
+fn Model.outlook(self) -> Outlook {
+  curve = @curve()
+  Outlook {
+    mean_patience: forecast.mean_patience(curve, @policy.patience),
+    curve,
+    holds: @waiting().map(person => @now - person.since),
+    free_in: @people[..3].filter_map(volunteer => @free_in(volunteer)),
+  }
+}
+
+fn Model.losses(self, outlook: Outlook, script: Script) -> Losses {
+  forecast.total(outlook.risks(@call_length(script)))
+}
+
+fn Model.next_script(self, outlook: Outlook) -> Script {
+  if @losses(outlook, :long) > @policy.limit { :short } else { :long }
+}
+
+// ## Actions
+
+fn Model.begin(edit self, volunteer: Int, duty: Duty) {
+  if @people[volunteer].duty != duty { @people[volunteer].since = @now }
+  @people[volunteer].duty = duty
+}
+
+fn Model.announce(edit self, volunteer: Int, duty: Duty) {
+  @begin(volunteer, duty)
+  @people[volunteer].told += "{duty.name.replace("_", "-")}\n"
+}
+
 fn Model.pair_up(edit self) {
   caller = 3 + (@callers().find_where(person => person.fate is :waiting) else return)
-  ready =
-    [0, 1, 2].filter_map(n => (@people[n].is_reserve, @people[n].ready_since else return none, n))
-  (_, _, volunteer) = ready.min() else return
+  volunteer = @volunteers_who_are(:ready).sorted_by(n => @people[n].is_reserve).first() else return
+  script = @next_script(@outlook())
+  @people[caller].held = @now - @people[caller].since
   @people[caller].fate = :talking
   @people[caller].partner = volunteer
   @people[caller].told += "answered {Desk.all[volunteer].name}\n"
-  @people[volunteer].ready_since = none
+  @begin(volunteer, :talking)
+  @people[volunteer].script = script
   @people[volunteer].partner = caller
-  @people[volunteer].told += "call {caller - 2}\n"
+  @people[volunteer].told += "call {caller - 2} {script.name}\n"
 }
 
 fn Model.ring(edit self, party: Party?) {
@@ -71,6 +163,7 @@ fn Model.ring(edit self, party: Party?) {
   expect (party is none) == (ahead == capacity)
   @people.push(Person {
     party,
+    since: @now,
     appeal: @appeal,
     fate: if ahead == capacity { :turned_away } else { :waiting },
   })
@@ -82,6 +175,9 @@ fn Model.ring(edit self, party: Party?) {
 
 fn Model.hang_up(edit self, index: Size) {
   if @people[index].partner is some(partner) {
+    volunteer = min(index, partner)
+    @talks.push((@people[volunteer].script, @now - @people[volunteer].since))
+    @begin(volunteer, :wrapping_up)
     @people[max(index, partner)].fate = :finished
     for side in [index, partner] {
       @people[side].partner = none
@@ -91,18 +187,45 @@ fn Model.hang_up(edit self, index: Size) {
     @people[index].told += "error not-in-a-call\n"
   } else {
     @people[index].fate = :abandoned
+    @people[index].held = @now - @people[index].since
     @people[index].told += "ended\n"
   }
 }
 
 fn Model.set(edit self, edit state: State, desk: Desk, availability: line.Availability) {
   var tx = Tx.for_test()
-  edit person = @people[Int(desk)]
+  volunteer = Int(desk)
+  person = @people[volunteer]
   state.obey(edit tx, person.party else return, :set(availability), @now)
-  if person.partner is not none { return person.told.add("error in-a-call\n") }
-  person.ready_since = if availability is :ready { person.ready_since else @now } else { none }
-  if availability is not :ready { person.is_reserve = availability is :reserve }
+  if person.partner is not none { return @people[volunteer].told.add("error in-a-call\n") }
+  if availability is not :ready {
+    @people[volunteer].is_reserve = availability is :reserve
+    return @announce(volunteer, if availability is :reserve { :standing_by } else { :paused })
+  }
+
+  gap = @now - person.since
+  if person.duty is :wrapping_up and gap <= 30s { @gaps.push(gap) }
+  if @waiting().is_empty() { return @announce(volunteer, :ready) }
+  @begin(volunteer, :ready)
   @pair_up()
+}
+
+fn Model.review_reserves(edit self) {
+  for n in @volunteers_who_are(:summoned) {
+    if @now - @people[n].since >= 30s { @announce(n, :paused) }
+  }
+
+  for n in @volunteers_who_are(:ready) {
+    if @people[n].is_reserve and @now - @people[n].since >= 60s { @announce(n, :standing_by) }
+  }
+
+  // Summon one at a time, until there are enough.
+  for n in @volunteers_who_are(:standing_by) {
+    if @volunteers_who_are(:summoned).size >= @waiting().size { return }
+    outlook = @outlook()
+    if not outlook.free_in.is_empty() and @losses(outlook, :short) <= @policy.limit { return }
+    @announce(n, :summoned)
+  }
 }
 
 // Takes one action in both the model and the state.
@@ -135,30 +258,56 @@ fn Model.act(edit self, edit state: State, action: Action) {
       index = @index_of(who) else return
       for _ in 0..2 { state.disconnect(edit tx, @party(index), @now) }
       @hang_up(index)
-      @people[index] = Person { ..@people[index], party: none, ready_since: none }
+      @people[index] = Person { ..@people[index], party: none, duty: :paused }
     }
     :appeal => {
       @appeal += 1
-      expect state.start_appeal("next") == @appeal
+      expect state.start_appeal("Number {@appeal}") == @appeal
     }
     :wait(seconds) => {
       @now += Int(seconds) * 1s
       state.review_reserves(edit tx, @now)
-      for edit person in @people {
-        if person.is_reserve and @now - (person.ready_since else @now) >= 60s {
-          person.ready_since = none
-        }
-      }
+      @review_reserves()
     }
   }
 }
 
 fn Model.party(self, index: Size) -> Party { @people[index].party else panic("they're connected") }
 
-// The model knows nothing of forecasts, so scripts and a volunteer's status are left out.
-fn about_calls(text: Str) -> Text {
-  lines = text.lines().filter(line => not ["ready", "paused", "standing-by", "summoned"].has(line))
-  lines.map(line => "{line.trim_suffix(" long").trim_suffix(" short")}\n").join("")
+// ## Comparing
+
+fn Model.status(self, outlook: Outlook) -> Text {
+  [
+    "line waiting={@waiting().size} talking={@volunteers_who_are(:talking).size}",
+    "on-duty={outlook.free_in.size} summoned={@volunteers_who_are(:summoned).size}",
+    "standing-by={@volunteers_who_are(:standing_by).size}",
+    "script={@next_script(outlook).name} limit={@policy.limit}",
+    "long-losses={@losses(outlook, :long)} long-seconds={@call_length(:long).seconds()}",
+    "short-losses={@losses(outlook, :short)} short-seconds={@call_length(:short).seconds()}\nend\n",
+  ].join(" ")
+}
+
+fn Model.report(self, outlook: Outlook) -> Text {
+  risks = outlook.risks(@call_length(@next_script(outlook)))
+  waiting = @waiting()
+  var rows = ""
+  for appeal in 0..=@appeal {
+    fates = @callers().filter(person => person.appeal == appeal).map(person => person.fate)
+    counts =
+      Fate.all.map(fate => "{fate.name.replace("_", "-")}={fates.count(other => other == fate)}")
+    predicted = forecast.total(List.filled_by(risks.size, n => if waiting[n].appeal == appeal {
+      risks[n]
+    } else {
+      0.0
+    }))
+
+    lost = Losses.units(100 * fates.count(fate => fate is :abandoned | :turned_away))
+    name = if appeal == 0 { "Before the first appeal" } else { "Number {appeal}" }
+    rows += "appeal {appeal} calls={fates.size} {counts.join(" ")} predicted={predicted}"
+    rows += " losses={predicted + lost} name={name}\n"
+  }
+
+  rows + "end\n"
 }
 
 fn Model.compare(edit self, edit state: State) {
@@ -166,7 +315,7 @@ fn Model.compare(edit self, edit state: State) {
   for index, edit person in @people {
     party = person.party else continue
     outbox = state.take_outbox(party)
-    expect about_calls(outbox.text) == replace(edit person.told, "")
+    expect outbox.text == replace(edit person.told, "")
     expect outbox.is_last == (index >= 3 and person.fate is :finished | :abandoned)
     if outbox.is_last {
       state.disconnect(edit tx, party, @now)
@@ -176,26 +325,29 @@ fn Model.compare(edit self, edit state: State) {
 
   expect state.outboxes.size() == @people.count(person => person.party is not none)
 
-  rows = reports.report(state.line, @now).lines().map(row => "{row}")
-  for appeal in 0..=@appeal {
-    fates = @callers().filter(person => person.appeal == appeal).map(person => person.fate)
-    counts =
-      Fate.all.map(fate => "{fate.name.replace("_", "-")}={fates.count(other => other == fate)}")
-    expect rows[appeal].starts_with("appeal {appeal} calls={fates.size} {counts.join(" ")} ")
-  }
+  outlook = @outlook()
+  real = state.line.outlook(@now)
+  expect Outlook { ..real, free_in: real.free_in.sorted() }
+    == Outlook { ..outlook, free_in: outlook.free_in.sorted() }
+  expect reports.status(state.line, @now) == @status(outlook)
+  expect reports.report(state.line, @now) == @report(outlook)
 
   hang_ups = state.line.callers.patience.seconds.sum(second => second.hung_up)
   expect hang_ups == @callers().count(person => person.fate is :abandoned)
 }
 
-fn check_against_model(actions: [Action]) {
-  policy = Policy { limit: 0.5, patience: 1m, long_call: 1m, short_call: 20s }
+fn check_against_model(actions: [Action], limit: Losses = 0.5) {
+  policy = Policy { limit, patience: 90s, long_call: 1m, short_call: 20s }
   var state = State { line: Frozen.of(Line(capacity, policy)) }
 
   var tx = Tx.for_test()
-  var model = Model { people: [] }
+  var model = Model { policy }
   for desk in Desk.all {
-    model.people.push(Person { party: state.sign_in(edit tx, desk.name) })
+    model.people.push(Person {
+      party: state.sign_in(edit tx, desk.name),
+      told: "paused\n",
+      since: model.now,
+    })
   }
 
   for action in actions {
@@ -228,4 +380,20 @@ fn random_action(edit rng: random.Rng) -> Action {
 test "the state agrees with the model over long evenings" {
   var rng = random.new(u64(each(0..20)))
   check_against_model(List.filled_by(200, _ => random_action(edit rng)))
+}
+
+// In the evenings above, time seldom passes and few reserves stand by for long.
+test "the state agrees with the model when reserves are needed" {
+  var rng = random.new(u64(each(0..4))), actions = List<Action>()
+  for _ in 0..60 {
+    actions.push(match rng.below(5) {
+      0 => :ring
+      1 => :reserve(Desk.all[rng.below(3)])
+      else => random_action(edit rng)
+    })
+
+    actions.push(:wait(u8(rng.below(4) * 5)))
+  }
+
+  check_against_model(actions, Losses.units(each(0, 40, 80, 300)))
 }

@@ -65,6 +65,60 @@ test "risks are chances, and nobody who gets a free volunteer is at risk" (
   expect risks.first_items(free_in.count(n => n == 0)).all(risk => risk == 0.0)
 }
 
+// The forecast as README.md and NOTES.md word it, straight from the holds and all in seconds.
+fn plain_risks(
+  hung_up: [Int],
+  others: [Int],
+  holds: [Int],
+  free_in: [Int],
+  length: Int,
+) -> List<F64> {
+  all = hung_up + others + holds
+  end = F64((all.max() else -1) + 1)
+  rate = F64(hung_up.size + 1) / F64(120 + all.sum())
+  var free_at = free_in.map(seconds => F64(seconds)), risks = List<F64>()
+  for held in holds {
+    free_at.sort_by(time => time)
+    var chance = 0.0
+    if not free_at.is_empty() {
+      turn = F64(held) + free_at[0]
+      chance = (-rate * max(turn - end, 0.0)).exp()
+      for second in held..min(turn, end).to_int_clamped(0, 3600) {
+        chance *= 1.0 - F64(hung_up.count(n => n == second)) / F64(all.count(n => n >= second))
+      }
+
+      free_at[0] += F64(length) * chance
+    }
+
+    risks.push(1.0 - chance)
+  }
+
+  risks
+}
+
+// The calls are a prime number of seconds long, so that a turn can't come within a rounding error
+// of a second's end, where the curve jumps.
+test "agrees with a plain version" {
+  var rng = random.new(u64(each(0..200))), patience = Patience()
+  [hung_up, answered, holds, free_in] = [12, 12, 8, 4].map(
+    most => List.filled_by(rng.below(most), _ => rng.below(90))
+  ) else panic("there are four")
+  for seconds in hung_up { patience.record_hang_up(seconds * 1s) }
+  for seconds in answered { patience.record_answer(seconds * 1s) }
+
+  risks = outlook_of(patience, holds.map(n => n * 1s), free_in.map(n => n * 1s)).risks(23s)
+  plain = plain_risks(hung_up, answered, holds, free_in, 23)
+  expect risks.size == plain.size
+  for place, risk in risks { expect (risk - plain[place]).abs() < 1e-6 }
+}
+
+test total {
+  []             => 0
+  [0.004]        => 0
+  [0.004, 0.002] => 0.01
+  [1.0, 0.994]   => 1.99
+}
+
 // Plays the line out with real donors, each of whom has a patience of their own.
 fn play_out(edit rng: random.Rng, holds: [Duration], free_in: [Duration], length: Duration) -> Int {
   var free_at = copy free_in, lost = 0

@@ -94,14 +94,22 @@ pub fn Callers.counts(self, number: Size) -> Counts {
 
 // How long each caller in line has held, from the front to the back.
 pub fn Callers.holds(self, now: MonotonicTime) -> List<Duration> {
+  claim result.size == @waiting.size
+  claim every place, caller in @waiting { result[place] == now - caller.rang_at }
+
   @waiting.map(caller => now - caller.rang_at)
 }
 
-pub fn Callers.curve(self, now: MonotonicTime) -> Curve { @patience.curve(@holds(now)) }
+pub fn Callers.curve(self, now: MonotonicTime) -> Curve {
+  claim result.is_estimate_of(@patience, @holds(now))
+
+  @patience.curve(@holds(now))
+}
 
 // Puts a new caller at the back of the line, or turns them away and returns none if it's full.
 pub fn Callers.ring(edit self, now: MonotonicTime) -> CallerId? {
   claim (result is none) == (old @waiting.size >= @capacity)
+  claim @patience.seconds == old @patience.seconds
 
   spec on_air = old @appeals.size - 1
   claim @rung == old @rung + 1 and @appeals[on_air].calls == (old @appeals)[on_air].calls + 1
@@ -136,6 +144,9 @@ pub fn Callers.answer(
   claim result == (old @waiting)[0].id and @waiting == (old @waiting)[1..]
   claim @talking.has(result) and @appeals == old @appeals
 
+  // They stay at risk for as long as they held, and aren't a hang-up.
+  claim @patience.adds_hold(old @patience, now - (old @waiting)[0].rang_at, is_hang_up: false)
+
   caller = @waiting.remove(0)
   @patience.record_answer(now - caller.rang_at)
   @talking[caller.id] = Call { appeal: caller.appeal, volunteer, script, answered_at: now }
@@ -156,6 +167,11 @@ pub fn Callers.leave(edit self, id: CallerId, now: MonotonicTime) {
 
   // The end of a call changes nothing that's known about patience.
   claim if was_talking { @patience.seconds == old @patience.seconds }
+  claim every caller in old @waiting {
+    if caller.id == id {
+      @patience.adds_hold(old @patience, now - caller.rang_at, is_hang_up: true)
+    }
+  }
 
   if @talking.swap_remove(id) is some(call) {
     @appeals[call.appeal].finished += 1

@@ -16,6 +16,8 @@ pub data Second { hung_up: Size = 0, censored: Size = 0 }
 
 // Every hold that has ended, indexed by how many whole seconds it lasted.
 pub type Patience { pub readonly seconds: List<Second> = [] }
+  // The list ends at the longest hold.
+  claim if @seconds.last() is some(longest) { longest.hung_up + longest.censored > 0 }
 
 pub fn Patience.new() -> Patience { Patience {} }
 
@@ -23,8 +25,25 @@ pub spec fn Patience.hang_ups(self) -> Int { @seconds.sum(second => second.hung_
 
 pub spec fn Patience.answers(self) -> Int { @seconds.sum(second => second.censored) }
 
+// How many holds lasted until this second began.
+pub spec fn Patience.at_risk(self, at: Int) -> Int { at_risk_at(@seconds, at) }
+
+// How many ended in a hang-up during it.
+pub spec fn Patience.hung_up(self, at: Int) -> Int { hang_ups_at(@seconds, at) }
+
+// The record has one more hold than `before`. It's at risk for as long as it lasted, and if it
+// ended in a hang-up, that's in its last second.
+pub spec fn Patience.adds_hold(self, before: Patience, held: Duration, is_hang_up: Bool) -> Bool {
+  every at in 0..curve_seconds {
+    @at_risk(at) == before.at_risk(at) + (if held.seconds() >= at { 1 } else { 0 })
+      and @hung_up(at)
+        == before.hung_up(at) + if is_hang_up and held.seconds() == at { 1 } else { 0 }
+  }
+}
+
 pub fn Patience.record_hang_up(edit self, held: Duration) {
   claim @hang_ups() == (old self).hang_ups() + 1 and @answers() == (old self).answers()
+  claim @adds_hold(old self, held, is_hang_up: true)
 
   at = make_room(edit @seconds, held)
   @seconds[at].hung_up += 1
@@ -32,6 +51,7 @@ pub fn Patience.record_hang_up(edit self, held: Duration) {
 
 pub fn Patience.record_answer(edit self, held: Duration) {
   claim @hang_ups() == (old self).hang_ups() and @answers() == (old self).answers() + 1
+  claim @adds_hold(old self, held, is_hang_up: false)
 
   at = make_room(edit @seconds, held)
   @seconds[at].censored += 1
@@ -40,6 +60,10 @@ pub fn Patience.record_answer(edit self, held: Duration) {
 // Returns the index for a hold of this length, and grows the list to reach it.
 fn make_room(edit seconds: List<Second>, held: Duration) -> Size {
   require held >= 0s
+  claim result == min(held.seconds(), curve_seconds)
+  claim seconds.size == max(old seconds.size, result + 1)
+  claim seconds == old seconds + List.filled(seconds.size - old seconds.size, Second {})
+  claim every at in 0..curve_seconds { at_risk_at(seconds, at) == at_risk_at(old seconds, at) }
 
   at = min(held.seconds(), curve_seconds)
   seconds.grow_to(at + 1, Second {})
@@ -52,9 +76,26 @@ pub data Step { at_risk: Size, hung_up: Size, holding: Share }
 // It has a step for each second up to the longest hold so far.
 pub data Curve { steps: List<Step> }
 
+// The curve is the Kaplan-Meier estimate from the holds that have ended and those that haven't. It
+// goes on for as long as anyone is at risk.
+pub spec fn Curve.is_estimate_of(self, ended: Patience, still_holding: [Duration]) -> Bool {
+  @steps.size <= curve_seconds and every at in 0..curve_seconds {
+    at_risk = ended.at_risk(at) + still_holding.count(held => held.seconds() >= at)
+    if at < @steps.size {
+      @steps[at].at_risk == at_risk > 0
+        and @steps[at].hung_up == ended.hung_up(at)
+        and follows_formula(@steps[at], share_before(@steps, at))
+    } else {
+      at_risk == 0
+    }
+  }
+}
+
 // `still_holding` is how long each caller now in line has held. If they were left out, the first
 // few hang-ups of a surge would seem to speak for everyone.
 pub fn Patience.curve(self, still_holding: [Duration]) -> Curve {
+  claim result.is_estimate_of(self, still_holding)
+
   // The curve never rises, and only falls in a second in which a hang-up was recorded.
   claim every at, step in result.steps {
     step.holding <= share_before(result.steps, at)
@@ -62,7 +103,14 @@ pub fn Patience.curve(self, still_holding: [Duration]) -> Curve {
   }
 
   var seconds = copy @seconds
-  for held in still_holding {
+  for done, held in still_holding {
+    invariant seconds.size >= @seconds.size
+    invariant if seconds.last() is some(longest) { longest.hung_up + longest.censored > 0 }
+    invariant every at in 0..curve_seconds {
+      at_risk_at(seconds, at)
+        == @at_risk(at) + still_holding[..done].count(each => each.seconds() >= at)
+    }
+
     invariant every at in 0..seconds.size { seconds[at].hung_up == hang_ups_at(@seconds, at) }
 
     at = make_room(edit seconds, held)
@@ -78,14 +126,17 @@ spec fn hang_ups_at(seconds: [Second], at: Int) -> Int { seconds.get(at)?.hung_u
 
 spec fn share_before(steps: [Step], at: Int) -> Int { steps.get(at - 1)?.holding else everyone }
 
+spec fn at_risk_at(seconds: [Second], at: Int) -> Int {
+  if 0 <= at < seconds.size {
+    seconds[at..].sum(second => second.hung_up + second.censored)
+  } else {
+    0
+  }
+}
+
 // In each second, the share still holding shrinks by the part of those at risk who hung up.
-spec fn is_estimate(seconds: [Second], steps: [Step], at: Int) -> Bool {
-  if not (0 <= at < steps.size and at < seconds.size) { return false }
-  step = steps[at]
-  before = share_before(steps, at)
-  step.at_risk == seconds[at..].sum(second => second.hung_up + second.censored)
-    and step.hung_up == seconds[at].hung_up
-    and step.holding <= before
+spec fn follows_formula(step: Step, before: Int) -> Bool {
+  step.holding <= before
     and if step.hung_up == 0 {
       step.holding == before
     } else {
@@ -93,6 +144,14 @@ spec fn is_estimate(seconds: [Second], steps: [Step], at: Int) -> Bool {
         < before * (step.at_risk - step.hung_up)
         <= step.holding * step.at_risk
     }
+}
+
+spec fn is_estimate(seconds: [Second], steps: [Step], at: Int) -> Bool {
+  if not (0 <= at < steps.size and at < seconds.size) { return false }
+  step = steps[at]
+  step.at_risk == at_risk_at(seconds, at)
+    and step.hung_up == seconds[at].hung_up
+    and follows_formula(step, share_before(steps, at))
 }
 
 fn kaplan_meier(seconds: [Second]) -> List<Step> {

@@ -96,6 +96,9 @@ fn Planner.is_enough(self, outlook: Outlook, extra_reserves: Int) -> Bool {
 }
 
 pub fn Planner.outlook(self, callers: Callers, roster: Roster, now: MonotonicTime) -> Outlook {
+  claim result.holds == callers.holds(now)
+  claim result.curve.is_estimate_of(callers.patience, result.holds)
+
   curve = callers.curve(now)
   Outlook {
     mean_patience: forecast.mean_patience(curve, @policy.patience),

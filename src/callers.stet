@@ -106,6 +106,22 @@ pub fn Callers.curve(self, now: MonotonicTime) -> Curve {
   @patience.curve(@holds(now))
 }
 
+// Nobody has finished or abandoned since `before`.
+pub spec fn Callers.has_same_leavers(self, before: Callers) -> Bool {
+  @appeals.size == before.appeals.size and every number, appeal in @appeals {
+    appeal.finished == before.appeals[number].finished
+      and appeal.abandoned == before.appeals[number].abandoned
+  }
+}
+
+// Everyone who was in a call still is, and so is everyone who was on hold, unless they were first
+// and have been answered.
+pub spec fn Callers.keeps_everyone(self, before: Callers) -> Bool {
+  answered = if before.waiting.first() is some(first) and @talking.has(first.id) { 1 } else { 0 }
+  @waiting.starts_with(before.waiting[answered..])
+    and every id, _ in before.talking { @talking.has(id) }
+}
+
 // Puts a new caller at the back of the line, or turns them away and returns none if it's full.
 pub fn Callers.ring(edit self, now: MonotonicTime) -> CallerId? {
   claim (result is none) == (old @waiting.size >= @capacity)
@@ -113,6 +129,7 @@ pub fn Callers.ring(edit self, now: MonotonicTime) -> CallerId? {
 
   spec on_air = old @appeals.size - 1
   claim @rung == old @rung + 1 and @appeals[on_air].calls == (old @appeals)[on_air].calls + 1
+  claim @talking == old @talking and @has_same_leavers(old self)
   claim if result is some(id) {
     @waiting == old @waiting + [Caller { id, appeal: on_air, rang_at: now }]
   } else {
@@ -142,7 +159,12 @@ pub fn Callers.answer(
 ) -> CallerId {
   require not @waiting.is_empty()
   claim result == (old @waiting)[0].id and @waiting == (old @waiting)[1..]
-  claim @talking.has(result) and @appeals == old @appeals
+  claim @appeals == old @appeals and @rung == old @rung
+  claim @talking.get(result)
+    == Call { appeal: (old @waiting)[0].appeal, volunteer, script, answered_at: now }
+  claim every other: CallerId {
+    other == result or @talking.get(other) == (old @talking).get(other)
+  }
 
   // They stay at risk for as long as they held, and aren't a hang-up.
   claim @patience.adds_hold(old @patience, now - (old @waiting)[0].rang_at, is_hang_up: false)
@@ -153,9 +175,42 @@ pub fn Callers.answer(
   caller.id
 }
 
+// This caller has left since `before`, and everyone else is where they were. They're counted in
+// their own appeal, and they're a hang-up only if they were on hold.
+pub spec fn Callers.is_after_leaving(
+  self,
+  before: Callers,
+  id: CallerId,
+  now: MonotonicTime,
+) -> Bool {
+  place = before.waiting.find_where(caller => caller.id == id)
+  held = if place is some(at) { before.waiting.get(at) } else { none }
+  call = before.talking.get(id)
+  @waiting == (if place is some(at) { before.waiting.without(at) } else { before.waiting })
+    and not @talking.has(id)
+    and every other: CallerId {
+      other == id or @talking.get(other) == before.talking.get(other)
+    }
+    and @rung == before.rung
+    and @appeals.size == before.appeals.size
+    and every number, appeal in @appeals {
+      was = before.appeals[number]
+      appeal.calls == was.calls
+        and appeal.turned_away == was.turned_away
+        and appeal.finished == was.finished + (if call?.appeal == number { 1 } else { 0 })
+        and appeal.abandoned == was.abandoned + (if held?.appeal == number { 1 } else { 0 })
+    }
+    and if held is some(caller) {
+      @patience.adds_hold(before.patience, now - caller.rang_at, is_hang_up: true)
+    } else {
+      @patience.seconds == before.patience.seconds
+    }
+}
+
 // A caller who leaves while on hold has abandoned, and one who was answered has finished. It does
 // nothing for a caller who has already left.
 pub fn Callers.leave(edit self, id: CallerId, now: MonotonicTime) {
+  claim @is_after_leaving(old self, id, now)
   claim not @talking.has(id) and every caller in @waiting { caller.id != id }
 
   spec was_talking = (old @talking).has(id)
@@ -167,11 +222,6 @@ pub fn Callers.leave(edit self, id: CallerId, now: MonotonicTime) {
 
   // The end of a call changes nothing that's known about patience.
   claim if was_talking { @patience.seconds == old @patience.seconds }
-  claim every caller in old @waiting {
-    if caller.id == id {
-      @patience.adds_hold(old @patience, now - caller.rang_at, is_hang_up: true)
-    }
-  }
 
   if @talking.swap_remove(id) is some(call) {
     @appeals[call.appeal].finished += 1

@@ -35,6 +35,11 @@ pub type Line {
     }
   }
 
+  // Short of a hang-up, no caller leaves or is moved, except from the front of the line to a call.
+  claim every method except [hang_up, disconnect, release] {
+    @callers.keeps_everyone((old self).callers)
+  }
+
 pub fn Line.new(capacity: Capacity, policy: Policy) -> Line {
   Line { callers: Callers(capacity), roster: Roster(), planner: Planner(policy) }
 }
@@ -135,7 +140,23 @@ pub proof fn partners_are_mutual(line: Line, speaker: Party) {
   claim if line.partner_of(speaker) is some(listener) { line.partner_of(listener) == speaker }
 }
 
+// This party has hung up since `before`. If they're a caller, or were talking to one, that caller
+// has left. No other caller has moved.
+pub spec fn Line.is_after_hang_up(self, before: Line, party: Party, now: MonotonicTime) -> Bool {
+  leaver: CallerId? = match party {
+    :caller(id) => id
+    :volunteer(id) => before.roster.caller_of(id)
+  }
+
+  match leaver {
+    some(id) => @callers.is_after_leaving(before.callers, id, now)
+    none => identical(@callers, before.callers)
+  }
+}
+
 pub fn Line.hang_up(edit self, party: Party, now: MonotonicTime, edit mail: List<Mail>) {
+  claim @is_after_hang_up(old self, party, now)
+
   match party {
     :caller(id) => @release(id, now, edit mail)
     :volunteer(id) => {
@@ -148,6 +169,9 @@ pub fn Line.hang_up(edit self, party: Party, now: MonotonicTime, edit mail: List
 
 // Accounts for a connection that has ended. It's safe to repeat.
 pub fn Line.disconnect(edit self, party: Party, now: MonotonicTime, edit mail: List<Mail>) {
+  claim @is_after_hang_up(old self, party, now)
+  claim if party is :volunteer(id) { not @roster.volunteers.has(id) }
+
   @hang_up(party, now, edit mail)
   if party is :volunteer(id) { @roster.sign_out(id) }
 }
@@ -155,6 +179,8 @@ pub fn Line.disconnect(edit self, party: Party, now: MonotonicTime, edit mail: L
 // Ends a caller's wait or their call. The volunteer gets no other call until they ask for one, so
 // that words still on their way to this donor can't reach the next.
 fn Line.release(edit self, id: CallerId, now: MonotonicTime, edit mail: List<Mail>) {
+  claim @callers.is_after_leaving(old @callers, id, now)
+
   mail.push(Mail { to: :caller(id), notice: :ended })
   if @callers.talking.get(id) is some(call) {
     @planner.record_talk(call.script, now - call.answered_at)

@@ -10,11 +10,15 @@ import ./callers { Callers, Capacity }
 import ./forecast { Losses }
 import ./line { Line }
 import ./planner { Guess, Policy }
-import ./state { Shared }
+import ./state { Shared, State }
 import ./talk
 
 // Every call is started by `connect`, so its claims about the script cover them all.
 claim never uses Callers.answer except [line.connect]
+
+// Only a hang-up or the end of a connection makes a caller leave.
+claim never uses Callers.leave except [Line.hang_up]
+claim never uses Line.hang_up except [State.obey, State.disconnect]
 
 // A waiting line for a telethon's donors.
 data Options is cli.Cli {

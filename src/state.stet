@@ -18,6 +18,12 @@ pub data Outbox { text: Text = "", is_last: Bool = false }
 
 // Most changes only move mail. The line is frozen so that their drafts don't have to copy it.
 pub type State { pub readonly line: Frozen<Line>, outboxes: Table<Party, Outbox> = Table() }
+  // A party keeps their outbox until they're disconnected, so `disconnect` can't overlook them.
+  claim every method except [disconnect, visit_tables] {
+    every party: Party {
+      if (old self).outboxes.has(party) { @outboxes.has(party) }
+    }
+  }
 
 fn State.visit_tables(edit self, edit visitor: Visitor) { @outboxes.visit(edit visitor) }
 
@@ -38,6 +44,8 @@ pub fn State.start_appeal(edit self, name: Str) -> Size? {
 }
 
 pub fn State.ring(edit self, edit tx: Tx, now: MonotonicTime) -> Party? {
+  claim if result is some(party) { @outboxes.has(party) }
+
   var mail = List<Mail>()
   party = Party.caller(try @line.edit_value(line => line.ring(now, edit mail)))
   @outboxes.put(party, Outbox {})
@@ -46,6 +54,8 @@ pub fn State.ring(edit self, edit tx: Tx, now: MonotonicTime) -> Party? {
 }
 
 pub fn State.sign_in(edit self, edit tx: Tx, name: Str) -> Party? {
+  claim if result is some(party) { @outboxes.has(party) }
+
   var mail = List<Mail>()
   party = Party.volunteer(try @line.edit_value(line => line.sign_in(name, edit mail)))
   @outboxes.put(party, Outbox {})
@@ -54,6 +64,10 @@ pub fn State.sign_in(edit self, edit tx: Tx, name: Str) -> Party? {
 }
 
 pub fn State.obey(edit self, edit tx: Tx, party: Party, command: Command, now: MonotonicTime) {
+  claim if command is :hang_up { @line.is_after_hang_up(old @line, party, now) }
+  claim if command is :say(_) { identical(@line.value, old @line.value) }
+  claim if command is :set(_) { @line.callers.appeals == old @line.callers.appeals }
+
   var mail = List<Mail>()
   match (party, command) {
     (_, :say(speech)) => mail.push(@relay(party, speech))
@@ -91,6 +105,16 @@ fn State.relay(self, speaker: Party, speech: Speech) -> Mail {
 
 // It's safe to repeat this, as a cleanup that's interrupted does.
 pub fn State.disconnect(edit self, edit tx: Tx, party: Party, now: MonotonicTime) {
+  claim if (old @outboxes).has(party) {
+    @line.is_after_hang_up(old @line, party, now)
+  } else {
+    identical(@line.value, old @line.value)
+  }
+
+  claim every other: Party {
+    @outboxes.has(other) == (other != party and (old @outboxes).has(other))
+  }
+
   if not @outboxes.has(party) { return }
   var mail = List<Mail>()
   @line.edit_value(line => line.disconnect(party, now, edit mail))
@@ -105,6 +129,8 @@ pub fn State.take_outbox(edit self, party: Party) -> Outbox {
 }
 
 fn State.deliver(edit self, edit tx: Tx, mail: [Mail]) {
+  claim every party: Party { @outboxes.has(party) == (old @outboxes).has(party) }
+
   for Mail { to, notice } in mail {
     edit outbox = @outboxes.at_to_edit(to)
     if outbox.is_last { continue }

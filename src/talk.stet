@@ -9,7 +9,7 @@ import ./ids { Party }
 import ./notices { Notice, Problem }
 import ./reports
 import ./requests { Order }
-import ./state { Shared, doorbell }
+import ./state { Shared, State, doorbell }
 
 const max_line_size = 1024
 
@@ -26,6 +26,10 @@ pub const options: listener.Options = listener.Options {
 pub data Staff { volunteers: config.Tokens, producers: config.Tokens }
 
 pub fn handle_connection(edit connection: listener.Connection, staff: Staff) {
+  // Whoever joins the line or signs in is disconnected, whether this returns or fails.
+  claim after ring() returned some(party) { disconnect(party) called }
+  claim after sign_in(_) returned some(party) { disconnect(party) called }
+
   connection.mark_idle()
 
   // A bad first line closes the connection, since the client may be speaking some other protocol.
@@ -33,14 +37,12 @@ pub fn handle_connection(edit connection: listener.Connection, staff: Staff) {
     else return connection.send("error bad-greeting\n")
   match greeting {
     :call => {
-      party = shared_state.change(Shared, (state, tx) => state.ring(edit tx, Clock.monotonic()))
-        else return connection.send("busy\n")
+      party = ring() else return connection.send("busy\n")
       serve_party(edit connection, Presence { party })
     }
     :volunteer(token) => {
       name = check_token(edit connection, token, staff.volunteers) else return
-      party = shared_state.change(Shared, (state, tx) => state.sign_in(edit tx, name))
-        else return connection.send("error too-many-volunteers\n")
+      party = sign_in(name) else return connection.send("error too-many-volunteers\n")
       serve_party(edit connection, Presence { party })
     }
     :producer(token) => {
@@ -48,6 +50,18 @@ pub fn handle_connection(edit connection: listener.Connection, staff: Staff) {
       serve_producer(edit connection)
     }
   }
+}
+
+fn ring() -> Party? {
+  claim any State.ring(_, _, _) returned party { party == result }
+
+  shared_state.change(Shared, (state, tx) => state.ring(edit tx, Clock.monotonic()))
+}
+
+fn sign_in(name: Str) -> Party? {
+  claim any State.sign_in(_, _, _) returned party { party == result }
+
+  shared_state.change(Shared, (state, tx) => state.sign_in(edit tx, name))
 }
 
 // Returns the name of the token's owner, or else tells the client why it was refused.
@@ -65,11 +79,26 @@ fn check_token(edit connection: listener.Connection, token: Str, tokens: config.
 unique type Presence { party: Party } cleanup disconnect(party)
 
 fn disconnect(party: Party) {
+  claim State.disconnect(_, _, party, _) called
+
   shared_state.change(Shared, (state, tx) => state.disconnect(edit tx, party, Clock.monotonic()))
 }
 
 // Sends a caller or a volunteer their mail, and carries out their commands.
 fn serve_party(edit connection: listener.Connection, presence: Presence) {
+  // Each command that's read is carried out, and only ever for this connection's own party.
+  claim after requests.parse_command(_) returned some(command) {
+    State.obey(_, _, _, command, _) called
+  }
+
+  claim before State.obey(_, _, party, command, _) {
+    party == presence.party
+      and last requests.parse_command returned some(parsed)
+      and parsed == command
+  }
+
+  claim before State.take_outbox(_, party) { party == presence.party }
+
   party = presence.party
   connection.idle_timeout = forever  // They may wait in silence. TCP keepalive drops a dead one.
   loop {

@@ -44,6 +44,32 @@ pub fn Line.new(capacity: Capacity, policy: Policy) -> Line {
   Line { callers: Callers(capacity), roster: Roster(), planner: Planner(policy) }
 }
 
+// A `call` notice goes to the volunteer in that call, and has the call's script. Speech isn't the
+// line's to send.
+pub spec fn Line.agrees_with(self, item: Mail) -> Bool {
+  match item.notice {
+    :call(id, script) => @callers.talking.get(id) is some(call)
+      and call.script == script
+      and item.to == :volunteer(call.volunteer)
+    :heard(_) => false
+    else => true
+  }
+}
+
+// What was added to the mail starts no call, and carries no speech.
+spec fn adds_no_call(before: [Mail], mail: [Mail]) -> Bool {
+  mail.starts_with(before)
+    and every item in mail[before.size..] { item.notice is not :call(_, _) | :heard(_) }
+}
+
+// It carries no speech, and any `call` notice is right, and is for a volunteer who had no call.
+spec fn Line.adds_only_new_calls(self, was: Line, before: [Mail], mail: [Mail]) -> Bool {
+  mail.starts_with(before) and every item in mail[before.size..] {
+    @agrees_with(item)
+      and if item.notice is :call(_, _) { was.partner_of(item.to) is none } else { true }
+  }
+}
+
 pub fn Line.outlook(self, now: MonotonicTime) -> Outlook {
   @planner.outlook(@callers, @roster, now)
 }
@@ -52,6 +78,8 @@ pub fn Line.start_appeal(edit self, name: Str) -> Size? { @callers.start_appeal(
 
 // Returns none if the caller is turned away.
 pub fn Line.ring(edit self, now: MonotonicTime, edit mail: List<Mail>) -> CallerId? {
+  claim @adds_only_new_calls(old self, old mail, mail)
+
   id = try @callers.ring(now)
   if @roster.next_ready() is some(volunteer) {
     connect(edit @callers, edit @roster, @planner, volunteer, now, edit mail)
@@ -64,6 +92,8 @@ pub fn Line.ring(edit self, now: MonotonicTime, edit mail: List<Mail>) -> Caller
 
 // Returns none if there's no room for another volunteer.
 pub fn Line.sign_in(edit self, name: Str, edit mail: List<Mail>) -> VolunteerId? {
+  claim adds_no_call(old mail, mail)
+
   id = try @roster.sign_in(name)
   mail.push(Mail { to: :volunteer(id), notice: :paused })
   id
@@ -76,6 +106,8 @@ pub fn Line.set_availability(
   now: MonotonicTime,
   edit mail: List<Mail>,
 ) {
+  claim @adds_only_new_calls(old self, old mail, mail)
+
   to = Party.volunteer(id)
   if @roster.caller_of(id) is not none {
     return mail.push(Mail { to, notice: :refused(:in_a_call) })
@@ -106,6 +138,8 @@ pub fn Line.set_availability(
 // Gives up on reserves who haven't come, stands down those who are idle, and summons those who are
 // needed. Call it regularly, since time alone changes the forecast.
 pub fn Line.review_reserves(edit self, now: MonotonicTime, edit mail: List<Mail>) {
+  claim adds_no_call(old mail, mail)
+
   for id in @roster.volunteers.keys() {
     volunteer = @roster.volunteers[id]
     if volunteer.status is :summoned(since) and now - since >= summons_timeout {
@@ -156,6 +190,7 @@ pub spec fn Line.is_after_hang_up(self, before: Line, party: Party, now: Monoton
 
 pub fn Line.hang_up(edit self, party: Party, now: MonotonicTime, edit mail: List<Mail>) {
   claim @is_after_hang_up(old self, party, now)
+  claim adds_no_call(old mail, mail)
 
   match party {
     :caller(id) => @release(id, now, edit mail)
@@ -171,6 +206,7 @@ pub fn Line.hang_up(edit self, party: Party, now: MonotonicTime, edit mail: List
 pub fn Line.disconnect(edit self, party: Party, now: MonotonicTime, edit mail: List<Mail>) {
   claim @is_after_hang_up(old self, party, now)
   claim if party is :volunteer(id) { not @roster.volunteers.has(id) }
+  claim adds_no_call(old mail, mail)
 
   @hang_up(party, now, edit mail)
   if party is :volunteer(id) { @roster.sign_out(id) }
@@ -180,6 +216,7 @@ pub fn Line.disconnect(edit self, party: Party, now: MonotonicTime, edit mail: L
 // that words still on their way to this donor can't reach the next.
 fn Line.release(edit self, id: CallerId, now: MonotonicTime, edit mail: List<Mail>) {
   claim @callers.is_after_leaving(old @callers, id, now)
+  claim adds_no_call(old mail, mail)
 
   mail.push(Mail { to: :caller(id), notice: :ended })
   if @callers.talking.get(id) is some(call) {

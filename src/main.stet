@@ -16,6 +16,9 @@ import ./talk
 // Every call is started by `connect`, so its claims about the script cover them all.
 claim never uses Callers.answer except [line.connect]
 
+// Nothing gets into an outbox except speech, and mail that agrees with the line.
+claim never uses State.post except [State.deliver, State.say]
+
 // Only a hang-up or the end of a connection makes a caller leave.
 claim never uses Callers.leave except [Line.hang_up]
 claim never uses Line.hang_up except [State.obey, State.disconnect]

@@ -70,7 +70,7 @@ pub fn State.obey(edit self, edit tx: Tx, party: Party, command: Command, now: M
 
   var mail = List<Mail>()
   match (party, command) {
-    (_, :say(speech)) => mail.push(@relay(party, speech))
+    (_, :say(speech)) => @say(edit tx, party, speech)
     (_, :hang_up) => @line.edit_value(line => line.hang_up(party, now, edit mail))
     (:volunteer(id), :set(availability)) => {
       @line.edit_value(line => line.set_availability(id, availability, now, edit mail))
@@ -87,11 +87,17 @@ pub fn State.review_reserves(edit self, edit tx: Tx, now: MonotonicTime) {
   @deliver(edit tx, mail)
 }
 
+fn State.say(edit self, edit tx: Tx, speaker: Party, speech: Speech) {
+  @post(edit tx, @relay(speaker, speech))
+}
+
 // If the listener has fallen behind, it's the speaker who is refused. Dropping the listener would
 // let any caller cut a volunteer off by flooding them.
 fn State.relay(self, speaker: Party, speech: Speech) -> Mail {
   claim if result.notice is :heard(words) {
     words == speech and @line.partner_of(speaker) == result.to
+  } else {
+    result.notice is :refused(_) and result.to == speaker
   }
 
   partner = @line.partner_of(speaker)
@@ -128,14 +134,19 @@ pub fn State.take_outbox(edit self, party: Party) -> Outbox {
   replace(edit @outboxes.at_to_edit(party), Outbox {})
 }
 
+// A call keeps its script, so no volunteer is ever told two scripts for one call.
 fn State.deliver(edit self, edit tx: Tx, mail: [Mail]) {
+  proved require every item in mail { @line.agrees_with(item) }
   claim every party: Party { @outboxes.has(party) == (old @outboxes).has(party) }
 
-  for Mail { to, notice } in mail {
-    edit outbox = @outboxes.at_to_edit(to)
-    if outbox.is_last { continue }
-    outbox.text.add("{notice.line()}\n")
-    outbox.is_last = to is :caller(_) and notice is :ended
-    tx.wake_all(doorbell(to))
-  }
+  for item in mail { @post(edit tx, item) }
+}
+
+fn State.post(edit self, edit tx: Tx, item: Mail) {
+  Mail { to, notice } = item
+  edit outbox = @outboxes.at_to_edit(to)
+  if outbox.is_last { return }
+  outbox.text.add("{notice.line()}\n")
+  outbox.is_last = to is :caller(_) and notice is :ended
+  tx.wake_all(doorbell(to))
 }

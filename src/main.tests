@@ -213,6 +213,35 @@ test "words for a donor who has just left don't reach the next one" {
   })
 }
 
+// Everything that's sent to those outside a call, while this is said in it.
+fn seen_by_outsiders(words: Str) -> List<Text> {
+  var seen = List<Text>()
+  with_server(() => {
+    since = checkpoint()
+    for name in ["ann", "bo", "cy"] { sign_in(name) }
+    sign_in_producer()
+    start_call("ann", "a")
+    start_call("bo", "b")
+    _ = send("c", "call\n")
+    for (speaker, listener) in [("a", "ann"), ("ann", "a")] {
+      _ = send(speaker, "say {words}\n{words}\n")
+      expect receive(listener) == "heard {words}\n"
+    }
+
+    _ = send("ann", "hangup\nsay {words}\nready\n")
+    for name in ["b", "bo", "c", "cy"] { seen.push(send(name, "say Hello?\n")) }
+    seen.push(send("pat", "status\nreport\ncurve\n"))
+    seen.push(send("d", "call\n"))
+    expect not since.was_logged(words) and not since.output().contains(words)
+  })
+
+  seen
+}
+
+test "nobody outside a call can tell what's said in it" {
+  expect seen_by_outsiders("Card 4111") == seen_by_outsiders("Put me down for five hundred")
+}
+
 test "last words arrive before the end of the call" {
   with_server(() => {
     sign_in("ann")

@@ -88,7 +88,45 @@ pub fn State.review_reserves(edit self, edit tx: Tx, now: MonotonicTime) {
 }
 
 fn State.say(edit self, edit tx: Tx, speaker: Party, speech: Speech) {
+  claim identical(@line.value, old @line.value)
+  claim every other: Party {
+    other == speaker
+      or other == @line.partner_of(speaker)
+      or @outboxes.get(other) == (old @outboxes).get(other)
+  }
+
+  // The partner does hear it, unless they've fallen behind or their connection is ending.
+  claim if @line.partner_of(speaker) is some(partner)
+      and (old @outboxes).get(partner) is some(was)
+      and not was.is_last
+      and was.text.size < max_unread_size {
+    @outboxes.at(partner).text == "{was.text}heard {speech}\n"
+  }
+
   @post(edit tx, @relay(speaker, speech))
+}
+
+// What a speaker says makes no difference to the line, or to what's sent to anyone but their
+// partner. That includes a refusal. Nothing calls this, since it's only here to be proved.
+pub fn keeps_words_private(
+  state: State,
+  edit tx: Tx,
+  speaker: Party,
+  words: Speech,
+  other_words: Speech,
+  outsider: Party,
+  now: MonotonicTime,
+) -> ProofOnly<Bool> fails nothing {
+  claim result
+
+  if state.line.partner_of(speaker) == outsider { return proof_only(true) }
+  var one = copy state, other = copy state
+  one.obey(edit tx, speaker, :say(words), now)
+  other.obey(edit tx, speaker, :say(other_words), now)
+  proof_only(
+    identical(one.line.value, other.line.value)
+      and one.outboxes.get(outsider) == other.outboxes.get(outsider)
+  )
 }
 
 // If the listener has fallen behind, it's the speaker who is refused. Dropping the listener would

@@ -10,6 +10,7 @@ import ./callers { Callers, Capacity }
 import ./forecast { Losses }
 import ./line { Line }
 import ./planner { Guess, Policy }
+import ./reports
 import ./state { Shared, State }
 import ./talk
 
@@ -18,6 +19,15 @@ claim never uses Callers.answer except [line.connect]
 
 // Nothing gets into an outbox except speech, and mail that agrees with the line.
 claim never uses State.post except [State.deliver, State.say]
+
+// There's no way round the tokens that `handle_connection` checks.
+claim never uses State.sign_in except [talk.sign_in]
+claim never uses talk.sign_in except [talk.handle_connection]
+claim never uses talk.serve_producer except [talk.handle_connection]
+claim never uses State.start_appeal except [talk.serve_producer]
+claim never uses reports.status except [talk.serve_producer]
+claim never uses reports.report except [talk.serve_producer]
+claim never uses reports.curve except [talk.serve_producer]
 
 // Only a hang-up or the end of a connection makes a caller leave.
 claim never uses Callers.leave except [Line.hang_up]

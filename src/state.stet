@@ -44,7 +44,7 @@ pub fn State.start_appeal(edit self, name: Str) -> Size? {
 }
 
 pub fn State.ring(edit self, edit tx: Tx, now: MonotonicTime) -> Party? {
-  claim if result is some(party) { @outboxes.has(party) }
+  claim if result is some(party) { party is :caller(_) and @outboxes.has(party) }
 
   var mail = List<Mail>()
   party = Party.caller(try @line.edit_value(line => line.ring(now, edit mail)))
@@ -67,6 +67,7 @@ pub fn State.obey(edit self, edit tx: Tx, party: Party, command: Command, now: M
   claim if command is :hang_up { @line.is_after_hang_up(old @line, party, now) }
   claim if command is :say(_) { identical(@line.value, old @line.value) }
   claim if command is :set(_) { @line.callers.appeals == old @line.callers.appeals }
+  claim if command is :set(_) and party is :caller(_) { identical(@line.value, old @line.value) }
 
   var mail = List<Mail>()
   match (party, command) {

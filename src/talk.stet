@@ -30,6 +30,22 @@ pub fn handle_connection(edit connection: listener.Connection, staff: Staff) {
   claim after ring() returned some(party) { disconnect(party) called }
   claim after sign_in(_) returned some(party) { disconnect(party) called }
 
+  // A role takes one of that role's tokens, and a connection only ever acts as its own party.
+  claim before sign_in(name) {
+    last check_token(_, _, tokens) returned some(owner)
+      and owner == name
+      and identical(tokens, staff.volunteers)
+  }
+
+  claim before serve_producer(_) {
+    last check_token(_, _, tokens) returned some(_) and identical(tokens, staff.producers)
+  }
+
+  claim before serve_party(_, presence) {
+    (any ring() returned some(party) { party == presence.party })
+      or (any sign_in(_) returned some(party) { party == presence.party })
+  }
+
   connection.mark_idle()
 
   // A bad first line closes the connection, since the client may be speaking some other protocol.
@@ -66,6 +82,13 @@ fn sign_in(name: Str) -> Party? {
 
 // Returns the name of the token's owner, or else tells the client why it was refused.
 fn check_token(edit connection: listener.Connection, token: Str, tokens: config.Tokens) -> Text? {
+  claim if succeeds and result is some(name) {
+    last auth_throttle.verify_token_text(_, tried, known) returned :valid(owner)
+      and owner == name
+      and tried == token
+      and identical(known, tokens)
+  }
+
   match auth_throttle.verify_token_text(connection.socket, token, tokens) {
     :valid(name) => return name
     :invalid => connection.send("error bad-token\n")

@@ -140,7 +140,12 @@ pub fn Line.set_availability(
 pub fn Line.review_reserves(edit self, now: MonotonicTime, edit mail: List<Mail>) {
   claim adds_no_call(old mail, mail)
 
+  // A summons never takes those on their way above the number on hold.
+  claim @roster.summoned_count() <= max((old @roster).summoned_count(), @callers.waiting.size)
+
   for id in @roster.volunteers.keys() {
+    invariant @roster.summoned_count() <= (old @roster).summoned_count()
+
     volunteer = @roster.volunteers[id]
     if volunteer.status is :summoned(since) and now - since >= summons_timeout {
       @roster.set_status(id, :paused)
@@ -155,7 +160,10 @@ pub fn Line.review_reserves(edit self, now: MonotonicTime, edit mail: List<Mail>
 
   reserves = @roster.standing_by()
   needed = @planner.reserves_needed(@outlook(now), reserves.size, @roster.summoned_count())
-  for id in reserves[..needed] {
+  spec on_their_way = @roster.summoned_count()
+  for done, id in reserves[..needed] {
+    invariant @roster.summoned_count() <= on_their_way + done
+
     @roster.set_status(id, :summoned(now))
     mail.push(Mail { to: :volunteer(id), notice: :summoned })
   }

@@ -81,6 +81,11 @@ pub fn Planner.reserves_needed(self, outlook: Outlook, available: Size, summoned
   claim result <= available
   claim result == 0 or summoned + result <= outlook.holds.size
 
+  // Callers aren't left to hold with nobody on duty, if there's a reserve to summon.
+  claim if outlook.free_in.is_empty() and outlook.holds.size > summoned and available > 0 {
+    result > 0
+  }
+
   useful = min(available, outlook.holds.size - summoned)
   if useful <= 0 or @is_enough(outlook, 0) { return 0 }
   1 + List

@@ -61,6 +61,30 @@ test "a caller keeps their place through silence and a typo" {
   })
 }
 
+test "hours of silence end no hold, no call and no sign-in" {
+  with_server(() => {
+    for name in ["ann", "bo"] { sign_in(name) }
+    sign_in_producer()
+    start_call("ann", "a")
+    _ = send("b", "call\n")
+    wait(5h)
+    expect appeal_row(0).contains(" calls=2 waiting=1 talking=1 ")
+    expect send("bo", "ready\n") == "call 2 long\n"
+  })
+}
+
+test "a caller who blocks the server's writes for a minute has abandoned" {
+  with_server(() => {
+    sign_in_producer()
+    _ = send("a", "call\n")
+    _ = write_bytes("a", "?\n".repeat(10_000), 0s)  // The refusals go unread.
+    wait(55s)
+    expect appeal_row(0).contains(" waiting=1 talking=0 finished=0 abandoned=0 ")
+    wait(10s)
+    expect appeal_row(0).contains(" waiting=0 talking=0 finished=0 abandoned=1 ")
+  })
+}
+
 test "a line that's left unfinished for a minute ends the hold" {
   with_server(() => {
     _ = send("a", "call\nhang")
@@ -255,7 +279,14 @@ test "control characters and overlong lines are refused, and the call goes on" {
   with_server(() => {
     sign_in("ann")
     start_call("ann", "a")
-    for line in ["say hi\rended\n", "say \x1b[2J\n", "say\n"] {
+    for line in [
+      "say hi\rended\n",
+      "say \x1b[2J\n",
+      "say\n",
+      "say \u{202e}01$\n",
+      "say \u{85}\n",
+      "hangup not yet\n",
+    ] {
       expect send("a", line) == "error bad-command\n"
     }
 
@@ -348,6 +379,13 @@ test "each role has its own tokens and its own commands" {
 
     expect send("pat", "ready\nappeal\n") == "error bad-command\n".repeat(2)
     expect send("pat", "appeal {"x".repeat(2000)}\nappeal Ward\n") == "error too-long\non-air 1\n"
+  })
+}
+
+test "an appeal's name can't pass for a row of the report" {
+  with_server(() => {
+    sign_in_producer()
+    expect send("pat", "appeal Ward\rend\n") == "error bad-command\n"
   })
 }
 
@@ -652,5 +690,37 @@ test "a reserve only gets a call when no other volunteer is ready, and isn't sto
     expect send("b", "call\n") == "answered bo\n"
     wait(2m)
     expect receive("bo") == "call 2 long\n"
+  })
+}
+
+// ## Limits
+
+test "by default, a thousand may hold and the limit is 1" {
+  with_server(() => {
+    sign_in_producer()
+    expect status_of("limit") == "1.00"
+    surge(1000)
+    expect last_words("a", "call\n") == "busy\n"
+  })
+}
+
+test "a thousand volunteers may sign in, and another when one leaves" {
+  with_server(() => {
+    greeting = "volunteer {token("ann")}\n"
+    for n in 0..1000 { expect send("desk-{n}", greeting) == "paused\n" }
+    expect last_words("x", greeting) == "error too-many-volunteers\n"
+    close("desk-0")
+    wait(100ms)
+    expect send("y", greeting) == "paused\n"
+  })
+}
+
+test "after the thousandth appeal, another is refused and the last stays on air" {
+  with_server(() => {
+    sign_in_producer()
+    expect send("pat", "appeal Again\n".repeat(1001))
+      .ends_with("on-air 1000\nerror too-many-appeals\n")
+    _ = send("a", "call\n")
+    expect appeal_row(1000).contains(" calls=1 waiting=1 ")
   })
 }

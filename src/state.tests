@@ -397,3 +397,28 @@ test "the state agrees with the model when reserves are needed" {
 
   check_against_model(actions, Losses.units(each(0, 40, 80, 300)))
 }
+
+// Generated waits seldom end exactly on a deadline.
+test "the state agrees with the model on each side of a deadline" {
+  wait = Action.wait(each(29, 30, 31, 59, 60, 61))
+  check_against_model([:reserve(:ann), :ready(:ann), wait, :ring])
+  check_against_model([:reserve(:ann), :ring, :wait(0), wait])
+  check_against_model([:ready(:ann), :ring, :hang_up(:volunteer(:ann)), wait, :ready(:ann)])
+}
+
+test "speech is refused once the listener has 16 KB unsent, until they catch up" {
+  policy = Policy { limit: 1, patience: 2m, long_call: 2m, short_call: 45s }
+  var state = State { line: Frozen.of(Line(capacity, policy)) }, tx = Tx.for_test()
+  now = MonotonicTime.distant_past()
+  volunteer = state.sign_in(edit tx, "ann") else panic("there's room")
+  state.obey(edit tx, volunteer, :set(:ready), now)
+  caller = state.ring(edit tx, now) else panic("there's room")
+  for party in [volunteer, caller] { _ = state.take_outbox(party) }
+
+  words = Speech.of("x".repeat(1024 - "heard \n".size)) else panic("it's plain")
+  for _ in 0..2 {
+    for _ in 0..17 { state.obey(edit tx, caller, :say(words), now) }
+    expect state.take_outbox(caller).text == "error not-delivered\n"
+    expect state.take_outbox(volunteer).text == "heard {words}\n".repeat(16)
+  }
+}

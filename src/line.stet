@@ -256,6 +256,12 @@ fn connect(
   claim mail.last()
     == Mail { to: :volunteer(volunteer), notice: :call(first, callers.talking[first].script) }
 
+  claim callers.patience.adds_hold(
+    old callers.patience,
+    now - old callers.waiting[0].rang_at,
+    is_hang_up: false,
+  )
+
   script = planner.next_script(planner.outlook(callers, roster, now))
   caller = callers.answer(volunteer, script, now)
   roster.set_status(volunteer, :talking(caller))

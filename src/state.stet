@@ -44,6 +44,8 @@ pub fn State.start_appeal(edit self, name: Str) -> Size? {
 }
 
 pub fn State.ring(edit self, edit tx: Tx, now: MonotonicTime) -> Party? {
+  claim @line.callers.rung == old @line.callers.rung + 1
+  claim (result is none) == (old @line.callers.waiting.size >= old @line.callers.capacity)
   claim if result is some(party) { party is :caller(_) and @outboxes.has(party) }
 
   var mail = List<Mail>()

@@ -63,17 +63,40 @@ A hang-up shows how patient one donor was. Someone who was answered, or is still
 In a simulated evening of 360 donors and ten volunteers, the long script alone lost 230 of them. Switching scripts lost 151, and with twenty reserves as well, 30.
 
 ## What's proved
-These hold for the line's own state, whatever order things happen in.
-- In each appeal, the waiting, talking, finished, abandoned and turned away add up to those who rang, and no caller is both waiting and talking. One who leaves while on hold has abandoned, and one who leaves after being answered has finished.
-- The record of patience has as many hang-ups as there are callers who abandoned, and the end of a call changes nothing in it. The curve never rises, and only falls in a second in which a hang-up was recorded. The function that works it out follows the Kaplan-Meier formula for the counts that it's given, rounded up to a billionth.
-- A new call gets the short script exactly when the forecast's losses are over the limit, and that's the script in the volunteer's notice. A call keeps its script and its volunteer until it ends.
-- The caller who is answered is the one who rang first. Nobody holds while a volunteer is ready, and a caller is only turned away when the line is full.
-- A caller and a volunteer always agree that they're talking to each other, and the relay only addresses speech to the speaker's partner.
+These hold whatever order things happen in.
+
+**Counting callers**
+- Each ring counts one caller, who is turned away exactly when the line is full. In each appeal, the waiting, talking, finished, abandoned and turned away add up to those who rang, and no caller is both waiting and talking.
+- A `hangup` or the end of a connection makes just one caller leave, if any: that caller, or the one whom that volunteer was talking to. They're counted in their own appeal, as abandoned if they were on hold and as finished if they'd been answered. Everyone else stays where they were, and nothing else makes a caller leave.
+- Each command that's understood is carried out, for the connection that sent it. When a connection's task returns or fails, its caller or volunteer is disconnected.
+
+**Patience**
+- The record of patience has as many hang-ups as there are callers who abandoned, and the end of a call changes nothing in it.
+- A caller who is answered or hangs up is at risk for as long as they held, up to an hour. Only the one who hangs up is a hang-up, in the last second of their hold.
+- The curve that the forecast is given is the Kaplan-Meier estimate from that record and everyone still on hold, with each step rounded up to a billionth. It ends at the longest hold, or at an hour.
+
+**Scripts and pairing**
+- A new call gets the short script exactly when the forecast's losses are over the limit. A call keeps its script and its volunteer until it ends.
+- A `call` notice only goes to the volunteer in that call, and has that call's script. None is sent to a volunteer who was in a call already.
+- The caller who is answered is the one who rang first, and nobody holds while a volunteer is ready.
+- A summons never takes the reserves on their way above the number on hold.
+
+**Privacy and roles**
+- A caller and a volunteer always agree that they're talking to each other. Speech is added to the partner's outbox, unless they're 16 KB behind or their connection is ending. Which words were said makes no difference to the line or to anyone else's outbox, and a connection only takes its own.
+- A connection only becomes a volunteer or a producer once its token has been accepted against that role's tokens. A caller's `ready`, `pause` or `reserve` changes nothing in the line, and only a producer's connection starts an appeal or asks for figures.
+
+The proofs stop at the parsed command on the way in, and at the outbox on the way out. They take the time that they're given as right, and trust Stet's libraries to check a token and commit a change. They say nothing of timing, or of a change that panics, which is dropped whole.
+
+## What's checked at run time
+The ranges of the options, and that speech and appeals' names have no control characters. Indexes, sums and lookups that aren't proved safe have guards. If one fails, that ends one connection, or one review of the reserves.
 
 ## What's only tested
-- That the forecast's losses are accurate, and that it's given the right holds and volunteers. It's compared with simulated queues, and the curve with a textbook's sample and with simulated donors.
-- The counts that go into the curve: that each hold is under the right second, and that those still holding are at risk.
-- When reserves are summoned and stood down.
-- Tokens and roles, parsing, the text of notices and reports, and that each notice reaches its connection.
-- That a connection's end is always accounted for, even when several people act at once.
-- The largest sizes together: 10,000 on hold, 1,000 volunteers and 1,000 appeals. The server then takes about 170 MB, and a millisecond for each call.
+- The step from the curve to predicted losses. The proof about scripts takes that figure as it comes. It's compared with a plain version, and with simulated queues.
+- What else the forecast goes by: the options, the lengths of calls, the gap before `ready`, and who is on duty. Also which volunteer gets a call, how many reserves are summoned and when they're stood down. A plain model checks every notice, `status` and `report` over generated evenings.
+- Parsing, reading each role's tokens, the text of notices and reports, that each notice reaches its connection, and that speech isn't logged.
+- Timeouts, the limits on volunteers and appeals, running out of connections, and several people acting at once.
+- The largest sizes together: 10,000 on hold, 1,000 volunteers and 1,000 appeals. A call then takes about a millisecond. That script needs about 19,000 open files, and skips itself on a machine with fewer.
+
+No test covers `error try-later`, or a panic in a connection's task.
+
+Memory is measured by hand. At the largest sizes, it depends on the order in which people arrive and on how much they send. The peak was about 180 MB resident with callers ringing one at a time, and 300 to 320 MB in busier runs. It reached 410 MB when every caller sent a line of 60 KB. The server budgets 64 KB for each connection, which is about 700 MB in all.

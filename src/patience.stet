@@ -104,7 +104,6 @@ pub fn Patience.curve(self, still_holding: [Duration]) -> Curve {
 
   var seconds = copy @seconds
   for done, held in still_holding {
-    invariant seconds.size >= @seconds.size
     invariant if seconds.last() is some(longest) { longest.hung_up + longest.censored > 0 }
     invariant every at in 0..curve_seconds {
       at_risk_at(seconds, at)

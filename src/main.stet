@@ -29,6 +29,12 @@ claim never uses reports.status except [talk.serve_producer]
 claim never uses reports.report except [talk.serve_producer]
 claim never uses reports.curve except [talk.serve_producer]
 
+// Only a party's own connection speaks for them, or gets their mail.
+claim never uses State.obey except [talk.serve_party]
+claim never uses State.take_outbox except [talk.serve_party]
+claim never uses talk.serve_party except [talk.handle_connection]
+claim never uses Line.set_availability except [State.obey]
+
 // Only a hang-up or the end of a connection makes a caller leave.
 claim never uses Callers.leave except [Line.hang_up]
 claim never uses Line.hang_up except [State.obey, State.disconnect]

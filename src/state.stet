@@ -172,6 +172,8 @@ pub fn State.disconnect(edit self, edit tx: Tx, party: Party, now: MonotonicTime
 pub fn State.has_mail(self, party: Party) -> Bool { @outboxes.at(party).text != "" }
 
 pub fn State.take_outbox(edit self, party: Party) -> Outbox {
+  claim (old @outboxes).get(party) == result
+
   replace(edit @outboxes.at_to_edit(party), Outbox {})
 }
 

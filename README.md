@@ -94,9 +94,8 @@ The ranges of the options, and that speech and appeals' names have no control ch
 - The step from the curve to predicted losses. The proof about scripts takes that figure as it comes. It's compared with a plain version, and with simulated queues.
 - What else the forecast goes by: the options, the lengths of calls, the gap before `ready`, and who is on duty. Also which volunteer gets a call, how many reserves are summoned and when they're stood down. A plain model checks every notice, `status` and `report` over generated evenings.
 - Parsing, reading each role's tokens, the text of notices and reports, that each notice reaches its connection, and that speech isn't logged.
-- Timeouts, the limits on volunteers and appeals, running out of connections, and several people acting at once.
+- Timeouts, the limits on volunteers, appeals and wrong tokens, running out of connections, a connection's task being stopped, and several people acting at once.
+- That a surge of donors joins the line in the order that they rang. The proofs begin once a `call` has been read.
 - The largest sizes together: 10,000 on hold, 1,000 volunteers and 1,000 appeals. A call then takes about a millisecond. That script needs about 19,000 open files, and skips itself on a machine with fewer.
-
-No test covers `error try-later`, or a panic in a connection's task.
 
 Memory is measured by hand. At the largest sizes, it depends on the order in which people arrive and on how much they send. The peak was about 180 MB resident with callers ringing one at a time, and 300 to 320 MB in busier runs. It reached 410 MB when every caller sent a line of 60 KB. The server budgets 64 KB for each connection, which is about 700 MB in all.

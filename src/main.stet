@@ -50,9 +50,11 @@ data Options is cli.Cli {
 }
 
 // The exit code is 2 for a bad option or setting, and 1 for any other failure.
-fn main() {
+fn main() { serve(talk.options) }
+
+fn serve(listening: listener.Options) {
   options = cli.read<Options>("patience-line")
-  check_room(options.max_waiting)
+  check_room(listening.effective_max_connections(), options.max_waiting)
   address = options.listen
   staff = talk.Staff {
     volunteers: config.tokens_from_env("VOLUNTEER_TOKENS"),
@@ -70,7 +72,7 @@ fn main() {
     has_listened = listener.serve(
       address.host,
       address.port,
-      talk.options,
+      listening,
       port => Console.line("listening on {address.line_with_port(port)}"),
       connection => talk.handle_connection(edit connection, staff),
       talk.send_goodbye,
@@ -82,8 +84,8 @@ fn main() {
 
 // If those on hold could take every connection, no volunteer could sign in to answer them, and
 // later callers would be refused without being counted.
-fn check_room(max_waiting: Capacity) {
-  room = talk.options.effective_max_connections() * 3 / 4
+fn check_room(connections: Int, max_waiting: Capacity) {
+  room = connections * 3 / 4
   if max_waiting > room {
     fail config.exit_error(2, "the limits on open files and memory only allow --max-waiting {room}")
   }

@@ -1,5 +1,8 @@
 // These tests run the real main on a simulated network and clock, so a wait takes no time and a
 // race can be repeated.
+import fake_net
+import net
+import sim
 import tasks
 import server/scenarios { checkpoint, close, send_sigterm, wait, write_bytes }
 
@@ -7,12 +10,24 @@ with scenarios
 
 fn token(name: Str) -> Text { "{name}-0123456789abcdef" }
 
-fn with_server(flags: [Str] = [], scenario: fn()) {
+fn with_server(flags: [Str] = [], scenario: fn()) { with_program(main, flags, scenario) }
+
+// A scene's machine has room for about 50,000 connections, so this is how to test a small one.
+fn with_listener(listening: listener.Options, flags: [Str], scenario: fn()) {
+  with_program(() => serve_as_main(listening), flags, scenario)
+}
+
+fn serve_as_main(listening: listener.Options) -> u8 {
+  serve(listening) catch e { panic("the server didn't start: {e}") }
+  0
+}
+
+fn with_program(program: concurrent fn() -> u8, flags: [Str], scenario: fn()) {
   volunteers = "VOLUNTEER_TOKENS=ann:{token("ann")},bo:{token("bo")},cy:{token("cy")}"
   producers = "PRODUCER_TOKENS=pat:{token("pat")}"
   var settings: List<Str> = [volunteers, producers, "--listen", "127.0.0.1:8090"]
   settings.extend(flags)
-  scenarios.run(main, settings: settings, scenario)
+  scenarios.run(program, settings: settings, scenario)
 }
 
 // Sends text on the named connection, which stays open, and returns what arrives promptly.
@@ -722,5 +737,52 @@ test "after the thousandth appeal, another is refused and the last stays on air"
       .ends_with("on-air 1000\nerror too-many-appeals\n")
     _ = send("a", "call\n")
     expect appeal_row(1000).contains(" calls=1 waiting=1 ")
+  })
+}
+
+// ## Connections
+
+const public_address = "93.184.216.34"
+
+// Clients who all connect from one address, as they do through a gateway.
+type Gateway { address: Text, sockets: List<net.Conn> = [] }
+
+// Opens a connection that stays open, and returns the first reply to this text.
+fn Gateway.greet(edit self, text: Str) -> Text {
+  fake_net.at(@address)
+  socket = net.connect("127.0.0.1", 8090)
+  socket.add(text.bytes)
+  wait(10ms)
+  reply = (socket.next() else []).utf8_lossy()
+  @sockets.push(socket)
+  reply
+}
+
+test "an address that keeps guessing tokens has to wait, but a long token still signs in" {
+  with_server(() => {
+    var gateway = Gateway { address: public_address }
+    for _ in 0..30 {
+      expect gateway.greet("volunteer guess\n") == "error bad-token\n"
+    }
+
+    expect gateway.greet("{each("volunteer", "producer")} guess\n") == "error try-later\n"
+    expect gateway.greet("volunteer {token("ann")}\n") == "paused\n"
+    expect gateway.greet("call\n") == "holding 1\n"
+  })
+}
+
+test "a caller whose task is stopped is counted once, and the others carry on" {
+  sim.allow_panics(2)
+  limits = tasks.Limits { memory: 48 << 10 }  // A flood of commands goes over this.
+  with_listener(listener.Options { ..talk.options, limits }, [], () => {
+    sign_in("ann")
+    sign_in_producer()
+    start_call("ann", "a")
+    for caller in ["b", "c"] { _ = send(caller, "call\n") }
+    for caller in ["a", "b"] { _ = write_bytes(caller, "ready\n".repeat(10_000), 0s) }
+    wait(1s)
+    expect sim.panic_count() == 2
+    expect appeal_row(0).contains(" calls=3 waiting=1 talking=0 finished=1 abandoned=1 ")
+    expect send("ann", "ready\n") == "ended\ncall 3 long\n"
   })
 }

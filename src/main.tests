@@ -786,3 +786,13 @@ test "a caller whose task is stopped is counted once, and the others carry on" {
     expect send("ann", "ready\n") == "ended\ncall 3 long\n"
   })
 }
+
+test "on a small machine, a donor who rings while the volunteers are busy is still counted" {
+  listening = listener.Options { ..talk.options, max_connections: 16 }
+  with_listener(listening, ["--max-waiting", "12"], () => {
+    sign_in_producer()
+    for n in 0..3 { _ = send("desk-{n}", "volunteer {token("ann")}\nready\n") }
+    for n in 0..16 { _ = send("caller-{n}", "call\n") }
+    expect appeal_row(0).contains(" calls=16 waiting=12 ")
+  })
+}

@@ -2,6 +2,7 @@
 // race can be repeated.
 import fake_net
 import net
+import random
 import sim
 import tasks
 import server/scenarios { checkpoint, close, send_sigterm, wait, write_bytes }
@@ -794,5 +795,34 @@ test "on a small machine, a donor who rings while the volunteers are busy is sti
     for n in 0..3 { _ = send("desk-{n}", "volunteer {token("ann")}\nready\n") }
     for n in 0..16 { _ = send("caller-{n}", "call\n") }
     expect appeal_row(0).contains(" calls=16 waiting=12 ")
+  })
+}
+
+test "however donors and volunteers arrive, each donor is counted and the line can fill" {
+  connections = each(16, 23, 40)
+  max_waiting = each(1, connections / 2, connections * 3 / 4)
+  volunteer_percent = each(10, 50, 90)
+  listening = listener.Options { ..talk.options, max_connections: connections }
+  with_listener(listening, ["--max-waiting", "{max_waiting}"], () => {
+    sign_in_producer()
+    var gateway = Gateway { address: "127.0.0.1" }, rng = random.new(1)
+    var rung = 0, volunteers = 0
+    while rung < connections or volunteers == 0 {
+      if rng.below(100) < volunteer_percent {
+        reply = gateway.greet("volunteer {token("ann")}\nready\n")
+        if reply.starts_with("paused\n") {
+          volunteers += 1
+        } else {
+          expect reply == "error too-many-volunteers\n" and volunteers > 0
+        }
+      } else {
+        _ = gateway.greet("call\n")
+        rung += 1
+      }
+    }
+
+    for _ in 0..connections { _ = gateway.greet("call\n") }
+    expect appeal_row(0)
+      .contains(" calls={rung + connections} waiting={max_waiting} talking={volunteers} ")
   })
 }

@@ -29,7 +29,7 @@ SPEC.md is a brief, so these were decided without the owner.
 - A volunteer has to send `ready` after each call, so that late words for one donor can't reach the next.
 - A call goes to whoever has been ready for longest, and to a reserve only if no other volunteer is ready.
 - Repeating `ready` or `reserve` doesn't restart a volunteer's wait.
-- Several volunteers may share a token. Up to 1,000 may be signed in, and there may be 1,000 appeals after appeal 0.
+- Several volunteers may share a token. Up to 1,000 may be signed in (see Starting), and there may be 1,000 appeals after appeal 0.
 
 **The forecast**
 - Holds are measured in whole seconds. Someone who was answered in the same second as a hang-up was at risk for it.
@@ -47,4 +47,5 @@ SPEC.md is a brief, so these were decided without the owner.
 - A volunteer is a reserve from `reserve` until they send `pause`.
 
 **Starting**
-- The server exits with 2 if `--max-waiting` is over three quarters of the connections that the machine allows.
+- The server exits with 2 if `--max-waiting` is over three quarters of the connections that the machine allows, or leaves no room for a volunteer.
+- A full line, the volunteers and a donor for each have to fit in seven eighths of those connections. If that allows fewer than 1,000 volunteers, the server logs how many, and refuses any more.

@@ -33,6 +33,8 @@ Then connect from three terminals, with `nc 127.0.0.1 7000` or the like. You typ
 | `--patience` | 2m | A first guess at how long donors hold on average |
 | `--long-call`, `--short-call` | 2m, 45s | First guesses at how long each script takes |
 
+Up to 1,000 volunteers may sign in. If the machine's limits on open files and memory can't hold that many calls beside a full line, the server takes fewer volunteers, and logs how many when it starts.
+
 Everything is kept in memory, so a restart begins a new evening. Connections aren't encrypted, and anyone who can reach the port can fill the line or skew the curve. So put it behind a phone gateway or a TLS proxy that you trust.
 
 ## The protocol

@@ -5,7 +5,7 @@ import ./forecast { Outlook }
 import ./ids { CallerId, Party, VolunteerId }
 import ./notices { Mail }
 import ./planner { Planner, Policy }
-import ./roster { Roster }
+import ./roster { Roster, max_volunteers }
 
 const summons_timeout = 30s
 const stand_down_after = 60s
@@ -40,8 +40,9 @@ pub type Line {
     @callers.keeps_everyone((old self).callers)
   }
 
-pub fn Line.new(capacity: Capacity, policy: Policy) -> Line {
-  Line { callers: Callers(capacity), roster: Roster(), planner: Planner(policy) }
+// `desks` is how many volunteers may be signed in at once.
+pub fn Line.new(capacity: Capacity, policy: Policy, desks: Size = max_volunteers) -> Line {
+  Line { callers: Callers(capacity), roster: Roster(desks), planner: Planner(policy) }
 }
 
 // A `call` notice goes to the volunteer in that call, and has the call's script. Speech isn't the

@@ -11,6 +11,7 @@ import ./forecast { Losses }
 import ./line { Line }
 import ./planner { Guess, Policy }
 import ./reports
+import ./roster { max_volunteers }
 import ./state { Shared, State }
 import ./talk
 
@@ -54,7 +55,7 @@ fn main() { serve(talk.options) }
 
 fn serve(listening: listener.Options) {
   options = cli.read<Options>("patience-line")
-  check_room(listening.effective_max_connections(), options.max_waiting)
+  desks = room_for_volunteers(listening.effective_max_connections(), options.max_waiting)
   address = options.listen
   staff = talk.Staff {
     volunteers: config.tokens_from_env("VOLUNTEER_TOKENS"),
@@ -68,7 +69,7 @@ fn serve(listening: listener.Options) {
     short_call: options.short_call,
   }
 
-  with Shared = state.new(Line(options.max_waiting, policy)) {
+  with Shared = state.new(Line(options.max_waiting, policy, desks)) {
     has_listened = listener.serve(
       address.host,
       address.port,
@@ -82,13 +83,27 @@ fn serve(listening: listener.Options) {
   }
 }
 
-// If those on hold could take every connection, no volunteer could sign in to answer them, and
-// later callers would be refused without being counted.
-fn check_room(connections: Int, max_waiting: Capacity) {
-  room = connections * 3 / 4
-  if max_waiting > room {
-    fail config.exit_error(2, "the limits on open files and memory only allow --max-waiting {room}")
+// Returns how many volunteers may sign in. A donor who can't get a connection is never counted, so
+// a full line and every volunteer's call have to fit together. An eighth of the connections is kept
+// for producers, and for clients who are just arriving or being turned away.
+fn room_for_volunteers(connections: Int, max_waiting: Capacity) -> Size {
+  claim if succeeds {
+    result >= 1 and 8 * (max_waiting + 2 * result) <= 7 * connections
   }
+
+  usable = connections * 7 / 8
+  longest_line = min(connections * 3 / 4, usable - 2)
+  if max_waiting > longest_line {
+    fail config.exit_error(
+      2,
+      "the limits on open files and memory only allow --max-waiting {longest_line}",
+    )
+  }
+
+  room = (usable - max_waiting) / 2
+  if room >= max_volunteers { return max_volunteers }
+  Log.line("the limits on open files and memory only allow {room} volunteers beside a full line")
+  room
 }
 
 fn keep_reviewing_reserves() {

@@ -13,15 +13,21 @@ pub type Status =
 
 pub data Volunteer { name: Text, status: Status = :paused, is_reserve: Bool = false }
 
-pub type Roster { pub readonly volunteers: Map<VolunteerId, Volunteer> = Map(), sign_ins: Int = 0 }
+pub type Roster {
+  desks: Size,
+  pub readonly volunteers: Map<VolunteerId, Volunteer> = Map(),
+  sign_ins: Int = 0,
+}
+  claim @volunteers.size <= @desks
+
   // The next volunteer's number is new.
   claim every id, _ in @volunteers { Int(id) <= @sign_ins }
 
-pub fn Roster.new() -> Roster { Roster {} }
+pub fn Roster.new(desks: Size = max_volunteers) -> Roster { Roster { desks } }
 
 // Returns none if the roster is full.
 pub fn Roster.sign_in(edit self, name: Str) -> VolunteerId? {
-  if @volunteers.size >= max_volunteers { return none }
+  if @volunteers.size >= @desks { return none }
   @sign_ins += 1
   id = VolunteerId(@sign_ins)
   @volunteers[id] = Volunteer { name }

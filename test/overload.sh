@@ -1,6 +1,6 @@
 #!/usr/bin/env bash
-# Once the server is out of connections, it refuses newcomers without counting them, and everyone
-# on hold keeps their place.
+# Volunteers can't use up a small machine's connections, so a donor is still counted. Once producers
+# have, it refuses newcomers without counting them, and everyone on hold keeps their place.
 set -e
 token=0123456789abcdef
 export VOLUNTEER_TOKENS="ann:ann-$token" PRODUCER_TOKENS="pat:pat-$token"
@@ -33,10 +33,18 @@ for _ in {1..128}; do
   greet "volunteer ann-$token"
   [[ $reply == paused ]] || break
 done
+expect "error too-many-volunteers"
+greet call
+expect busy
+
+for _ in {1..128}; do
+  greet "producer pat-$token"
+  [[ $reply == ok ]] || break
+done
 expect "error overloaded"
 greet call
 expect "error overloaded"
 
 echo report >&"$producer"
 read -r -t 20 reply <&"$producer"
-expect "appeal 0 calls=40 waiting=40 talking=0 finished=0 abandoned=0 turned-away=0 *"
+expect "appeal 0 calls=41 waiting=40 talking=0 finished=0 abandoned=0 turned-away=1 *"

@@ -826,3 +826,13 @@ test "however donors and volunteers arrive, each donor is counted and the line c
       .contains(" calls={rung + connections} waiting={max_waiting} talking={volunteers} ")
   })
 }
+
+test "a volunteer can sign in through a public gateway whose donors have filled the line" {
+  listening = listener.Options { ..talk.options, max_connections: 16 }
+  with_listener(listening, ["--max-waiting", "12"], () => {
+    var gateway = Gateway { address: public_address }
+    for place in 1..=12 { expect gateway.greet("call\n") == "holding {place}\n" }
+    expect gateway.greet("volunteer {token("ann")}\n") == "paused\n"
+    expect gateway.greet("call\n") == "busy\n"
+  })
+}

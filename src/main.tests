@@ -802,10 +802,11 @@ test "however donors and volunteers arrive, each donor is counted and the line c
   connections = each(16, 23, 40)
   max_waiting = each(1, connections / 2, connections * 3 / 4)
   volunteer_percent = each(10, 50, 90)
+  address = each("127.0.0.1", "10.1.2.3", public_address)
   listening = listener.Options { ..talk.options, max_connections: connections }
   with_listener(listening, ["--max-waiting", "{max_waiting}"], () => {
     sign_in_producer()
-    var gateway = Gateway { address: "127.0.0.1" }, rng = random.new(1)
+    var gateway = Gateway { address }, rng = random.new(1)
     var rung = 0, volunteers = 0
     while rung < connections or volunteers == 0 {
       if rng.below(100) < volunteer_percent {

@@ -18,6 +18,7 @@ SPEC.md is a brief, so these were decided without the owner.
 ## Other rules
 **Callers**
 - A connection becomes a caller when it sends `call`. One that's refused with `error overloaded` hasn't said who it is, so it isn't counted.
+- There's no limit on the connections from one address, since a gateway carries everyone's. When they run out, a newcomer takes the place of one that has sent nothing for 5 s.
 - Callers before the first appeal belong to appeal 0. A caller stays in the appeal that they rang during.
 - A call that either side drops has finished. The donor isn't put back in line.
 - A caller who is turned away says nothing about patience.

@@ -837,3 +837,14 @@ test "a volunteer can sign in through a public gateway whose donors have filled 
     expect gateway.greet("call\n") == "busy\n"
   })
 }
+
+test "an address that takes every connection and says nothing doesn't keep a donor out" {
+  listening = listener.Options { ..talk.options, max_connections: 16 }
+  with_listener(listening, ["--max-waiting", "12"], () => {
+    fake_net.at(public_address)
+    silent = List.filled_by(16, _ => net.connect("127.0.0.1", 8090))
+    wait(6s)
+    expect send("a", "call\n") == "holding 1\n"
+    expect silent.count(socket => Net.peek(socket) is :quiet) == 15
+  })
+}

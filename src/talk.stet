@@ -18,6 +18,7 @@ pub const options: listener.Options = listener.Options {
   memory_per_connection: 64 << 10,
   read_timeout: 60s,
   shutdown_timeout: 4s,
+  behind_proxy: true,  // A gateway's one address stands for all of its clients.
   // The listener's own queue isn't first come, first served, so it would shuffle a surge of donors.
   queues_new_callers: false,
   // A change's draft of the state counts toward the memory of the connection that makes it.

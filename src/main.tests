@@ -125,6 +125,12 @@ test "a bad first line closes the connection" {
   })
 }
 
+test "a first line that's too long is refused like any other" {
+  with_server(() => {
+    expect last_words("a", "volunteer {"x".repeat(2000)}\n") == "error bad-greeting\n"
+  })
+}
+
 test "a shutdown tells those on hold, and doesn't wait for them" {
   with_server(() => {
     _ = send("a", "call\n")

@@ -131,6 +131,17 @@ test "a first line that's too long is refused like any other" {
   })
 }
 
+test "a line that can't be obeyed gets one refusal, whoever sends it and however long it is" {
+  greeting = each("", "call\n", "volunteer {token("ann")}\n", "producer {token("pat")}\n")
+  line = each("", "hello ", "volunteer ", "producer ", "say ")
+    .pad_end(each(0, 1024, 1025, 20_000), fill: '?')
+  with_server(() => {
+    _ = send("a", greeting)
+    reply = send("a", line + each("\n", "\r\n"))
+    expect reply.lines().size == 1 and reply.starts_with("error ")
+  })
+}
+
 test "a shutdown tells those on hold, and doesn't wait for them" {
   with_server(() => {
     _ = send("a", "call\n")

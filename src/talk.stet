@@ -52,8 +52,11 @@ pub fn handle_connection(edit connection: listener.Connection, staff: Staff) {
   connection.mark_idle()
 
   // A bad first line closes the connection, since the client may be speaking some other protocol.
-  greeting = requests.parse_greeting(connection.read_line(max_line_size))
-    else return connection.send("error bad-greeting\n")
+  line = connection.read_line(max_line_size) catch :too_long {
+    return connection.send("error bad-greeting\n")
+  }
+
+  greeting = requests.parse_greeting(line) else return connection.send("error bad-greeting\n")
   match greeting {
     :call => {
       party = ring() else return connection.send("busy\n")

@@ -11,9 +11,13 @@ import ./forecast { Losses }
 import ./line { Line }
 import ./planner { Guess, Policy }
 import ./reports
-import ./roster { max_volunteers }
+import ./roster { Roster, max_volunteers }
 import ./state { Shared, State }
 import ./talk
+
+// Only a connection's `call` counts a caller.
+claim never uses Callers.ring except [talk.ring]
+claim never uses talk.ring except [talk.handle_connection]
 
 // Every call is started by `connect`, so its claims about the script cover them all.
 claim never uses Callers.answer except [line.connect]
@@ -22,10 +26,11 @@ claim never uses Callers.answer except [line.connect]
 claim never uses State.post except [State.deliver, State.say]
 
 // There's no way round the tokens that `handle_connection` checks.
+claim never uses Roster.sign_in except [State.sign_in]
 claim never uses State.sign_in except [talk.sign_in]
 claim never uses talk.sign_in except [talk.handle_connection]
 claim never uses talk.serve_producer except [talk.handle_connection]
-claim never uses State.start_appeal except [talk.serve_producer]
+claim never uses Callers.start_appeal except [talk.serve_producer]
 claim never uses reports.status except [talk.serve_producer]
 claim never uses reports.report except [talk.serve_producer]
 claim never uses reports.curve except [talk.serve_producer]
@@ -39,6 +44,8 @@ claim never uses Line.set_availability except [State.obey]
 // Only a hang-up or the end of a connection makes a caller leave.
 claim never uses Callers.leave except [Line.hang_up]
 claim never uses Line.hang_up except [State.obey, State.disconnect]
+claim never uses State.disconnect except [talk.disconnect]
+claim never uses talk.disconnect except [talk.handle_connection]
 
 // A waiting line for a telethon's donors.
 data Options is cli.Cli {

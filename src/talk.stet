@@ -29,6 +29,10 @@ pub const options: listener.Options = listener.Options {
 pub data Staff { volunteers: config.Tokens, producers: config.Tokens }
 
 pub fn handle_connection(edit connection: listener.Connection, staff: Staff) {
+  // Everyone who sends `call` rings, and only once.
+  claim after requests.parse_greeting(_) returned some(:call) { ring() called }
+  claim ring.calls.size <= 1
+
   // Whoever joins the line or signs in is disconnected, whether this returns or fails.
   claim after ring() returned some(party) { disconnect(party) called }
   claim after sign_in(_) returned some(party) { disconnect(party) called }
@@ -127,6 +131,7 @@ fn serve_party(edit connection: listener.Connection, presence: Presence) {
   }
 
   claim before State.take_outbox(_, party) { party == presence.party }
+  claim never uses disconnect
 
   party = presence.party
   connection.idle_timeout = forever  // They may wait in silence. TCP keepalive drops a dead one.
@@ -164,6 +169,8 @@ fn next_line(edit connection: listener.Connection, party: Party) -> List<u8>? {
 }
 
 fn serve_producer(edit connection: listener.Connection) {
+  claim never uses disconnect
+
   connection.send("ok\n")
   connection.idle_timeout = forever
   loop {

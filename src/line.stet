@@ -100,6 +100,25 @@ pub fn Line.sign_in(edit self, name: Str, edit mail: List<Mail>) -> VolunteerId?
   id
 }
 
+// This volunteer's request has been granted since `before`, unless they were in a call. If they
+// asked for a call, they have the donor who was first in line, or are ready for the next to ring.
+pub spec fn Line.is_after_asking(
+  self,
+  before: Line,
+  id: VolunteerId,
+  availability: Availability,
+) -> Bool {
+  volunteer = @roster.volunteers.get(id) else return false
+  status = volunteer.status
+  if before.roster.caller_of(id) is some(caller) { return status == :talking(caller) }
+  match (availability, before.callers.waiting.first()) {
+    (:ready, some(first)) => status == :talking(first.id)
+    (:ready, none) => status is :ready(_)
+    (:pause, _) => status is :paused
+    (:reserve, _) => status is :standing_by(_)
+  }
+}
+
 pub fn Line.set_availability(
   edit self,
   id: VolunteerId,
@@ -107,6 +126,7 @@ pub fn Line.set_availability(
   now: MonotonicTime,
   edit mail: List<Mail>,
 ) {
+  claim @is_after_asking(old self, id, availability)
   claim @adds_only_new_calls(old self, old mail, mail)
 
   to = Party.volunteer(id)

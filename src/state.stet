@@ -68,6 +68,11 @@ pub fn State.sign_in(edit self, edit tx: Tx, name: Str) -> Party? {
 pub fn State.obey(edit self, edit tx: Tx, party: Party, command: Command, now: MonotonicTime) {
   claim if command is :hang_up { @line.is_after_hang_up(old @line, party, now) }
   claim if command is :say(_) { identical(@line.value, old @line.value) }
+  claim if command is :say(speech) { @has_passed_on(old self, party, speech) }
+  claim if command is :set(availability) and party is :volunteer(id) {
+    @line.is_after_asking(old @line, id, availability)
+  }
+
   claim if command is :set(_) { @line.callers.appeals == old @line.callers.appeals }
   claim if command is :set(_) and party is :caller(_) { identical(@line.value, old @line.value) }
 
@@ -90,6 +95,19 @@ pub fn State.review_reserves(edit self, edit tx: Tx, now: MonotonicTime) {
   @deliver(edit tx, mail)
 }
 
+// The speaker's partner has heard this since `before`, unless they had fallen behind or their
+// connection was ending.
+spec fn State.has_passed_on(self, before: State, speaker: Party, speech: Speech) -> Bool {
+  if before.line.partner_of(speaker) is some(partner)
+      and before.outboxes.get(partner) is some(was)
+      and not was.is_last
+      and was.text.size < max_unread_size {
+    @outboxes.get(partner) is some(outbox) and outbox.text == "{was.text}heard {speech}\n"
+  } else {
+    true
+  }
+}
+
 fn State.say(edit self, edit tx: Tx, speaker: Party, speech: Speech) {
   claim identical(@line.value, old @line.value)
   claim every other: Party {
@@ -98,13 +116,7 @@ fn State.say(edit self, edit tx: Tx, speaker: Party, speech: Speech) {
       or @outboxes.get(other) == (old @outboxes).get(other)
   }
 
-  // The partner does hear it, unless they've fallen behind or their connection is ending.
-  claim if @line.partner_of(speaker) is some(partner)
-      and (old @outboxes).get(partner) is some(was)
-      and not was.is_last
-      and was.text.size < max_unread_size {
-    @outboxes.at(partner).text == "{was.text}heard {speech}\n"
-  }
+  claim @has_passed_on(old self, speaker, speech)
 
   @post(edit tx, @relay(speaker, speech))
 }
@@ -182,10 +194,18 @@ fn State.deliver(edit self, edit tx: Tx, mail: [Mail]) {
   proved require every item in mail { @line.agrees_with(item) }
   claim every party: Party { @outboxes.has(party) == (old @outboxes).has(party) }
 
+  // Each item is posted once, in order, and just as it is.
+  claim State.post.calls.size == mail.size
+  claim before State.post(_, _, item) { item == mail[State.post.calls.size] }
+
   for item in mail { @post(edit tx, item) }
 }
 
 fn State.post(edit self, edit tx: Tx, item: Mail) {
+  claim every other: Party {
+    other == item.to or @outboxes.get(other) == (old @outboxes).get(other)
+  }
+
   Mail { to, notice } = item
   edit outbox = @outboxes.at_to_edit(to)
   if outbox.is_last { return }

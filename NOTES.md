@@ -5,6 +5,9 @@ SPEC.md is a brief, so these were decided without the owner.
 - **What is "the limit"?** It's taken to be a number of callers: how many of those now on hold are expected to hang up if every call gets the long script. "Cross" means strictly more.
 - **Which comes first, the short script or the reserves?** The short script. Reserves are summoned when that isn't enough.
 - **Should anything survive a restart?** Nothing does, since the brief doesn't ask for it.
+- **Should one patient donor speak for the rest?** The forecast uses the curve as it is, however few were at risk. So one early hold of ten minutes makes the first surge look mild until its donors start to hang up, and the reserves come late. In a simulated first appeal, that lost 16 donors in place of 5. The alternative is to use the average rate wherever few were at risk.
+- **Should a connection that's refused with `error overloaded` count as turned away?** It doesn't, since it hasn't said who it is. Donors and volunteers who have been let in leave room for newcomers, but a burst can outrun that room. With 1,024 open files, up to 24 of 3,000 who rang at once went uncounted. The alternative also counts volunteers, producers and port scans as lost donors.
+- **Is the gateway trusted to stop abuse?** It is. Anyone who reaches the port can fill the line, skew the curve, or use more memory than a connection is budgeted (README.md). The alternatives are a token for the gateway, and a budget three times as large, which would need 1.3 GB for the default sizes.
 
 ## Rules that must always hold
 1. Every caller is counted exactly once, as waiting, talking, finished, abandoned or turned away.
@@ -22,7 +25,8 @@ SPEC.md is a brief, so these were decided without the owner.
 - Callers before the first appeal belong to appeal 0. A caller stays in the appeal that they rang during.
 - A call that either side drops has finished. The donor isn't put back in line.
 - A caller who is turned away says nothing about patience.
-- Silence never ends a hold or a call, but leaving a line unfinished for 60 s does, and so does blocking the server's writes for that long.
+- Silence never ends a hold or a call, unless it lasts 60 s partway through a line. Blocking the server's writes for that long ends one too.
+- A client who is partway through an overlong line is sent nothing until that line ends.
 - Speech and appeals' names can't be empty, or have control characters or marks that change the direction of text.
 - If a listener has 16 KB of unsent lines, more speech is refused with `error not-delivered`. The listener stays connected.
 
@@ -43,7 +47,9 @@ SPEC.md is a brief, so these were decided without the owner.
 
 **Reserves**
 - Once a second, the fewest reserves are summoned with whom the short script would keep to the limit, if each takes 15 s to come. Whoever has stood by for longest goes first, and a summons never takes those on their way above the number on hold.
+- If no number of reserves would keep to the limit, one is summoned for each caller on hold, while there are any.
 - If someone holds and nobody is on duty, a reserve is summoned whatever the limit.
+- Only a reserve who was last told `standing-by` can be summoned. After a call or a missed summons, they have to send `ready` or `reserve` first. Answering a summons with `reserve` puts them behind the others.
 - A reserve who doesn't answer in 30 s is told `paused`. One who is ready for 60 s with no call is told `standing-by`.
 - A volunteer is a reserve from `reserve` until they send `pause`.
 

@@ -3,7 +3,7 @@
 A waiting line for a telethon's donors, served over TCP. It pairs donors with volunteers and carries their conversations. It learns how long donors will hold, by the Kaplan-Meier method, and predicts how many of those in line will hang up. When that's over a limit, new calls get the short script, and if that isn't enough, it summons reserve volunteers. Producers see each appeal's estimated losses.
 
 ## Running it
-Build it with `stet build`, and start it with a token for each volunteer and producer. Use random tokens of at least 16 bytes.
+Build it with `stet build`, and start it with a token for each volunteer and producer. Use random tokens of 16 to 1,000 bytes, with no spaces.
 
     export VOLUNTEER_TOKENS=ann:ann-0123456789abcdef PRODUCER_TOKENS=pat:pat-0123456789abcdef
     tmp/main --listen 127.0.0.1:7000
@@ -68,7 +68,7 @@ In a simulated evening of 360 donors and ten volunteers, the long script alone l
 These hold whatever order things happen in.
 
 **Counting callers**
-- Each ring counts one caller, who is turned away exactly when the line is full. In each appeal, the waiting, talking, finished, abandoned and turned away add up to those who rang, and no caller is both waiting and talking.
+- Each connection that begins with `call` counts one caller, who is turned away exactly when the line is full. In each appeal, the waiting, talking, finished, abandoned and turned away add up to those who rang, and no caller is both waiting and talking.
 - A `hangup` or the end of a connection makes just one caller leave, if any: that caller, or the one whom that volunteer was talking to. They're counted in their own appeal, as abandoned if they were on hold and as finished if they'd been answered. Everyone else stays where they were, and nothing else makes a caller leave.
 - Each command that's understood is carried out, for the connection that sent it. When a connection's task returns or fails, its caller or volunteer is disconnected.
 
@@ -80,7 +80,8 @@ These hold whatever order things happen in.
 **Scripts and pairing**
 - A new call gets the short script exactly when the forecast's losses are over the limit. A call keeps its script and its volunteer until it ends.
 - A `call` notice only goes to the volunteer in that call, and has that call's script. None is sent to a volunteer who was in a call already.
-- The caller who is answered is the one who rang first, and nobody holds while a volunteer is ready.
+- The caller who is answered is the one who joined the line first, and nobody holds while a volunteer is ready.
+- A volunteer who isn't in a call and sends `ready` gets the first caller in line, or is ready if there's none. Their `pause` or `reserve` is granted too.
 - A summons never takes the reserves on their way above the number on hold.
 
 **Privacy and roles**
@@ -96,8 +97,8 @@ The ranges of the options, and that speech and appeals' names have no control ch
 - The step from the curve to predicted losses. The proof about scripts takes that figure as it comes. It's compared with a plain version, and with simulated queues.
 - What else the forecast goes by: the options, the lengths of calls, the gap before `ready`, and who is on duty. Also which volunteer gets a call, how many reserves are summoned and when they're stood down. A plain model checks every notice, `status` and `report` over generated evenings.
 - Parsing, reading each role's tokens, the text of notices and reports, that each notice reaches its connection, and that speech isn't logged.
-- Timeouts, the limits on volunteers, appeals and wrong tokens, running out of connections, a connection's task being stopped, and several people acting at once.
+- Timeouts, the limits on volunteers, appeals and wrong tokens, leaving enough connections to count every donor, running out of them, a connection's task being stopped, and several people acting at once.
 - That a surge of donors joins the line in the order that they rang. The proofs begin once a `call` has been read.
 - The largest sizes together: 10,000 on hold, 1,000 volunteers and 1,000 appeals. A call then takes about a millisecond. That script needs about 19,000 open files, and skips itself on a machine with fewer.
 
-Memory is measured by hand. At the largest sizes, it depends on the order in which people arrive and on how much they send. The peak was about 180 MB resident with callers ringing one at a time, and 300 to 320 MB in busier runs. It reached 410 MB when every caller sent a line of 60 KB. The server budgets 64 KB for each connection, which is about 700 MB in all.
+Memory is measured by hand. At the largest sizes, it depends on the order in which people arrive and on how much they send. The peak was about 180 MB resident with callers ringing one at a time, and 335 MB when they all rang at once. It reached 420 MB when every caller sent a line of 60 KB, or a flood of commands. The server budgets 64 KB for each connection, in half of its memory limit. That isn't a cap: a client who floods it and never reads can hold about 180 KB, besides the kernel's buffers. If enough do that to reach the limit, connections are ended and counted as hang-ups. In trials, only those who were flooding were ended.

@@ -633,6 +633,94 @@ test "the gap before ready is learned for both scripts, unless it was a break" {
   })
 }
 
+// ## Holds that few have reached
+
+// Sends a line from each of this many connections at one instant, and returns their names.
+fn send_at_once(prefix: Str, count: Size, line: Str) -> List<Text> {
+  names = List.filled_by(count, n => "{prefix}-{n}")
+  for name in names { _ = write_bytes(name, line, 0s) }
+  wait(1ms)
+  names
+}
+
+// Ten donors ring at once, with two volunteers ready and five reserves standing by. Returns the
+// forecast at that instant, and how many reserves are then summoned.
+fn first_surge() -> Text {
+  _ = send_at_once("desk", 2, "volunteer {token("bo")}\nready\n")
+  reserves = send_at_once("reserve", 5, "volunteer {token("cy")}\nreserve\n")
+  _ = send_at_once("caller", 10, "call\n")
+  figures = send("pat", "status\n")
+    .words()
+    .filter(word => word.starts_with("script=") or word.contains("-losses="))
+    .join(" ")
+  wait(2s)
+  "{figures} summoned={reserves.count(name => receive(name).ends_with("summoned\n"))}"
+}
+
+const forecast_from_the_guess = "script=short long-losses=6.02 short-losses=5.53 summoned=5"
+
+test "a test call that held for ten minutes doesn't hide the first surge" {
+  has_test_call = each(false, true)
+  with_server(() => {
+    sign_in_producer()
+    if has_test_call {
+      _ = send_at_once("tester", 1, "call\n")
+      wait(600s)
+      _ = write_bytes("ann", "volunteer {token("ann")}\nready\n", 0s)
+      wait(120s)
+      expect send("ann", "hangup\npause\n") == "paused\ncall 1 long\nended\npaused\n"
+    }
+
+    expect first_surge() == forecast_from_the_guess
+  })
+}
+
+test "four long holds have no say in the forecast and five do, and the curve shows both" {
+  (donors, expected) = each(
+    (4, forecast_from_the_guess),
+    (5, "script=long long-losses=0.00 short-losses=0.00 summoned=0"),
+  )
+  with_server(() => {
+    sign_in_producer()
+    early = send_at_once("early", donors, "call\n")
+    wait(600s)
+    for name in early { close(name) }
+    expect first_surge() == expected
+    expect send("pat", "curve\n")
+      == "second 600 at-risk={donors} hung-up={donors} holding=0.000\nend\n"
+  })
+}
+
+test "the curve and the average rate both stop where fewer than five were at risk" {
+  with_server(() => {
+    sign_in_producer()
+    early = send_at_once("early", 6, "call\n")
+    for place, gap in [10s, 10s, 80s, 0s, 0s, 0s] {
+      wait(gap)
+      close(early[place])
+    }
+
+    sign_in("ann")
+    _ = send("ann", "ready\n")
+    _ = send_at_once("caller", 2, "call\n")
+
+    // The curve falls to 2/3 in 21 s. The other 99 s go at a patience of (120 + 60 + 50) / 3 s.
+    expect status_of("long-losses") == "0.82"
+  })
+}
+
+test "with fewer than five holds, the guess is all that counts, however long a donor has held" {
+  with_server(() => {
+    sign_in("ann")
+    sign_in_producer()
+    _ = send_at_once("caller", 2, "call\n")
+    wait(600s)
+    _ = write_bytes("ann", "ready\n", 0s)
+    wait(1ms)
+    expect status_of("long-losses") == "0.63"
+  })
+}
+
 // ## Reserves
 
 fn stand_by(name: Str) {

@@ -104,6 +104,10 @@ pub fn Planner.outlook(self, callers: Callers, roster: Roster, now: MonotonicTim
   claim result.holds == callers.holds(now)
   claim result.curve.is_estimate_of(callers.patience, result.holds)
 
+  // A second that fewer than five callers have reached has no say in the curve or in the average.
+  claim every step in result.curve.steps { step.at_risk >= 5 }
+  claim result.mean_patience == forecast.mean_patience(result.curve, @policy.patience)
+
   curve = callers.curve(now)
   Outlook {
     mean_patience: forecast.mean_patience(curve, @policy.patience),

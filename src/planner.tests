@@ -1,3 +1,5 @@
+import random
+
 const start = MonotonicTime.distant_past()
 const policy = Policy { limit: 1, patience: 2m, long_call: 60s, short_call: 20s }
 
@@ -46,4 +48,35 @@ test "the fewest reserves are summoned who keep to the limit" {
   var fewest = 0
   while fewest < useful and not planner.is_enough(outlook, fewest) { fewest += 1 }
   expect planner.reserves_needed(outlook, available, 0) == fewest
+}
+
+// Donors who hold for this many seconds, one after another, and then either hang up or are
+// answered.
+fn after_holds(holds: [(Int, Bool)]) -> Callers {
+  var callers = Callers(50), roster = Roster()
+  volunteer = roster.sign_in("ann") else panic("there's room")
+  for (seconds, is_answered) in holds {
+    id = callers.ring(start) else panic("there's room")
+    end = start + seconds * 1s
+    if is_answered { _ = callers.answer(volunteer, :long, end) }
+    callers.leave(id, end)
+  }
+
+  callers
+}
+
+test "once fewer than five are left holding, what they go on to do changes no forecast" {
+  var rng = random.new(u64(each(0..100)))
+  common = List.filled_by(rng.below(12), _ => (rng.below(60), rng.below(2) == 0))
+  longest = common.map(hold => hold.0).max() else 0
+  few = each(1..=4)
+  [one, other] = [100, 5000].map(most => {
+    var callers = after_holds(
+      common + List.filled_by(few, _ => (longest + 1 + rng.below(most), rng.below(2) == 0))
+    )
+    for _ in 0..6 { _ = callers.ring(start) }
+    Outlook { ..Planner(policy).outlook(callers, Roster(), start), free_in: [10s] }.risks(1m)
+  }) else panic("there are two")
+
+  expect one == other
 }

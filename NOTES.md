@@ -5,7 +5,6 @@ SPEC.md is a brief, so these were decided without the owner.
 - **What is "the limit"?** It's taken to be a number of callers: how many of those now on hold are expected to hang up if every call gets the long script. "Cross" means strictly more.
 - **Which comes first, the short script or the reserves?** The short script. Reserves are summoned when that isn't enough.
 - **Should anything survive a restart?** Nothing does, since the brief doesn't ask for it.
-- **Should one patient donor speak for the rest?** The forecast uses the curve as it is, however few were at risk. So one early hold of ten minutes makes the first surge look mild until its donors start to hang up, and the reserves come late. In a simulated first appeal, that lost 16 donors in place of 5. The alternative is to use the average rate wherever few were at risk.
 - **Should a connection that's refused with `error overloaded` count as turned away?** It doesn't, since it hasn't said who it is. Donors and volunteers who have been let in leave room for newcomers, but a burst can outrun that room. With 1,024 open files, up to 24 of 3,000 who rang at once went uncounted. The alternative also counts volunteers, producers and port scans as lost donors.
 - **Is the gateway trusted to stop abuse?** It is. Anyone who reaches the port can fill the line, skew the curve, or use more memory than a connection is budgeted (README.md). The alternatives are a token for the gateway, and a budget three times as large, which would need 1.3 GB for the default sizes.
 
@@ -17,6 +16,7 @@ SPEC.md is a brief, so these were decided without the owner.
 5. Donors are answered in the order that they rang, and nobody holds while a volunteer is ready.
 6. What's said in a call reaches the other person in that call, and nobody else.
 7. Only a volunteer can take calls, and only a producer can start an appeal or see the figures.
+8. A second of holding that fewer than five callers have reached has no say in the forecast's idea of patience.
 
 ## Other rules
 **Callers**
@@ -38,7 +38,8 @@ SPEC.md is a brief, so these were decided without the owner.
 
 **The forecast**
 - Holds are measured in whole seconds. Someone who was answered in the same second as a hang-up was at risk for it.
-- The curve ends at the longest hold so far, or at an hour. Beyond that, donors are taken to give up at the average rate seen so far, in which `--patience` counts as one donor.
+- The whole curve ends at the longest hold so far, or at an hour.
+- In the average rate, a longer hold counts as far as the start of the last second that five have reached.
 - A call takes the mean of its script's calls, plus the mean gap before `ready`. Each first guess counts as five calls, and the gap's is 0.
 - A call that's under way is always expected to last at least a quarter of the mean more.
 - On duty means ready, talking, summoned, or within 30 s of a call's end. With nobody on duty, everyone on hold is predicted lost.

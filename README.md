@@ -62,7 +62,9 @@ A refusal is `error` and a word. The connection stays open after `bad-command`, 
 ## How it predicts
 A hang-up shows how patient one donor was. Someone who was answered, or is still holding, counts as at risk for as long as they held, and never as a hang-up. The forecast plays the line forward through the volunteers on duty, at the call lengths seen so far, and adds up each caller's chance of giving up before their turn. It doesn't count donors who have yet to ring. NOTES.md has the finer rules.
 
-In a simulated evening of 360 donors and ten volunteers, the long script alone lost 230 of them. Switching scripts lost 151, and with twenty reserves as well, 30.
+So that one long hold can't speak for a whole surge, the forecast only goes by the curve up to the end of the last second in which five or more holds were at risk. Beyond that, donors are taken to give up at the average rate, even one who has already held for longer. That rate is the hang-ups over the time held in those same seconds, with `--patience` counted as one more donor. With fewer than five holds in all, the forecast goes by `--patience` alone. Scripts, summonses, `status` and `report` all use this forecast. No hold is forgotten: a later second comes into use as soon as five have reached it, and `curve` shows the whole estimate, however few were at risk.
+
+In a simulated evening of 360 donors and ten volunteers, the long script alone lost 230 of them. Switching scripts lost 151, and with twenty reserves as well, 27.
 
 ## What's proved
 These hold whatever order things happen in.
@@ -75,7 +77,7 @@ These hold whatever order things happen in.
 **Patience**
 - The record of patience has as many hang-ups as there are callers who abandoned, and the end of a call changes nothing in it.
 - A caller who is answered or hangs up is at risk for as long as they held, up to an hour. Only the one who hangs up is a hang-up, in the last second of their hold.
-- The curve that the forecast is given is the Kaplan-Meier estimate from that record and everyone still on hold, with each step rounded up to a billionth. It ends at the longest hold, or at an hour.
+- The curve that the forecast is given is the Kaplan-Meier estimate from that record and everyone still on hold, with each step rounded up to a billionth. It has exactly the seconds of the first hour that five or more holds have reached, and the average rate that the forecast is given is worked out from that curve and `--patience` alone.
 
 **Scripts and pairing**
 - A new call gets the short script exactly when the forecast's losses are over the limit. A call keeps its script and its volunteer until it ends.
@@ -94,7 +96,7 @@ The proofs stop at the parsed command on the way in, and at the outbox on the wa
 The ranges of the options, and that speech and appeals' names have no control characters. Indexes, sums and lookups that aren't proved safe have guards. If one fails, that ends one connection, or one review of the reserves.
 
 ## What's only tested
-- The step from the curve to predicted losses. The proof about scripts takes that figure as it comes. It's compared with a plain version, and with simulated queues.
+- The sum that gives the average rate, and the step from that and the curve to predicted losses. The proof about scripts takes the losses as they come. They're compared with a plain version, and with simulated queues.
 - What else the forecast goes by: the options, the lengths of calls, the gap before `ready`, and who is on duty. Also which volunteer gets a call, how many reserves are summoned and when they're stood down. A plain model checks every notice, `status` and `report` over generated evenings.
 - Parsing, reading each role's tokens, the text of notices and reports, that each notice reaches its connection, and that speech isn't logged.
 - Timeouts, the limits on volunteers, appeals and wrong tokens, leaving enough connections to count every donor, running out of them, a connection's task being stopped, and several people acting at once.

@@ -101,7 +101,7 @@ pub fn Callers.holds(self, now: MonotonicTime) -> List<Duration> {
 }
 
 pub fn Callers.curve(self, now: MonotonicTime) -> Curve {
-  claim result.is_estimate_of(@patience, @holds(now))
+  claim result.is_estimate_of(@patience, @holds(now), fewest: 1)
 
   @patience.curve(@holds(now))
 }

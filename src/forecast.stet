@@ -6,13 +6,14 @@ pub type Losses = Decimal(2) where it >= 0
 
 // All that a forecast goes by, apart from how long the coming calls will take.
 pub data Outlook {
-  curve: Curve,
+  curve: Curve,  // Only the seconds that enough holds have reached.
   mean_patience: Duration,  // This stands in for the curve where that runs out.
   holds: List<Duration>,  // How long each caller has held, from the front of the line to the back.
   free_in: List<Duration>,  // How long until each volunteer on duty can take a call.
 }
 
-// Time held for each hang-up. The guess counts as one donor, so it fades as real ones ring.
+// Time held for each hang-up, in the curve's seconds. The guess counts as one donor, so it fades as
+// real ones ring.
 pub fn mean_patience(curve: Curve, guess: Duration) -> Duration {
   var held = guess, hang_ups = 1
   for second, step in curve.steps {
@@ -53,9 +54,8 @@ pub fn total(risks: [F64]) -> Losses {
 
 // The chance that a caller who has held this long will hold for `wait` more.
 //
-// The curve says nothing beyond the longest hold so far. If it were taken to stay flat there, the
-// night's first surge would seem harmless. So from there on, donors are taken to give up at the
-// average rate.
+// The curve says nothing beyond its end. If it were taken to stay flat there, the night's first
+// surge would seem harmless. So from there on, donors are taken to give up at the average rate.
 fn Outlook.chance_of_holding(self, held: Duration, wait: Duration) -> F64 {
   end = @curve.steps.size * 1s
   from = share_reaching(@curve, min(held, end))

@@ -2,7 +2,7 @@ import random
 import ./patience { Patience }
 
 fn outlook_of(patience: Patience, holds: [Duration], free_in: [Duration]) -> Outlook {
-  curve = patience.curve(holds)
+  curve = patience.curve(holds).up_to_quorum()
   Outlook { mean_patience: mean_patience(curve, 2m), curve, holds, free_in }
 }
 
@@ -33,8 +33,8 @@ test "with nobody on duty, everyone is lost" {
 }
 
 test "before anyone has hung up, the guess stands in" {
-  // The curve ends after 1 s, and a wait of one mean patience more loses 1 - 1/e.
-  expect shown(outlook_of(Patience(), [0s], [121s]).risks(1m)) == "0.63"
+  // A wait of one mean patience loses 1 - 1/e.
+  expect shown(outlook_of(Patience(), [0s], [120s]).risks(1m)) == "0.63"
 }
 
 test "the guess fades as donors are seen to hold" {
@@ -44,8 +44,18 @@ test "the guess fades as donors are seen to hold" {
   expect mean_patience(patience.curve([]), 2m) == (120s + 300s + 80s) / 5
 }
 
+test "a later second comes into use as soon as a fifth hold has reached it" {
+  var patience = Patience()
+  for _ in 0..4 { patience.record_hang_up(30s) }
+  (held, seconds, mean) = each((29s, 30, 120s + 5 * 29s), (30s, 31, (120s + 5 * 30s) / 5))
+  outlook = outlook_of(patience, [held], [])
+  expect outlook.curve.steps.size == seconds and outlook.mean_patience == mean
+}
+
 test "a caller who has held for days has the same risk as any past the curve" {
-  outlook = Outlook { ..outlook_of(Patience(), [100h], [1m]), mean_patience: 1m }
+  var patience = Patience()
+  for _ in 0..each(0, 4) { patience.record_answer(2h) }
+  outlook = Outlook { ..outlook_of(patience, [100h], [1m]), mean_patience: 1m }
   expect shown(outlook.risks(1m)) == "0.63"
 }
 
@@ -74,15 +84,17 @@ fn plain_risks(
   length: Int,
 ) -> List<F64> {
   all = hung_up + others + holds
-  end = F64((all.max() else -1) + 1)
-  rate = F64(hung_up.size + 1) / F64(120 + all.sum())
+  last = all.sorted().reversed().get(4) else -1  // The last second that five have reached.
+  end = F64(last + 1)
+  time_held = all.sum(seconds => min(seconds, max(last, 0)))
+  rate = F64(hung_up.count(seconds => seconds <= last) + 1) / F64(120 + time_held)
   var free_at = free_in.map(seconds => F64(seconds)), risks = List<F64>()
   for held in holds {
     free_at.sort_by(time => time)
     var chance = 0.0
     if not free_at.is_empty() {
       turn = F64(held) + free_at[0]
-      chance = (-rate * max(turn - end, 0.0)).exp()
+      chance = (-rate * max(turn - max(end, F64(held)), 0.0)).exp()
       for second in held..min(turn, end).to_int_clamped(0, 3600) {
         chance *= 1.0 - F64(hung_up.count(n => n == second)) / F64(all.count(n => n >= second))
       }

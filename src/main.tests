@@ -362,11 +362,11 @@ test "each caller is counted once, in the appeal that they rang during" {
     _ = send("ann", "hangup\nready\n")
     _ = send("e", "call\n")
 
-    // With one hang-up so far, patience is put at 60 s, and e has twice that to wait: 1 - 1/e².
+    // With only four holds, patience is the guess of 120 s. The last caller has 99.8 s to wait.
     expect send("pat", "report\n").lines() == [
       "appeal 0 calls=0 waiting=0 talking=0 finished=0 abandoned=0 turned-away=0 predicted=0.00 losses=0.00 name=Before the first appeal",
       "appeal 1 calls=4 waiting=0 talking=1 finished=1 abandoned=1 turned-away=1 predicted=0.00 losses=2.00 name=The new ward",
-      "appeal 2 calls=1 waiting=1 talking=0 finished=0 abandoned=0 turned-away=0 predicted=0.86 losses=0.86 name=Last hour",
+      "appeal 2 calls=1 waiting=1 talking=0 finished=0 abandoned=0 turned-away=0 predicted=0.56 losses=0.56 name=Last hour",
       "end",
     ]
   })
@@ -543,14 +543,14 @@ test "a surge doesn't disturb a call that has begun" {
 test "the same queue gets the long script once donors have proved patient" {
   with_server(["--patience", "10s", "--long-call", "30s"], () => {
     sign_in("ann")
-    surge(4)
+    surge(6)
     expect send("ann", "ready\n") == "call 1 short\n"
     wait(3m)
-    _ = send("ann", "hangup\n" + "ready\nhangup\n".repeat(3))
-    for n in 0..4 { expect last_words("caller-{n}") is not none }
+    _ = send("ann", "hangup\n" + "ready\nhangup\n".repeat(5))
+    for n in 0..6 { expect last_words("caller-{n}") is not none }
 
-    surge(4)
-    expect send("ann", "ready\n") == "call 5 long\n"
+    surge(6)
+    expect send("ann", "ready\n") == "call 7 long\n"
   })
 }
 
@@ -561,15 +561,15 @@ test "a producer sees what the next script is chosen by" {
     start_call("ann", "a")
     surge(2)
 
-    // They'd wait 119 s past the curve's end, and then 163 s or 135 s, at a mean patience of 120 s.
+    // The first would wait 120 s, and the second 164 s or 136 s, at a mean patience of 120 s.
     expect send("pat", "status\n")
-      == "line waiting=2 talking=1 on-duty=1 summoned=0 standing-by=0 script=short limit=0.25 long-losses=1.37 long-seconds=120 short-losses=1.30 short-seconds=45\nend\n"
+      == "line waiting=2 talking=1 on-duty=1 summoned=0 standing-by=0 script=short limit=0.25 long-losses=1.38 long-seconds=120 short-losses=1.31 short-seconds=45\nend\n"
   })
 }
 
 test "a report predicts losses under the script that the next call would get" {
-  // This is the line above, which would lose 1.37 under the long script and 1.30 under the short.
-  (limit, predicted) = each(("1.36", "1.30"), ("1.37", "1.37"))
+  // This is the line above, which would lose 1.38 under the long script and 1.31 under the short.
+  (limit, predicted) = each(("1.37", "1.31"), ("1.38", "1.38"))
   with_server(["--limit", limit], () => {
     sign_in("ann")
     sign_in_producer()
@@ -589,7 +589,7 @@ fn status_of(field: Str) -> Text {
 fn call_lengths() -> Text { "{status_of("long-seconds")} {status_of("short-seconds")}" }
 
 test "the first guess at patience comes from its option" {
-  // The wait is 119 s past the curve's end, which loses 1 - 1/e^(119 s / guess) of a caller.
+  // The wait is 120 s, which loses 1 - 1/e^(120 s / guess) of a caller.
   (guess, losses) = each(("1m", "0.86"), ("2m", "0.63"), ("8m", "0.22"))
   with_server(["--patience", guess], () => {
     sign_in("ann")

@@ -7,6 +7,9 @@
 // The curve covers the first hour of a hold. All longer holds are recorded together, after that.
 const curve_seconds = 3600
 
+// How many holds have to reach a second before a forecast may go by it.
+const quorum = 5
+
 // A share of all donors, in billionths.
 pub const everyone = 1_000_000_000
 pub type Share = Int where 0 <= it <= everyone
@@ -73,20 +76,25 @@ fn make_room(edit seconds: List<Second>, held: Duration) -> Size {
 // One second of the curve. `holding` is the share of donors who would outlast it.
 pub data Step { at_risk: Size, hung_up: Size, holding: Share }
 
-// It has a step for each second up to the longest hold so far.
+// It has a step for each second of holding, from the first.
 pub data Curve { steps: List<Step> }
 
 // The curve is the Kaplan-Meier estimate from the holds that have ended and those that haven't. It
-// goes on for as long as anyone is at risk.
-pub spec fn Curve.is_estimate_of(self, ended: Patience, still_holding: [Duration]) -> Bool {
+// goes on for as long as `fewest` or more are at risk.
+pub spec fn Curve.is_estimate_of(
+  self,
+  ended: Patience,
+  still_holding: [Duration],
+  fewest: Int,
+) -> Bool {
   @steps.size <= curve_seconds and every at in 0..curve_seconds {
     at_risk = ended.at_risk(at) + still_holding.count(held => held.seconds() >= at)
     if at < @steps.size {
-      @steps[at].at_risk == at_risk > 0
+      @steps[at].at_risk == at_risk >= fewest
         and @steps[at].hung_up == ended.hung_up(at)
         and follows_formula(@steps[at], share_before(@steps, at))
     } else {
-      at_risk == 0
+      at_risk < fewest
     }
   }
 }
@@ -94,7 +102,7 @@ pub spec fn Curve.is_estimate_of(self, ended: Patience, still_holding: [Duration
 // `still_holding` is how long each caller now in line has held. If they were left out, the first
 // few hang-ups of a surge would seem to speak for everyone.
 pub fn Patience.curve(self, still_holding: [Duration]) -> Curve {
-  claim result.is_estimate_of(self, still_holding)
+  claim result.is_estimate_of(self, still_holding, fewest: 1)
 
   // The curve never rises, and only falls in a second in which a hang-up was recorded.
   claim every at, step in result.steps {
@@ -119,6 +127,12 @@ pub fn Patience.curve(self, still_holding: [Duration]) -> Curve {
   var steps = kaplan_meier(seconds)
   steps.truncate(curve_seconds)
   Curve { steps }
+}
+
+// The part of the curve that a forecast goes by. Further on, a few donors would speak for everyone.
+pub fn Curve.up_to_quorum(take self) -> Curve {
+  @steps.truncate(@steps.find_where(step => step.at_risk < quorum) else @steps.size)
+  self
 }
 
 spec fn hang_ups_at(seconds: [Second], at: Int) -> Int { seconds.get(at)?.hung_up else 0 }

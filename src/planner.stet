@@ -102,13 +102,13 @@ fn Planner.is_enough(self, outlook: Outlook, extra_reserves: Int) -> Bool {
 
 pub fn Planner.outlook(self, callers: Callers, roster: Roster, now: MonotonicTime) -> Outlook {
   claim result.holds == callers.holds(now)
-  claim result.curve.is_estimate_of(callers.patience, result.holds)
+  claim result.curve.is_estimate_of(callers.patience, result.holds, fewest: 5)
 
   // A second that fewer than five callers have reached has no say in the curve or in the average.
   claim every step in result.curve.steps { step.at_risk >= 5 }
   claim result.mean_patience == forecast.mean_patience(result.curve, @policy.patience)
 
-  curve = callers.curve(now)
+  curve = callers.curve(now).up_to_quorum()
   Outlook {
     mean_patience: forecast.mean_patience(curve, @policy.patience),
     curve,

@@ -73,6 +73,7 @@ fn Model.index_of(self, who: Who) -> Size? {
 
 // ## The forecast
 
+// As much of the curve as the forecast goes by.
 fn Model.curve(self) -> Curve {
   holds = @callers()
     .filter(person => person.fate is not :turned_away)
@@ -81,6 +82,7 @@ fn Model.curve(self) -> Curve {
   var steps = List<Step>(), holding = everyone
   for second in 0..min(longest + 1, 3600) {
     at_risk = holds.count(hold => hold.0 >= second)
+    if at_risk < 5 { break }
     hung_up = holds.count(hold => hold == (second, :abandoned))
     holding -= holding * hung_up / at_risk
     steps.push(Step { at_risk, hung_up, holding })

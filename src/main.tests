@@ -5,7 +5,7 @@ import net
 import random
 import sim
 import tasks
-import server/scenarios { checkpoint, close, send_sigterm, wait, write_bytes }
+import server/scenarios { checkpoint, close, send_sigterm, start, wait, write_bytes }
 
 with scenarios
 
@@ -843,6 +843,36 @@ test "after the thousandth appeal, another is refused and the last stays on air"
       .ends_with("on-air 1000\nerror too-many-appeals\n")
     _ = send("a", "call\n")
     expect appeal_row(1000).contains(" calls=1 waiting=1 ")
+  })
+}
+
+// ## Tokens
+
+// Restarts the server with these tokens for a role. If it then exits with 2 and hasn't listened,
+// returns what it said.
+fn refusal_of(role: Str, tokens: Str) -> Text? {
+  send_sigterm()
+  since = checkpoint()
+  start(["{role.upper_ascii()}_TOKENS={tokens}"])
+  if since.exit_codes().is_empty() { return none }
+  expect since.exit_codes() == [2] and since.output() == ""
+  since.log_lines().join("\n")
+}
+
+test "a token with a space stops the server, which says whose it is and doesn't show it" {
+  with_server(() => {
+    expect refusal_of("volunteer", "ann:correct horse battery staple") is some(message)
+      and message.contains("VOLUNTEER_TOKENS")
+      and message.contains("ann")
+      and not message.contains("horse")
+  })
+}
+
+test "a token may have 1,000 bytes, and no more" {
+  with_server(() => {
+    expect refusal_of("producer", "pat:{"x".repeat(1001)}") is not none
+    expect refusal_of("producer", "pat:{"x".repeat(1000)}") is none
+    expect send("pat", "producer {"x".repeat(1000)}\n") == "ok\n"
   })
 }
 

@@ -1,6 +1,7 @@
 // These tests run the real main on a simulated network and clock, so a wait takes no time and a
 // race can be repeated.
 import fake_net
+import json
 import net
 import random
 import sim
@@ -873,6 +874,52 @@ test "a token may have 1,000 bytes, and no more" {
     expect refusal_of("producer", "pat:{"x".repeat(1001)}") is not none
     expect refusal_of("producer", "pat:{"x".repeat(1000)}") is none
     expect send("pat", "producer {"x".repeat(1000)}\n") == "ok\n"
+  })
+}
+
+// Gives a role this token between two plain ones, in one of the setting's two forms. Returns true
+// if the server starts and the token signs in, and false if it's refused as it should be.
+fn is_taken(role: Str, as_json: Bool, secret: Str) -> Bool {
+  entries = [("ann", token("ann")), ("Dee Dee", "{secret}"), ("bo", token("bo"))]
+  tokens = if as_json {
+    " " + json.encode(Map.of(entries, ((owner, token)) => (token, owner)))
+  } else {
+    entries.map(((owner, token)) => "{owner}:{token}").join(",")
+  }
+
+  if refusal_of(role, tokens) is some(message) {
+    expect message.contains("{role.upper_ascii()}_TOKENS") and message.contains("Dee Dee")
+    expect not message.contains("horse") and not message.contains(token(""))
+    return false
+  }
+
+  expect send("dee", "{role} {secret}\r\n") == if role == "producer" { "ok\n" } else { "paused\n" }
+  true
+}
+
+test "a token signs in unless it has white space anywhere, which stops the server" {
+  spaces = " \t\n\r\x0b\x0c\u{85}\u{a0}\u{2028}\u{3000}"
+  odd = each((spaces + "x:\\'}\{é€\u{1f600}").char_list())
+  secret = each("{odd}horse", "horse{odd}horse", "horse{odd}")
+  with_server(() => {
+    expect is_taken(each("volunteer", "producer"), each(false, true), secret)
+      == not spaces.contains("{odd}")
+  })
+}
+
+test "a token signs in unless it has over 1,000 bytes, which stops the server" {
+  size = each(7, 999, 1000, 1001, 1014, 1015, 2000, 20_000)
+  filler = each("x", "é")
+  secret = "horse" + filler.repeat((size - 5) / filler.size) + "x".repeat((size - 5) % filler.size)
+  with_server(() => {
+    expect is_taken(each("volunteer", "producer"), each(false, true), secret) == (size <= 1000)
+  })
+}
+
+test "a token in JSON is judged as it's sent, and not as it's escaped" {
+  with_server(() => {
+    expect is_taken("volunteer", as_json: true, `,"`.repeat(500))
+    expect refusal_of("volunteer", `{"correct\u0020horse":"ann"}`) is not none
   })
 }
 

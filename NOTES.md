@@ -7,6 +7,7 @@ SPEC.md is a brief, so these were decided without the owner.
 - **Should anything survive a restart?** Nothing does, since the brief doesn't ask for it.
 - **Should a connection that's refused with `error overloaded` count as turned away?** It doesn't, since it hasn't said who it is. Donors and volunteers who have been let in leave room for newcomers, but a burst can outrun that room. With 1,024 open files, up to 24 of 3,000 who rang at once went uncounted. The alternative also counts volunteers, producers and port scans as lost donors.
 - **Is the gateway trusted to stop abuse?** It is. Anyone who reaches the port can fill the line, skew the curve, or use more memory than a connection is budgeted (README.md). The alternatives are a token for the gateway, and a budget three times as large, which would need 1.3 GB for the default sizes.
+- **Is a no-break space in a token white space?** It's taken to be, as is all of Unicode's white space, so it stops the server. The protocol could carry one, but it looks like a plain space, and whoever typed that couldn't sign in.
 
 ## Rules that must always hold
 1. Every caller is counted exactly once, as waiting, talking, finished, abandoned or turned away.
@@ -17,6 +18,7 @@ SPEC.md is a brief, so these were decided without the owner.
 6. What's said in a call reaches the other person in that call, and nobody else.
 7. Only a volunteer can take calls, and only a producer can start an appeal or see the figures.
 8. A second of holding that fewer than five callers have reached has no say in the forecast's idea of patience.
+9. A server that has started can sign in with every token that it was given.
 
 ## Other rules
 **Callers**

@@ -3,7 +3,7 @@
 A waiting line for a telethon's donors, served over TCP. It pairs donors with volunteers and carries their conversations. It learns how long donors will hold, by the Kaplan-Meier method, and predicts how many of those in line will hang up. When that's over a limit, new calls get the short script, and if that isn't enough, it summons reserve volunteers. Producers see each appeal's estimated losses.
 
 ## Running it
-Build it with `stet build`, and start it with a token for each volunteer and producer. Use random tokens of 16 to 1,000 bytes, with no spaces.
+Build it with `stet build`, and start it with a token for each volunteer and producer. Use random tokens of 16 bytes or more. If one has white space in it or is over 1,000 bytes, the server exits with 2 before it listens. Its message names the variable and the token's owner, and never shows the token.
 
     export VOLUNTEER_TOKENS=ann:ann-0123456789abcdef PRODUCER_TOKENS=pat:pat-0123456789abcdef
     tmp/main --listen 127.0.0.1:7000
@@ -93,12 +93,12 @@ These hold whatever order things happen in.
 The proofs stop at the parsed command on the way in, and at the outbox on the way out. They take the time that they're given as right, and trust Stet's libraries to check a token and commit a change. They say nothing of timing, or of a change that panics, which is dropped whole.
 
 ## What's checked at run time
-The ranges of the options, and that speech and appeals' names have no control characters. Indexes, sums and lookups that aren't proved safe have guards. If one fails, that ends one connection, or one review of the reserves.
+The ranges of the options, each token's size and that it has no white space, and that speech and appeals' names have no control characters. Indexes, sums and lookups that aren't proved safe have guards. If one fails, that ends one connection, or one review of the reserves.
 
 ## What's only tested
 - The sum that gives the average rate, and the step from that and the curve to predicted losses. The proof about scripts takes the losses as they come. They're compared with a plain version, and with simulated queues.
 - What else the forecast goes by: the options, the lengths of calls, the gap before `ready`, and who is on duty. Also which volunteer gets a call, how many reserves are summoned and when they're stood down. A plain model checks every notice, `status` and `report` over generated evenings.
-- Parsing, reading each role's tokens, the text of notices and reports, that each notice reaches its connection, and that speech isn't logged.
+- Parsing, reading each role's tokens, that every token which is accepted can sign in, the text of notices and reports, that each notice reaches its connection, and that speech isn't logged.
 - Timeouts, the limits on volunteers, appeals and wrong tokens, leaving enough connections to count every donor, running out of them, a connection's task being stopped, and several people acting at once.
 - That a surge of donors joins the line in the order that they rang. The proofs begin once a `call` has been read.
 - The largest sizes together: 10,000 on hold, 1,000 volunteers and 1,000 appeals. A call then takes about a millisecond. That script needs about 19,000 open files, and skips itself on a machine with fewer.

@@ -14,6 +14,7 @@ import ./reports
 import ./roster { Roster, max_volunteers }
 import ./state { Shared, State }
 import ./talk
+import ./tokens
 
 // Only a connection's `call` counts a caller.
 claim never uses Callers.ring except [talk.ring]
@@ -34,6 +35,9 @@ claim never uses Callers.start_appeal except [talk.serve_producer]
 claim never uses reports.status except [talk.serve_producer]
 claim never uses reports.report except [talk.serve_producer]
 claim never uses reports.curve except [talk.serve_producer]
+
+// No token is taken without a check that it can sign in.
+claim never uses config.tokens_from_env except [tokens.from_env]
 
 // Only a party's own connection speaks for them, or gets their mail.
 claim never uses State.obey except [talk.serve_party]
@@ -65,8 +69,8 @@ fn serve(listening: listener.Options) {
   desks = room_for_volunteers(listening.effective_max_connections(), options.max_waiting)
   address = options.listen
   staff = talk.Staff {
-    volunteers: config.tokens_from_env("VOLUNTEER_TOKENS"),
-    producers: config.tokens_from_env("PRODUCER_TOKENS"),
+    volunteers: tokens.from_env("VOLUNTEER_TOKENS"),
+    producers: tokens.from_env("PRODUCER_TOKENS"),
   }
 
   policy = Policy {

@@ -852,7 +852,7 @@ test "after the thousandth appeal, another is refused and the last stays on air"
 // Restarts the server with these tokens for a role. If it then exits with 2 and hasn't listened,
 // returns what it said.
 fn refusal_of(role: Str, tokens: Str) -> Text? {
-  send_sigterm()
+  if scenarios.program_is_running() { send_sigterm() }
   since = checkpoint()
   start(["{role.upper_ascii()}_TOKENS={tokens}"])
   if since.exit_codes().is_empty() { return none }

@@ -19,6 +19,7 @@ SPEC.md is a brief, so these were decided without the owner.
 7. Only a volunteer can take calls, and only a producer can start an appeal or see the figures.
 8. A second of holding that fewer than five callers have reached has no say in the forecast's idea of patience.
 9. A server that has started can sign in with every token that it was given.
+10. A connection that's refused, or that ends, never ends anyone else's hold, or a call that it isn't in.
 
 ## Other rules
 **Callers**

@@ -72,7 +72,7 @@ These hold whatever order things happen in.
 **Counting callers**
 - Each `call` that's read as a first line counts one caller, who is turned away exactly when the line is full. In each appeal, the waiting, talking, finished, abandoned and turned away add up to those who rang, and no caller is both waiting and talking.
 - A `hangup` or the end of a connection makes just one caller leave, if any: that caller, or the one whom that volunteer was talking to. They're counted in their own appeal, as abandoned if they were on hold and as finished if they'd been answered. Everyone else stays where they were, and nothing else makes a caller leave.
-- Each command that's understood is carried out, for the connection that sent it. When a connection's task returns or fails, its caller or volunteer is disconnected.
+- Each command that's understood is carried out, for the connection that sent it. When a connection's task returns or fails, its caller or volunteer is disconnected, and nobody else is. One that's refused, or that's a producer's, disconnects nobody.
 
 **Patience**
 - The record of patience has as many hang-ups as there are callers who abandoned, and the end of a call changes nothing in it.

@@ -954,6 +954,66 @@ test "an address that keeps guessing tokens has to wait, but a long token still 
   })
 }
 
+test "connections that are refused or close leave a call and a hold alone" {
+  with_server(["--max-waiting", "1"], () => {
+    sign_in("ann")
+    start_call("ann", "a")
+    expect send("b", "call\n") == "holding 1\n"
+    for n, (line, refusal) in [
+      ("volunteer wrong", "error bad-token"),
+      ("producer wrong", "error bad-token"),
+      ("hello", "error bad-greeting"),
+      ("x".repeat(2000), "error bad-greeting"),
+      ("call", "busy"),
+    ] {
+      expect last_words("stranger-{n}", "{line}\n") == "{refusal}\n"
+    }
+
+    sign_in_producer()
+    close("pat")
+    expect receive("silent") == ""
+    close("silent")
+
+    for name in ["a", "b", "ann"] { expect receive(name) == "" }
+    sign_in_producer()
+    expect appeal_row(0)
+      .contains(" calls=3 waiting=1 talking=1 finished=0 abandoned=0 turned-away=1 ")
+  })
+}
+
+test "however a connection that was let in ends, it leaves other calls and holds alone" {
+  (lines, is_dropped) = each(
+    ("call\nhangup\n", false),
+    ("call\n", true),
+    ("call\nhang", false),  // This one times out.
+    ("volunteer {token("bo")}\nhangup\n", true),
+    ("volunteer {token("bo")}\nrea", false),
+    ("producer {token("pat")}\nsta", false),
+  )
+  with_server(() => {
+    sign_in("ann")
+    start_call("ann", "a")
+    expect send("b", "call\n") == "holding 1\n"
+    _ = send("other", lines)
+    if is_dropped { close("other") } else if not lines.ends_with("\n") { wait(61s) }
+
+    for name in ["a", "b", "ann"] { expect receive(name) == "" }
+    sign_in_producer()
+    expect appeal_row(0).contains(" waiting=1 talking=1 finished=0 ")
+  })
+}
+
+test "a volunteer who is refused for want of room leaves a call and a hold alone" {
+  listening = listener.Options { ..talk.options, max_connections: 16 }
+  with_listener(listening, ["--max-waiting", "12"], () => {
+    sign_in("ann")
+    start_call("ann", "a")
+    expect send("b", "call\n") == "holding 1\n"
+    expect last_words("bo", "volunteer {token("bo")}\n") == "error too-many-volunteers\n"
+    for name in ["a", "b", "ann"] { expect receive(name) == "" }
+  })
+}
+
 test "a caller whose task is stopped is counted once, and the others carry on" {
   sim.allow_panics(2)
   limits = tasks.Limits { memory: 48 << 10 }  // A flood of commands goes over this.

@@ -37,6 +37,11 @@ pub fn handle_connection(edit connection: listener.Connection, staff: Staff) {
   claim after ring() returned some(party) { disconnect(party) called }
   claim after sign_in(_) returned some(party) { disconnect(party) called }
 
+  // Nobody else is, so a connection that's refused disconnects nobody.
+  claim every party: Party {
+    not disconnect(party) called or ring() returned some(party) or sign_in(_) returned some(party)
+  }
+
   // A role takes one of that role's tokens, and a connection only ever acts as its own party.
   claim before sign_in(name) {
     last check_token(_, _, tokens) returned some(owner)

@@ -1,12 +1,6 @@
 # Notes
 
 ## Open questions
-SPEC.md is a brief, so these were decided without the owner.
-- **What is "the limit"?** It's taken to be a number of callers: how many of those now on hold are expected to hang up if every call gets the long script. "Cross" means strictly more.
-- **Which comes first, the short script or the reserves?** The short script. Reserves are summoned when that isn't enough.
-- **Should anything survive a restart?** Nothing does, since the brief doesn't ask for it.
-- **Should a connection that's refused with `error overloaded` count as turned away?** It doesn't, since it hasn't said who it is. Donors and volunteers who have been let in leave room for newcomers, but a burst can outrun that room. With 1,024 open files, up to 24 of 3,000 who rang at once went uncounted. The alternative also counts volunteers, producers and port scans as lost donors.
-- **Is the gateway trusted to stop abuse?** It is. Anyone who reaches the port can fill the line, skew the curve, or use more memory than a connection is budgeted (README.md). The alternatives are a token for the gateway, and a budget three times as large, which would need 1.3 GB for the default sizes.
 - **Is a no-break space in a token white space?** It's taken to be, as is all of Unicode's white space, so it stops the server. The protocol could carry one, but it looks like a plain space, and whoever typed that couldn't sign in.
 
 ## Rules that must always hold
@@ -23,7 +17,8 @@ SPEC.md is a brief, so these were decided without the owner.
 
 ## Other rules
 **Callers**
-- A connection becomes a caller when it sends `call`. One that's refused with `error overloaded` hasn't said who it is, so it isn't counted.
+- A connection becomes a caller when it sends `call`. One that's refused with `error overloaded` hasn't said who it is, so it isn't counted. Those who have been let in leave room for newcomers, but a burst can outrun that room.
+- The gateway is trusted to stop abuse. Anyone who reaches the port can fill the line, skew the curve, or use more memory than a connection is budgeted.
 - There's no limit on the connections from one address, since a gateway carries everyone's. When they run out, a newcomer takes the place of one that has sent nothing for 5 s.
 - Callers before the first appeal belong to appeal 0. A caller stays in the appeal that they rang during.
 - A call that either side drops has finished. The donor isn't put back in line.
@@ -46,10 +41,12 @@ SPEC.md is a brief, so these were decided without the owner.
 - A call takes the mean of its script's calls, plus the mean gap before `ready`. Each first guess counts as five calls, and the gap's is 0.
 - A call that's under way is always expected to last at least a quarter of the mean more.
 - On duty means ready, talking, summoned, or within 30 s of a call's end. With nobody on duty, everyone on hold is predicted lost.
+- The limit is a number of predicted hang-ups: how many of those now on hold would hang up if every call got the long script. It's crossed when they're strictly over it.
 - Predicted losses are rounded to a hundredth before they're compared with the limit.
 - A report's `predicted` assumes the script that the next call would get.
 
 **Reserves**
+- The short script comes before the reserves, who are summoned when it isn't enough.
 - Once a second, the fewest reserves are summoned with whom the short script would keep to the limit, if each takes 15 s to come. Whoever has stood by for longest goes first, and a summons never takes those on their way above the number on hold.
 - If no number of reserves would keep to the limit, one is summoned for each caller on hold, while there are any.
 - If someone holds and nobody is on duty, a reserve is summoned whatever the limit.
@@ -58,5 +55,6 @@ SPEC.md is a brief, so these were decided without the owner.
 - A volunteer is a reserve from `reserve` until they send `pause`.
 
 **Starting**
+- Nothing survives a restart.
 - The server exits with 2 if `--max-waiting` is over three quarters of the connections that the machine allows, or leaves no room for a volunteer.
 - A full line, the volunteers and a donor for each have to fit in seven eighths of those connections. If that allows fewer than 1,000 volunteers, the server logs how many, and refuses any more.

@@ -141,6 +141,12 @@ pub fn Line.set_availability(
       if status is :wrapping_up(since) { @planner.record_wrap_up(now - since) }
       if status is not :ready(_) { @roster.set_status(id, :ready(now)) }
       if @callers.waiting.is_empty() { return mail.push(Mail { to, notice: :ready }) }
+
+      // Someone was holding, so no other volunteer is ready.
+      prove every other, volunteer in @roster.volunteers {
+        other == id or volunteer.status is not :ready(_)
+      }
+
       connect(edit @callers, edit @roster, @planner, id, now, edit mail)
     }
     :pause => {

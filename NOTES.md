@@ -1,19 +1,23 @@
 # Notes
 
 ## Open questions
-- **Is a no-break space in a token white space?** It's taken to be, as is all of Unicode's white space, so it stops the server. The protocol could carry one, but it looks like a plain space, and whoever typed that couldn't sign in.
+- **Does the gap before `ready` count after a ring-back?** It's taken to, since the volunteer carries on as after any call. The ring-back's own length counts toward neither script. But `long-seconds` and `short-seconds` include the mean gap, so they can move once that volunteer sends `ready`.
+- **May a donor learn that a number is booked?** `error already-booked` tells anyone on hold who guesses a number that it's on the list. It's given as the ticket asks, since it shows no number that they didn't send.
 
 ## Rules that must always hold
 1. Every caller is counted exactly once, as waiting, talking, finished, abandoned or turned away.
-2. A donor who was answered is never treated as a hang-up when patience is estimated, however the call ends.
+2. A donor who was answered, or who booked a ring-back, is never treated as a hang-up when patience is estimated, however that ends.
 3. The short script is chosen only when predicted losses cross the limit.
 4. A call's script never changes before the call ends.
-5. Donors are answered in the order that they rang, and nobody holds while a volunteer is ready.
+5. Donors on hold are answered in the order that they rang, and nobody holds while a volunteer is ready.
 6. What's said in a call reaches the other person in that call, and nobody else.
 7. Only a volunteer can take calls, and only a producer can start an appeal or see the figures.
 8. A second of holding that fewer than five callers have reached has no say in the forecast's idea of patience.
 9. A server that has started can sign in with every token that it was given.
 10. A connection that's refused, or that ends, never ends anyone else's hold, or a call that it isn't in.
+11. A booked donor stays on the list until they're reached or missed three times, is never dialed after that, and is never with two volunteers at once.
+12. No ring-back starts while a donor is on hold.
+13. A booked number is shown only to the volunteer who's to dial it and to producers, and is never logged.
 
 ## Other rules
 **Callers**
@@ -34,13 +38,21 @@
 - Repeating `ready` or `reserve` doesn't restart a volunteer's wait.
 - Several volunteers may share a token. Up to 1,000 may be signed in (see Starting), and there may be 1,000 appeals after appeal 0.
 
+**Ring-backs**
+- One space comes between `ringback` and its number. A line that's too long or isn't UTF-8 is refused like any other, and not as a bad number.
+- A volunteer's `ringback` gets `error bad-command`, whatever its number.
+- A donor whose number is on the list may ring again. They're a new caller, and the booking stays.
+- A booking that falls due again keeps its turn, by when its donor rang.
+- A volunteer's `ready` only gets a `dial` if one is left after those who have been ready for longer have theirs.
+- A ring-back that has started goes on when a donor rings. Silence never ends one.
+
 **The forecast**
-- Holds are measured in whole seconds. Someone who was answered in the same second as a hang-up was at risk for it.
+- Holds are measured in whole seconds. Someone who was answered or booked in the same second as a hang-up was at risk for it.
 - The whole curve ends at the longest hold so far, or at an hour.
 - In the average rate, a longer hold counts as far as the start of the last second that five have reached.
 - A call takes the mean of its script's calls, plus the mean gap before `ready`. Each first guess counts as five calls, and the gap's is 0.
 - A call that's under way is always expected to last at least a quarter of the mean more.
-- On duty means ready, talking, summoned, or within 30 s of a call's end. With nobody on duty, everyone on hold is predicted lost.
+- On duty means ready, talking, dialing, summoned, or within 30 s of the end of a call or a ring-back. With nobody on duty, everyone on hold is predicted lost.
 - The limit is a number of predicted hang-ups: how many of those now on hold would hang up if every call got the long script. It's crossed when they're strictly over it.
 - Predicted losses are rounded to a hundredth before they're compared with the limit.
 - A report's `predicted` assumes the script that the next call would get.
@@ -56,5 +68,6 @@
 
 **Starting**
 - Nothing survives a restart.
+- All of Unicode's white space counts as white space in a token, so a no-break space stops the server.
 - The server exits with 2 if `--max-waiting` is over three quarters of the connections that the machine allows, or leaves no room for a volunteer.
 - A full line, the volunteers and a donor for each have to fit in seven eighths of those connections. If that allows fewer than 1,000 volunteers, the server logs how many, and refuses any more.

@@ -1,7 +1,10 @@
 // Accounts for everyone who has rung. Other modules can read where a caller is, but only the
 // methods here can move one.
+import ./bookings { Booking, max_bookings }
 import ./ids { CallerId, VolunteerId }
+import ./notices { Problem }
 import ./patience { Curve, Patience }
+import ./phone { Phone }
 import ./script { Script }
 
 const max_appeals = 1000
@@ -20,8 +23,9 @@ pub data Counts { waiting: Int, talking: Int, finished: Int, abandoned: Int, tur
 
 pub type Callers {
   pub readonly capacity: Capacity,
-  pub readonly waiting: List<Caller> = [],
+  pub readonly waiting: List<Caller> = [],  // Just those on hold, and not those who have booked.
   pub readonly talking: Map<CallerId, Call> = Map(),
+  pub readonly bookings: Map<CallerId, Booking> = Map(),
   pub readonly appeals: List<Appeal> = [Appeal {}],
   // These are apart from the counts so that each draft of the line can share them.
   pub readonly appeal_names: Frozen<List<Text>> = Frozen.of(["Before the first appeal"]),
@@ -34,6 +38,7 @@ pub type Callers {
     appeal.calls
       == @waiting.count(caller => caller.appeal == number)
         + @talking.values().count(call => call.appeal == number)
+        + @bookings.values().count(booking => booking.appeal == number)
         + appeal.finished
         + appeal.abandoned
         + appeal.turned_away
@@ -41,11 +46,13 @@ pub type Callers {
   claim @appeals.size == @appeal_names.value.size > 0
   claim every caller in @waiting { caller.appeal < @appeals.size }
   claim every _, call in @talking { call.appeal < @appeals.size }
+  claim every _, booking in @bookings { booking.appeal < @appeals.size }
 
   // The estimate of patience has one hang-up for each caller who abandoned, and no other. Everyone
-  // who was answered is in it once, as answered.
+  // who was answered or who booked is in it once, as answered.
   claim @patience.hang_ups() == @appeals.sum(appeal => appeal.abandoned)
-  claim @patience.answers() == @talking.size + @appeals.sum(appeal => appeal.finished)
+  claim @patience.answers()
+    == @talking.size + @bookings.size + @appeals.sum(appeal => appeal.finished)
 
   // The line is in the order that callers rang, and nobody has been answered ahead of it. So no
   // caller is in two places.
@@ -55,10 +62,13 @@ pub type Callers {
   claim every caller in @waiting {
     every id, _ in @talking { id < caller.id }
   }
+  claim every caller in @waiting { not @bookings.has(caller.id) }
+  claim every id, _ in @talking { not @bookings.has(id) }
 
   // The next caller's number is new.
   claim every caller in @waiting { Int(caller.id) <= @rung }
   claim every id, _ in @talking { Int(id) <= @rung }
+  claim every id, _ in @bookings { Int(id) <= @rung }
 
   // A call keeps its script and its volunteer until it ends.
   claim every method {
@@ -84,12 +94,17 @@ pub fn Callers.counts(self, number: Size) -> Counts {
 
   appeal = @appeals[number]
   Counts {
-    waiting: @waiting.count(caller => caller.appeal == number),
+    waiting: @waiting.count(caller => caller.appeal == number) + @booked_in(number),
     talking: @talking.count((_, call) => call.appeal == number),
     finished: appeal.finished,
     abandoned: appeal.abandoned,
     turned_away: appeal.turned_away,
   }
+}
+
+// How many of an appeal's callers are waiting to be rung back.
+pub fn Callers.booked_in(self, number: Size) -> Size {
+  @bookings.count((_, booking) => booking.appeal == number)
 }
 
 // How long each caller in line has held, from the front to the back.
@@ -230,4 +245,16 @@ pub fn Callers.leave(edit self, id: CallerId, now: MonotonicTime) {
     @patience.record_hang_up(now - caller.rang_at)
     @appeals[caller.appeal].abandoned += 1
   }
+}
+
+// Moves a caller from the line to the list of ring-backs, or else returns why it can't.
+pub fn Callers.book(edit self, id: CallerId, phone: Phone, now: MonotonicTime) -> Problem? {
+  place = @waiting.find_where(caller => caller.id == id) else return :in_a_call
+  if @bookings.any((_, booking) => booking.phone == phone) { return :already_booked }
+  if @bookings.size >= max_bookings { return :too_many_ringbacks }
+
+  caller = @waiting.remove(place)
+  @patience.record_answer(now - caller.rang_at)
+  @bookings[id] = Booking { appeal: caller.appeal, phone }
+  none
 }

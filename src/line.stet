@@ -4,6 +4,7 @@ import ./callers { Callers, Capacity }
 import ./forecast { Outlook }
 import ./ids { CallerId, Party, VolunteerId }
 import ./notices { Mail }
+import ./phone { Phone }
 import ./planner { Planner, Policy }
 import ./roster { Roster, max_volunteers }
 
@@ -35,8 +36,9 @@ pub type Line {
     }
   }
 
-  // Short of a hang-up, no caller leaves or is moved, except from the front of the line to a call.
-  claim every method except [hang_up, disconnect, release] {
+  // Short of a hang-up or a booking, no caller leaves or is moved, except from the front of the
+  // line to a call.
+  claim every method except [hang_up, disconnect, release, book] {
     @callers.keeps_everyone((old self).callers)
   }
 
@@ -89,6 +91,15 @@ pub fn Line.ring(edit self, now: MonotonicTime, edit mail: List<Mail>) -> Caller
   }
 
   id
+}
+
+pub fn Line.book(edit self, id: CallerId, phone: Phone, now: MonotonicTime, edit mail: List<Mail>) {
+  claim adds_no_call(old mail, mail)
+
+  mail.push(match @callers.book(id, phone, now) {
+    some(problem) => Mail { to: :caller(id), notice: :refused(problem) }
+    none => Mail { to: :caller(id), notice: :booked }
+  })
 }
 
 // Returns none if there's no room for another volunteer.

@@ -365,9 +365,9 @@ test "each caller is counted once, in the appeal that they rang during" {
 
     // With only four holds, patience is the guess of 120 s. The last caller has 99.8 s to wait.
     expect send("pat", "report\n").lines() == [
-      "appeal 0 calls=0 waiting=0 talking=0 finished=0 abandoned=0 turned-away=0 predicted=0.00 losses=0.00 name=Before the first appeal",
-      "appeal 1 calls=4 waiting=0 talking=1 finished=1 abandoned=1 turned-away=1 predicted=0.00 losses=2.00 name=The new ward",
-      "appeal 2 calls=1 waiting=1 talking=0 finished=0 abandoned=0 turned-away=0 predicted=0.56 losses=0.56 name=Last hour",
+      "appeal 0 calls=0 waiting=0 talking=0 finished=0 abandoned=0 turned-away=0 predicted=0.00 losses=0.00 booked=0 name=Before the first appeal",
+      "appeal 1 calls=4 waiting=0 talking=1 finished=1 abandoned=1 turned-away=1 predicted=0.00 losses=2.00 booked=0 name=The new ward",
+      "appeal 2 calls=1 waiting=1 talking=0 finished=0 abandoned=0 turned-away=0 predicted=0.56 losses=0.56 booked=0 name=Last hour",
       "end",
     ]
   })
@@ -564,7 +564,7 @@ test "a producer sees what the next script is chosen by" {
 
     // The first would wait 120 s, and the second 164 s or 136 s, at a mean patience of 120 s.
     expect send("pat", "status\n")
-      == "line waiting=2 talking=1 on-duty=1 summoned=0 standing-by=0 script=short limit=0.25 long-losses=1.38 long-seconds=120 short-losses=1.31 short-seconds=45\nend\n"
+      == "line waiting=2 talking=1 on-duty=1 summoned=0 standing-by=0 script=short limit=0.25 long-losses=1.38 long-seconds=120 short-losses=1.31 short-seconds=45 booked=0\nend\n"
   })
 }
 
@@ -812,6 +812,77 @@ test "a reserve only gets a call when no other volunteer is ready, and isn't sto
     expect send("b", "call\n") == "answered bo\n"
     wait(2m)
     expect receive("bo") == "call 2 long\n"
+  })
+}
+
+// ## Booking a ring-back
+
+// Has a new donor ring and book this number.
+fn book(number: Str) {
+  expect last_words("donor-{number}", "call\nringback {number}\n") is some(words)
+    and words.starts_with("holding ")
+    and words.ends_with("\nbooked\n")
+  close("donor-{number}")
+}
+
+test "a booking closes the connection and frees the place, and the donor is still waiting" {
+  with_server(["--max-waiting", "1"], () => {
+    sign_in_producer()
+    expect send("a", "call\n") == "holding 1\n"
+    expect last_words("a", "ringback +15550100\nhangup\n") == "booked\n"
+    expect send("b", "call\n") == "holding 1\n"
+    expect appeal_row(0).contains(" calls=2 waiting=2 talking=0 finished=0 abandoned=0 ")
+    expect [status_of("waiting"), status_of("booked")] == ["2", "1"]
+  })
+}
+
+test "a booking ends a hold as an answer would, and adds nothing to predicted losses" {
+  with_server(() => {
+    sign_in_producer()
+    donors = send_at_once("donor", 4, "call\n")
+    wait(5s)
+    _ = write_bytes(donors[0], "ringback 5550101\n", 0s)
+    wait(5s)
+    _ = write_bytes(donors[1], "hangup\n", 0s)
+    _ = send(donors[2], "ringback 5550103\n")
+    expect send("pat", "curve\n") == "second 10 at-risk=3 hung-up=1 holding=0.667\nend\n"
+    expect appeal_row(0).contains(
+      " calls=4 waiting=3 talking=0 finished=0 abandoned=1 turned-away=0 predicted=1.00 losses=2.00 booked=2 "
+    )
+  })
+}
+
+test "a booking is refused for the first reason that applies, and the hold or the call goes on" {
+  with_server(() => {
+    sign_in("ann")
+    sign_in_producer()
+    book("5550101")
+    expect send("a", "call\n") == "holding 1\n"
+    for line in ["ringback", "ringback ", "ringback  5550102", "ringback +", "ringback 555-0102"] {
+      expect send("a", "{line}\n") == "error bad-number\n"
+    }
+
+    expect send("a", "ringback 5550101\r\n") == "error already-booked\n"
+    expect send("ann", "ready\n") == "call 2 long\n"
+    expect send("a", "ringback 555\nringback 5550101\nsay Hello\n")
+      == "answered ann\nerror bad-number\nerror in-a-call\n"
+    expect receive("ann") == "heard Hello\n"
+    for name in ["ann", "pat"] {
+      expect send(name, "ringback\nringback 5550102\n") == "error bad-command\n".repeat(2)
+    }
+
+    book("+5550101")
+    expect status_of("booked") == "2"
+  })
+}
+
+test "of donors who book the same number at once, one is booked" {
+  with_server(() => {
+    donors = ["a", "b", "c"]
+    for donor in donors { _ = send(donor, "call\n") }
+    replies =
+      simulate(only: [], () => tasks.map(donors, donor => send(donor, "ringback 5550101\n")))
+    expect replies.sorted() == ["booked\n", "error already-booked\n", "error already-booked\n"]
   })
 }
 

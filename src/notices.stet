@@ -2,7 +2,15 @@
 import ./ids { CallerId, Party }
 import ./script { Script }
 
-pub type Problem = bad_command | too_long | in_a_call | not_in_a_call | not_delivered
+pub type Problem =
+  | bad_command
+  | too_long
+  | in_a_call
+  | not_in_a_call
+  | not_delivered
+  | bad_number
+  | already_booked
+  | too_many_ringbacks
 
 // Text that one client writes and another reads. With a control character, it could pass for a
 // line from the server, or take over the reader's terminal.
@@ -14,6 +22,7 @@ pub type Notice =
   | call(CallerId, Script)
   | heard(Speech)
   | ended
+  | booked
   | ready
   | paused
   | standing_by
@@ -30,6 +39,7 @@ pub fn Notice.line(self) -> Text {
     :call(id, script) => "call {Int(id)} {script.name}"
     :heard(speech) => "heard {speech}"
     :ended => "ended"
+    :booked => "booked"
     :ready => "ready"
     :paused => "paused"
     :standing_by => "standing-by"

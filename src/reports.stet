@@ -8,7 +8,8 @@ import ./script { Script }
 pub fn status(line: Line, now: MonotonicTime) -> Text {
   outlook = line.outlook(now)
   planner = line.planner
-  var row = "line waiting={line.callers.waiting.size} talking={line.callers.talking.size}"
+  booked = line.callers.bookings.size
+  var row = "line waiting={line.callers.waiting.size + booked} talking={line.callers.talking.size}"
   row.add(" on-duty={outlook.free_in.size} summoned={line.roster.summoned_count()}")
   row.add(" standing-by={line.roster.standing_by().size}")
   row.add(" script={planner.next_script(outlook).name} limit={planner.policy.limit}")
@@ -17,7 +18,7 @@ pub fn status(line: Line, now: MonotonicTime) -> Text {
     row.add(" {script.name}-seconds={planner.call_length(script).seconds()}")
   }
 
-  row + "\nend\n"
+  row + " booked={booked}\nend\n"
 }
 
 // One row for each appeal, oldest first. An appeal's estimated losses are the callers it has lost
@@ -39,6 +40,7 @@ pub fn report(line: Line, now: MonotonicTime) -> Text {
     rows.add("appeal {number} calls={appeal.calls} waiting={counts.waiting}")
     rows.add(" talking={counts.talking} finished={counts.finished} abandoned={counts.abandoned}")
     rows.add(" turned-away={counts.turned_away} predicted={predicted} losses={losses}")
+    rows.add(" booked={line.callers.booked_in(number)}")
     rows.add(" name={line.callers.appeal_names.value[number]}\n")
   }
 

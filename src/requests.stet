@@ -1,12 +1,14 @@
 // Parses the lines that clients send.
 import ./line { Availability }
 import ./notices { Speech }
+import ./phone { Phone }
 
 // A connection's first line says who is there.
 pub type Greeting = call | volunteer(token: Text) | producer(token: Text)
 
-// What a caller or a volunteer may send after that.
-pub type Command = say(Speech) | hang_up | set(Availability)
+// What a caller or a volunteer may send after that. A `ring_back` has none for a bad number, since
+// how that's refused depends on who sent it.
+pub type Command = say(Speech) | hang_up | set(Availability) | ring_back(Phone?)
 
 // What a producer may send.
 pub type Order = appeal(name: Speech) | status | report | curve
@@ -24,6 +26,7 @@ pub fn parse_command(line: [u8]) -> Command? {
   match (try line.utf8()).trim().cut(' ') {
     ("say", some(words)) => :say(try Speech.of(words))
     ("hangup", none) => :hang_up
+    ("ringback", number) => :ring_back(phone.parse(number else ""))
     (word, none) => :set(try Availability.from_name(word))
     else => none
   }

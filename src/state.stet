@@ -83,7 +83,13 @@ pub fn State.obey(edit self, edit tx: Tx, party: Party, command: Command, now: M
     (:volunteer(id), :set(availability)) => {
       @line.edit_value(line => line.set_availability(id, availability, now, edit mail))
     }
-    (:caller(_), :set(_)) => mail.push(Mail { to: party, notice: :refused(:bad_command) })
+    (:caller(id), :ring_back(some(phone))) => {
+      @line.edit_value(line => line.book(id, phone, now, edit mail))
+    }
+    (:caller(_), :ring_back(none)) => mail.push(Mail { to: party, notice: :refused(:bad_number) })
+    (:caller(_), :set(_)) | (:volunteer(_), :ring_back(_)) => {
+      mail.push(Mail { to: party, notice: :refused(:bad_command) })
+    }
   }
 
   @deliver(edit tx, mail)
@@ -210,6 +216,6 @@ fn State.post(edit self, edit tx: Tx, item: Mail) {
   edit outbox = @outboxes.at_to_edit(to)
   if outbox.is_last { return }
   outbox.text.add("{notice.line()}\n")
-  outbox.is_last = to is :caller(_) and notice is :ended
+  outbox.is_last = to is :caller(_) and notice is :ended | :booked
   tx.wake_all(doorbell(to))
 }

@@ -4,6 +4,7 @@
 import random
 import ./forecast { Losses, Outlook }
 import ./patience { Curve, Step, everyone }
+import ./phone
 import ./planner { Policy }
 import ./reports
 import ./script { Script }
@@ -14,6 +15,10 @@ type Desk = ann | bo | cy
 type Recent = Int where 0 <= it <= 3  // A caller, counting back from the latest.
 type Who = caller(Recent) | volunteer(Desk)
 
+// There are few numbers, so that donors often give the same one. The first is malformed.
+const numbers: List<Text> = ["555", "5550101", "+5550101", "05550101", "5550102", "5550103"]
+type Number = Int where 0 <= it <= 5
+
 type Action =
   | ring
   | ready(Desk)
@@ -22,6 +27,7 @@ type Action =
   | say(Who)
   | hang_up(Who)
   | drop(Who)
+  | ring_back(Who, Number)
   | appeal
   | wait(u8)
 
@@ -38,6 +44,7 @@ data Person {
   appeal: Int = 0,
   fate: Fate = :waiting,
   held: Duration? = none,  // This is set when their hold ends.
+  phone: Text? = none,     // This is set when they book, and stays set.
   // For a volunteer:
   duty: Duty = :paused,
   script: Script = :long,
@@ -56,7 +63,13 @@ data Model {
 
 fn Model.callers(self) -> [Person] { @people[3..] }
 
-fn Model.waiting(self) -> List<Person> { @callers().filter(person => person.fate is :waiting) }
+fn Person.is_on_hold(self) -> Bool { @fate is :waiting and @phone is none }
+
+fn Person.is_booked(self) -> Bool { @fate is :waiting and @phone is not none }
+
+fn Person.is_listed(self) -> Bool { @fate is :waiting | :talking and @phone is not none }
+
+fn Model.waiting(self) -> List<Person> { @callers().filter(person => person.is_on_hold()) }
 
 fn Model.volunteers_who_are(self, duty: Duty) -> List<Int> {
   [0, 1, 2].filter(n => @people[n].duty == duty).sorted_by(n => @people[n].since)
@@ -147,7 +160,7 @@ fn Model.announce(edit self, volunteer: Int, duty: Duty) {
 }
 
 fn Model.pair_up(edit self) {
-  caller = 3 + (@callers().find_where(person => person.fate is :waiting) else return)
+  caller = 3 + (@callers().find_where(person => person.is_on_hold()) else return)
   volunteer = @volunteers_who_are(:ready).sorted_by(n => @people[n].is_reserve).first() else return
   script = @next_script(@outlook())
   @people[caller].held = @now - @people[caller].since
@@ -161,7 +174,7 @@ fn Model.pair_up(edit self) {
 }
 
 fn Model.ring(edit self, party: Party?) {
-  ahead = @callers().count(person => person.fate is :waiting)
+  ahead = @waiting().size
   expect (party is none) == (ahead == capacity)
   @people.push(Person {
     party,
@@ -192,6 +205,18 @@ fn Model.hang_up(edit self, index: Size) {
     @people[index].held = @now - @people[index].since
     @people[index].told += "ended\n"
   }
+}
+
+fn Model.book(edit self, index: Size, number: Text) {
+  is_taken = @callers().any(person => person.is_listed() and person.phone == number)
+  edit person = @people[index]
+  if index < 3 { return person.told.add("error bad-command\n") }
+  if number == numbers[0] { return person.told.add("error bad-number\n") }
+  if person.fate is :talking { return person.told.add("error in-a-call\n") }
+  if is_taken { return person.told.add("error already-booked\n") }
+  person.phone = number
+  person.held = @now - person.since
+  person.told += "booked\n"
 }
 
 fn Model.set(edit self, edit state: State, desk: Desk, availability: line.Availability) {
@@ -262,6 +287,11 @@ fn Model.act(edit self, edit state: State, action: Action) {
       @hang_up(index)
       @people[index] = Person { ..@people[index], party: none, duty: :paused }
     }
+    :ring_back(who, number) => {
+      index = @index_of(who) else return
+      state.obey(edit tx, @party(index), :ring_back(phone.parse(numbers[number])), @now)
+      @book(index, numbers[number])
+    }
     :appeal => {
       @appeal += 1
       expect state.start_appeal("Number {@appeal}") == @appeal
@@ -280,12 +310,14 @@ fn Model.party(self, index: Size) -> Party { @people[index].party else panic("th
 
 fn Model.status(self, outlook: Outlook) -> Text {
   [
-    "line waiting={@waiting().size} talking={@volunteers_who_are(:talking).size}",
+    "line waiting={@callers().count(person => person.fate is :waiting)}",
+    "talking={@callers().count(person => person.fate is :talking)}",
     "on-duty={outlook.free_in.size} summoned={@volunteers_who_are(:summoned).size}",
     "standing-by={@volunteers_who_are(:standing_by).size}",
     "script={@next_script(outlook).name} limit={@policy.limit}",
     "long-losses={@losses(outlook, :long)} long-seconds={@call_length(:long).seconds()}",
-    "short-losses={@losses(outlook, :short)} short-seconds={@call_length(:short).seconds()}\nend\n",
+    "short-losses={@losses(outlook, :short)} short-seconds={@call_length(:short).seconds()}",
+    "booked={@callers().count(person => person.is_booked())}\nend\n",
   ].join(" ")
 }
 
@@ -294,7 +326,8 @@ fn Model.report(self, outlook: Outlook) -> Text {
   waiting = @waiting()
   var rows = ""
   for appeal in 0..=@appeal {
-    fates = @callers().filter(person => person.appeal == appeal).map(person => person.fate)
+    callers = @callers().filter(person => person.appeal == appeal)
+    fates = callers.map(person => person.fate)
     counts =
       Fate.all.map(fate => "{fate.name.replace("_", "-")}={fates.count(other => other == fate)}")
     predicted = forecast.total(List.filled_by(risks.size, n => if waiting[n].appeal == appeal {
@@ -306,7 +339,8 @@ fn Model.report(self, outlook: Outlook) -> Text {
     lost = Losses.units(100 * fates.count(fate => fate is :abandoned | :turned_away))
     name = if appeal == 0 { "Before the first appeal" } else { "Number {appeal}" }
     rows += "appeal {appeal} calls={fates.size} {counts.join(" ")} predicted={predicted}"
-    rows += " losses={predicted + lost} name={name}\n"
+    rows += " losses={predicted + lost} booked={callers.count(person => person.is_booked())}"
+    rows += " name={name}\n"
   }
 
   rows + "end\n"
@@ -318,7 +352,7 @@ fn Model.compare(edit self, edit state: State) {
     party = person.party else continue
     outbox = state.take_outbox(party)
     expect outbox.text == replace(edit person.told, "")
-    expect outbox.is_last == (index >= 3 and person.fate is :finished | :abandoned)
+    expect outbox.is_last == (person.fate is :finished | :abandoned or person.phone is not none)
     if outbox.is_last {
       state.disconnect(edit tx, party, @now)
       person.party = none
@@ -398,6 +432,21 @@ test "the state agrees with the model when reserves are needed" {
   }
 
   check_against_model(actions, Losses.units(each(0, 40, 80, 300)))
+}
+
+// The evenings above have no bookings, apart from the short generated ones.
+test "the state agrees with the model when donors book ring-backs" {
+  var rng = random.new(u64(each(0..12))), actions = List<Action>()
+  for _ in 0..150 {
+    actions.push(match rng.below(10) {
+      0..=1 => :ring
+      2..=3 => :ring_back(:caller(rng.below(2)), rng.below(numbers.size))
+      4 => :wait(u8(rng.below(4) * 5))
+      else => random_action(edit rng)
+    })
+  }
+
+  check_against_model(actions)
 }
 
 // Generated waits seldom end exactly on a deadline.

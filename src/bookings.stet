@@ -1,6 +1,15 @@
 // A donor's request to be rung back.
+import ./ids { VolunteerId }
 import ./phone { Phone }
 
 pub const max_bookings = 10_000
 
-pub data Booking { appeal: Size, phone: Phone }
+pub type Stage = due(at: MonotonicTime) | dialing(volunteer: VolunteerId, since: MonotonicTime)
+
+pub data Booking { appeal: Size, phone: Phone, stage: Stage }
+
+pub fn Booking.is_due(self, now: MonotonicTime) -> Bool { @stage is :due(at) and at <= now }
+
+pub fn Booking.dialer(self) -> VolunteerId? {
+  if @stage is :dialing(volunteer, _) { volunteer } else { none }
+}

@@ -17,7 +17,13 @@ pub data Caller { id: CallerId, appeal: Size, rang_at: MonotonicTime }
 pub data Call { appeal: Size, volunteer: VolunteerId, script: Script, answered_at: MonotonicTime }
 
 // How many have rung during an appeal, and what became of those who have left.
-pub data Appeal { calls: Size = 0, finished: Size = 0, abandoned: Size = 0, turned_away: Size = 0 }
+pub data Appeal {
+  calls: Size = 0,
+  finished: Size = 0,
+  abandoned: Size = 0,
+  turned_away: Size = 0,
+  won_back: Size = 0,  // Those of the finished who were reached by a ring-back.
+}
 
 pub data Counts { waiting: Int, talking: Int, finished: Int, abandoned: Int, turned_away: Int }
 
@@ -95,7 +101,9 @@ pub fn Callers.counts(self, number: Size) -> Counts {
   appeal = @appeals[number]
   Counts {
     waiting: @waiting.count(caller => caller.appeal == number) + @booked_in(number),
-    talking: @talking.count((_, call) => call.appeal == number),
+    talking: @talking.count((_, call) => call.appeal == number) + @bookings.count(
+      (_, booking) => booking.appeal == number and booking.stage is :dialing(_, _)
+    ),
     finished: appeal.finished,
     abandoned: appeal.abandoned,
     turned_away: appeal.turned_away,
@@ -104,7 +112,7 @@ pub fn Callers.counts(self, number: Size) -> Counts {
 
 // How many of an appeal's callers are waiting to be rung back.
 pub fn Callers.booked_in(self, number: Size) -> Size {
-  @bookings.count((_, booking) => booking.appeal == number)
+  @bookings.count((_, booking) => booking.appeal == number and booking.stage is :due(_))
 }
 
 // How long each caller in line has held, from the front to the back.
@@ -255,6 +263,36 @@ pub fn Callers.book(edit self, id: CallerId, phone: Phone, now: MonotonicTime) -
 
   caller = @waiting.remove(place)
   @patience.record_answer(now - caller.rang_at)
-  @bookings[id] = Booking { appeal: caller.appeal, phone }
+  @bookings[id] = Booking { appeal: caller.appeal, phone, stage: :due(now) }
   none
+}
+
+// Of the bookings that are due, the one whose donor rang first.
+pub fn Callers.next_due(self, now: MonotonicTime) -> CallerId? {
+  var first: CallerId? = none
+  for id, booking in @bookings {
+    if not booking.is_due(now) or (first is some(other) and other < id) { continue }
+    first = id
+  }
+
+  first
+}
+
+// Gives a booking to a volunteer, and returns the number for them to dial.
+pub fn Callers.dial(edit self, id: CallerId, volunteer: VolunteerId, now: MonotonicTime) -> Phone {
+  edit booking = @bookings[id]
+  booking.stage = :dialing(volunteer, now)
+  booking.phone
+}
+
+// A donor who was reached has finished.
+pub fn Callers.reach(edit self, id: CallerId) {
+  booking = @bookings.swap_remove(id) else panic("a donor who is being dialed is on the list")
+  @appeals[booking.appeal].finished += 1
+  @appeals[booking.appeal].won_back += 1
+}
+
+// Takes a booking back from its volunteer, to be dialed again.
+pub fn Callers.put_off(edit self, id: CallerId, due_at: MonotonicTime) {
+  @bookings[id].stage = :due(due_at)
 }

@@ -141,7 +141,7 @@ pub fn Line.set_availability(
   claim @adds_only_new_calls(old self, old mail, mail)
 
   to = Party.volunteer(id)
-  if @roster.caller_of(id) is not none {
+  if @roster.caller_of(id) is not none or @roster.dialed_by(id) is not none {
     return mail.push(Mail { to, notice: :refused(:in_a_call) })
   }
 
@@ -151,7 +151,11 @@ pub fn Line.set_availability(
     :ready => {
       if status is :wrapping_up(since) { @planner.record_wrap_up(now - since) }
       if status is not :ready(_) { @roster.set_status(id, :ready(now)) }
-      if @callers.waiting.is_empty() { return mail.push(Mail { to, notice: :ready }) }
+      if @callers.waiting.is_empty() {
+        @start_ring_backs(now, edit mail)
+        if @roster.dialed_by(id) is none { mail.push(Mail { to, notice: :ready }) }
+        return
+      }
 
       // Someone was holding, so no other volunteer is ready.
       prove every other, volunteer in @roster.volunteers {
@@ -170,6 +174,20 @@ pub fn Line.set_availability(
       if status is not :standing_by(_) { @roster.set_status(id, :standing_by(now)) }
       mail.push(Mail { to, notice: :standing_by })
     }
+  }
+}
+
+// Gives the bookings that are due to the volunteers who have been ready for longest. Call it
+// regularly, since time alone makes a booking due.
+pub fn Line.start_ring_backs(edit self, now: MonotonicTime, edit mail: List<Mail>) {
+  loop {
+    // Nobody is on hold if a volunteer is ready, and a reserve is only next if no other is.
+    volunteer = @roster.next_ready() else return
+    if @roster.volunteers[volunteer].is_reserve { return }
+    caller = @callers.next_due(now) else return
+    phone = @callers.dial(caller, volunteer, now)
+    @roster.set_status(volunteer, :dialing(caller))
+    mail.push(Mail { to: :volunteer(volunteer), notice: :dial(caller, phone) })
   }
 }
 
@@ -241,6 +259,12 @@ pub fn Line.hang_up(edit self, party: Party, now: MonotonicTime, edit mail: List
   match party {
     :caller(id) => @release(id, now, edit mail)
     :volunteer(id) => {
+      if @roster.dialed_by(id) is some(donor) {
+        @callers.reach(donor)
+        @roster.set_status(id, :wrapping_up(now))
+        return mail.push(Mail { to: party, notice: :ended })
+      }
+
       caller = @roster.caller_of(id)
         else return mail.push(Mail { to: party, notice: :refused(:not_in_a_call) })
       @release(caller, now, edit mail)
@@ -254,7 +278,13 @@ pub fn Line.disconnect(edit self, party: Party, now: MonotonicTime, edit mail: L
   claim if party is :volunteer(id) { not @roster.volunteers.has(id) }
   claim adds_no_call(old mail, mail)
 
-  @hang_up(party, now, edit mail)
+  // A volunteer who drops while dialing hasn't said that the donor was reached.
+  if party is :volunteer(id) and @roster.dialed_by(id) is some(donor) {
+    @callers.put_off(donor, now + @planner.policy.retry)
+  } else {
+    @hang_up(party, now, edit mail)
+  }
+
   if party is :volunteer(id) { @roster.sign_out(id) }
 }
 

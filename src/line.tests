@@ -56,7 +56,7 @@ fn Evening.play_second(edit self, second: Int) {
 
 // Four appeals, with ten volunteers.
 fn evening(limit: Losses, reserves: Int) -> Line {
-  policy = Policy { limit, patience: 10m, long_call: 2m, short_call: 45s }
+  policy = Policy { limit, patience: 10m, long_call: 2m, short_call: 45s, retry: 5m }
   var played = Evening { line: Line(1000, policy), rng: random.new(1) }, mail = List<Mail>()
   for n in 0..10 + reserves {
     id = played.line.sign_in("ann", edit mail) else panic("there's room")

@@ -9,7 +9,7 @@ import server/listener
 import ./callers { Callers, Capacity }
 import ./forecast { Losses }
 import ./line { Line }
-import ./planner { Guess, Policy }
+import ./planner { Guess, Policy, Retry }
 import ./reports
 import ./roster { Roster, max_volunteers }
 import ./state { Shared, State }
@@ -59,6 +59,7 @@ data Options is cli.Cli {
   patience: Guess = 2m,          // a first guess at how long donors will hold
   long_call: Guess = 2m,         // a first guess at how long the long script takes
   short_call: Guess = 45s,       // a first guess at how long the short script takes
+  retry: Retry = 5m,             // how long a booking waits to be dialed again
 }
 
 // The exit code is 2 for a bad option or setting, and 1 for any other failure.
@@ -78,6 +79,7 @@ fn serve(listening: listener.Options) {
     patience: options.patience,
     long_call: options.long_call,
     short_call: options.short_call,
+    retry: options.retry,
   }
 
   with Shared = state.new(Line(options.max_waiting, policy, desks)) {
@@ -88,7 +90,9 @@ fn serve(listening: listener.Options) {
       port => Console.line("listening on {address.line_with_port(port)}"),
       connection => talk.handle_connection(edit connection, staff),
       talk.send_goodbye,
-      background: keep_reviewing_reserves,
+      background: () => {
+        _ = tasks.all(keep_reviewing_reserves, keep_starting_ring_backs)
+      },
     )
     if not has_listened { tasks.quit(1) }
   }
@@ -123,6 +127,18 @@ fn keep_reviewing_reserves() {
       shared_state.change(Shared, (state, tx) => state.review_reserves(edit tx, Clock.monotonic()))
     }) catch why {
       Log.line("couldn't review the reserves: {why}")
+    }
+  }
+}
+
+// A booking has to be dialed within a second of falling due, and a whole second's sleep could end
+// just too late for that.
+fn keep_starting_ring_backs() {
+  while tasks.sleep(500ms) is :woke {
+    tasks.isolated(() => {
+      shared_state.change(Shared, (state, tx) => state.start_ring_backs(edit tx, Clock.monotonic()))
+    }) catch why {
+      Log.line("couldn't start the ring-backs: {why}")
     }
   }
 }

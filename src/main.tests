@@ -365,9 +365,9 @@ test "each caller is counted once, in the appeal that they rang during" {
 
     // With only four holds, patience is the guess of 120 s. The last caller has 99.8 s to wait.
     expect send("pat", "report\n").lines() == [
-      "appeal 0 calls=0 waiting=0 talking=0 finished=0 abandoned=0 turned-away=0 predicted=0.00 losses=0.00 booked=0 name=Before the first appeal",
-      "appeal 1 calls=4 waiting=0 talking=1 finished=1 abandoned=1 turned-away=1 predicted=0.00 losses=2.00 booked=0 name=The new ward",
-      "appeal 2 calls=1 waiting=1 talking=0 finished=0 abandoned=0 turned-away=0 predicted=0.56 losses=0.56 booked=0 name=Last hour",
+      "appeal 0 calls=0 waiting=0 talking=0 finished=0 abandoned=0 turned-away=0 predicted=0.00 losses=0.00 booked=0 won-back=0 name=Before the first appeal",
+      "appeal 1 calls=4 waiting=0 talking=1 finished=1 abandoned=1 turned-away=1 predicted=0.00 losses=2.00 booked=0 won-back=0 name=The new ward",
+      "appeal 2 calls=1 waiting=1 talking=0 finished=0 abandoned=0 turned-away=0 predicted=0.56 losses=0.56 booked=0 won-back=0 name=Last hour",
       "end",
     ]
   })
@@ -847,7 +847,7 @@ test "a booking ends a hold as an answer would, and adds nothing to predicted lo
     _ = send(donors[2], "ringback 5550103\n")
     expect send("pat", "curve\n") == "second 10 at-risk=3 hung-up=1 holding=0.667\nend\n"
     expect appeal_row(0).contains(
-      " calls=4 waiting=3 talking=0 finished=0 abandoned=1 turned-away=0 predicted=1.00 losses=2.00 booked=2 "
+      " calls=4 waiting=3 talking=0 finished=0 abandoned=1 turned-away=0 predicted=1.00 losses=2.00 booked=2 won-back=0 "
     )
   })
 }
@@ -883,6 +883,104 @@ test "of donors who book the same number at once, one is booked" {
     replies =
       simulate(only: [], () => tasks.map(donors, donor => send(donor, "ringback 5550101\n")))
     expect replies.sorted() == ["booked\n", "error already-booked\n", "error already-booked\n"]
+  })
+}
+
+// ## Ringing back
+
+// Has a volunteer sign in and ask for a call, and returns what they get.
+fn first_call_of(name: Str) -> Text {
+  sign_in(name)
+  send(name, "ready\n")
+}
+
+test "donors on hold come first, and then bookings in the order that their donors rang" {
+  with_server(() => {
+    surge(3)
+    expect last_words("caller-1", "ringback 5550102\n") == "booked\n"
+    expect last_words("caller-0", "ringback 5550101\n") == "booked\n"
+    expect ["ann", "bo", "cy"].map(name => first_call_of(name))
+      == ["call 3 long\n", "dial 1 5550101\n", "dial 2 5550102\n"]
+  })
+}
+
+test "a booking summons no reserve, and isn't given to one who is ready" {
+  with_server(["--max-waiting", "1"], () => {
+    sign_in_producer()
+    book("5550101")
+    stand_by("bo")
+    wait(10s)
+    expect receive("bo") == ""
+    expect ["waiting", "script", "long-losses", "booked"].map(field => status_of(field))
+      == ["1", "long", "0.00", "1"]
+    expect send("bo", "ready\n") == "ready\n"
+    wait(2s)
+    expect send("b", "call\n") == "answered bo\n"
+    expect receive("bo") == "call 2 long\n"
+    expect send("c", "call\n") == "holding 1\n"
+  })
+}
+
+test "a volunteer who is dialing is on duty, as if in a long call" {
+  with_server(() => {
+    sign_in_producer()
+    book("5550101")
+    expect first_call_of("ann") == "dial 1 5550101\n"
+    expect send("ann", "say hello\nready\npause\nreserve\n")
+      == "error not-delivered\n" + "error in-a-call\n".repeat(3)
+    wait(60s)
+    expect send("b", "call\n") == "holding 1\n"
+    expect send("pat", "status\n").starts_with("line waiting=1 talking=1 on-duty=1 ")
+    expect [status_of("long-losses"), status_of("booked")] == ["0.39", "0"]
+  })
+}
+
+test "a ring-back whose volunteer drops is dialed again within a second of --retry" {
+  (flag, retry) = each(("1s", 1s), ("90s", 90s), ("1h", 1h))
+  with_server(["--retry", flag], () => {
+    book("5550101")
+    expect [first_call_of("ann"), first_call_of("bo")] == ["dial 1 5550101\n", "ready\n"]
+    wait(each(0..4) * 250ms)
+    close("ann")
+    wait(retry - 200ms)
+    expect receive("bo") == ""
+    wait(900ms)
+    expect receive("bo") == "dial 1 5550101\n"
+  })
+}
+
+test "--retry is from a second to an hour" {
+  with_server(() => {
+    send_sigterm()
+    since = checkpoint()
+    start(["--retry", each("999ms", "3601s")])
+    expect since.exit_codes() == [2]
+  })
+}
+
+test "volunteers who ask at once don't get the same booking" {
+  with_server(() => {
+    names = ["ann", "bo", "cy"]
+    for name in names { sign_in(name) }
+    for number in ["5550101", "5550102"] { book(number) }
+    replies = simulate(only: [], () => tasks.map(names, name => send(name, "ready\n")))
+    expect replies.sorted() == ["dial 1 5550101\n", "dial 2 5550102\n", "ready\n"]
+  })
+}
+
+test "a donor who books just as they're answered gets one or the other" {
+  with_server(() => {
+    sign_in("ann")
+    sign_in_producer()
+    _ = send("a", "call\n")
+    replies = simulate(
+      only: [],
+      () => tasks.all(() => send("ann", "ready\n"), () => send("a", "ringback 5550101\n")),
+    )
+    expect replies == ("dial 1 5550101\n", "booked\n")
+      or replies.0 == "call 1 long\n"
+        and replies.1.lines().sorted() == ["answered ann", "error in-a-call"]
+    expect appeal_row(0).contains(" calls=1 waiting=0 talking=1 finished=0 abandoned=0 ")
   })
 }
 

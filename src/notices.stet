@@ -1,5 +1,6 @@
 // What the server tells callers and volunteers.
 import ./ids { CallerId, Party }
+import ./phone { Phone }
 import ./script { Script }
 
 pub type Problem =
@@ -20,6 +21,7 @@ pub type Notice =
   | holding(place: Int)
   | answered(volunteer_name: Text)
   | call(CallerId, Script)
+  | dial(CallerId, Phone)
   | heard(Speech)
   | ended
   | booked
@@ -37,6 +39,7 @@ pub fn Notice.line(self) -> Text {
     :holding(place) => "holding {place}"
     :answered(name) => "answered {name}"
     :call(id, script) => "call {Int(id)} {script.name}"
+    :dial(id, phone) => "dial {Int(id)} {phone.written()}"
     :heard(speech) => "heard {speech}"
     :ended => "ended"
     :booked => "booked"

@@ -15,8 +15,18 @@ const guess_weight = 5
 
 pub type Guess = Duration where 1s <= it <= 1h
 
-// The limit on predicted losses, and what to assume until the night's calls show otherwise.
-pub data Policy { limit: Losses, patience: Guess, long_call: Guess, short_call: Guess }
+// How long a booking waits to be dialed again.
+pub type Retry = Duration where 1s <= it <= 1h
+
+// The limit on predicted losses, what to assume until the night's calls show otherwise, and when to
+// retry a ring-back.
+pub data Policy {
+  limit: Losses,
+  patience: Guess,
+  long_call: Guess,
+  short_call: Guess,
+  retry: Retry,
+}
 
 type Average { total: Duration, count: Int } where count > 0
 
@@ -126,6 +136,10 @@ fn Planner.free_in(self, status: Status, callers: Callers, now: MonotonicTime) -
     :talking(caller) => {
       call = callers.talking[caller]
       time_left(@talk_length(call.script), now - call.answered_at) + @wrap_up.mean()
+    }
+    :dialing(caller) => {
+      :dialing(_, since) = callers.bookings[caller].stage else panic("the booking is being dialed")
+      time_left(@talk_length(:long), now - since) + @wrap_up.mean()
     }
     :wrapping_up(since) if now - since <= max_wrap_up => time_left(@wrap_up.mean(), now - since)
     :summoned(since) => time_left(reserve_delay, now - since)

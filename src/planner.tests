@@ -1,7 +1,7 @@
 import random
 
 const start = MonotonicTime.distant_past()
-const policy = Policy { limit: 1, patience: 2m, long_call: 60s, short_call: 20s }
+const policy = Policy { limit: 1, patience: 2m, long_call: 60s, short_call: 20s, retry: 5m }
 
 test "the length of a call moves from the guess toward what's measured" {
   var planner = Planner(policy)

@@ -8,8 +8,10 @@ import ./script { Script }
 pub fn status(line: Line, now: MonotonicTime) -> Text {
   outlook = line.outlook(now)
   planner = line.planner
-  booked = line.callers.bookings.size
-  var row = "line waiting={line.callers.waiting.size + booked} talking={line.callers.talking.size}"
+  dialing = line.callers.bookings.count((_, booking) => booking.stage is :dialing(_, _))
+  booked = line.callers.bookings.size - dialing
+  var row = "line waiting={line.callers.waiting.size + booked}"
+  row.add(" talking={line.callers.talking.size + dialing}")
   row.add(" on-duty={outlook.free_in.size} summoned={line.roster.summoned_count()}")
   row.add(" standing-by={line.roster.standing_by().size}")
   row.add(" script={planner.next_script(outlook).name} limit={planner.policy.limit}")
@@ -40,7 +42,7 @@ pub fn report(line: Line, now: MonotonicTime) -> Text {
     rows.add("appeal {number} calls={appeal.calls} waiting={counts.waiting}")
     rows.add(" talking={counts.talking} finished={counts.finished} abandoned={counts.abandoned}")
     rows.add(" turned-away={counts.turned_away} predicted={predicted} losses={losses}")
-    rows.add(" booked={line.callers.booked_in(number)}")
+    rows.add(" booked={line.callers.booked_in(number)} won-back={appeal.won_back}")
     rows.add(" name={line.callers.appeal_names.value[number]}\n")
   }
 

@@ -7,6 +7,7 @@ pub type Status =
   | paused
   | ready(since: MonotonicTime)
   | talking(CallerId)
+  | dialing(CallerId)
   | wrapping_up(since: MonotonicTime)
   | standing_by(since: MonotonicTime)
   | summoned(since: MonotonicTime)
@@ -47,6 +48,11 @@ pub fn Roster.set_reserve(edit self, id: VolunteerId, is_reserve: Bool) {
 // The caller whom this volunteer is talking to.
 pub fn Roster.caller_of(self, id: VolunteerId) -> CallerId? {
   if (try @volunteers.get(id)).status is :talking(caller) { caller } else { none }
+}
+
+// The booked donor whom this volunteer is dialing.
+pub fn Roster.dialed_by(self, id: VolunteerId) -> CallerId? {
+  if (try @volunteers.get(id)).status is :dialing(caller) { caller } else { none }
 }
 
 // The next call goes to whoever has been ready for longest. Reserves come after the others, so that

@@ -101,6 +101,12 @@ pub fn State.review_reserves(edit self, edit tx: Tx, now: MonotonicTime) {
   @deliver(edit tx, mail)
 }
 
+pub fn State.start_ring_backs(edit self, edit tx: Tx, now: MonotonicTime) {
+  var mail = List<Mail>()
+  @line.edit_value(line => line.start_ring_backs(now, edit mail))
+  @deliver(edit tx, mail)
+}
+
 // The speaker's partner has heard this since `before`, unless they had fallen behind or their
 // connection was ending.
 spec fn State.has_passed_on(self, before: State, speaker: Party, speech: Speech) -> Bool {
@@ -157,6 +163,11 @@ fn State.relay(self, speaker: Party, speech: Speech) -> Mail {
     words == speech and @line.partner_of(speaker) == result.to
   } else {
     result.notice is :refused(_) and result.to == speaker
+  }
+
+  // A ring-back is on the volunteer's own phone.
+  if speaker is :volunteer(id) and @line.roster.dialed_by(id) is not none {
+    return Mail { to: speaker, notice: :refused(:not_delivered) }
   }
 
   partner = @line.partner_of(speaker)

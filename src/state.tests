@@ -30,9 +30,10 @@ type Action =
   | ring_back(Who, Number)
   | appeal
   | wait(u8)
+  | start_ring_backs
 
 type Fate = waiting | talking | finished | abandoned | turned_away
-type Duty = paused | ready | talking | wrapping_up | standing_by | summoned
+type Duty = paused | ready | talking | dialing | wrapping_up | standing_by | summoned
 
 // Callers and volunteers are both "people", and each has what they should have been told.
 data Person {
@@ -45,10 +46,12 @@ data Person {
   fate: Fate = :waiting,
   held: Duration? = none,  // This is set when their hold ends.
   phone: Text? = none,     // This is set when they book, and stays set.
+  due_at: MonotonicTime = MonotonicTime.distant_past(),
   // For a volunteer:
   duty: Duty = :paused,
   script: Script = :long,
   is_reserve: Bool = false,
+  dialed: Size? = none,
 }
 
 // The first three people are the volunteers, and the rest are callers in the order that they rang.
@@ -68,6 +71,8 @@ fn Person.is_on_hold(self) -> Bool { @fate is :waiting and @phone is none }
 fn Person.is_booked(self) -> Bool { @fate is :waiting and @phone is not none }
 
 fn Person.is_listed(self) -> Bool { @fate is :waiting | :talking and @phone is not none }
+
+fn Person.hung_up(self) -> Bool { @fate is :abandoned and @phone is none }
 
 fn Model.waiting(self) -> List<Person> { @callers().filter(person => person.is_on_hold()) }
 
@@ -90,13 +95,13 @@ fn Model.index_of(self, who: Who) -> Size? {
 fn Model.curve(self) -> Curve {
   holds = @callers()
     .filter(person => person.fate is not :turned_away)
-    .map(person => ((person.held else (@now - person.since)).seconds(), person.fate))
+    .map(person => ((person.held else (@now - person.since)).seconds(), person.hung_up()))
   longest = holds.map(hold => hold.0).max() else -1
   var steps = List<Step>(), holding = everyone
   for second in 0..min(longest + 1, 3600) {
     at_risk = holds.count(hold => hold.0 >= second)
     if at_risk < 5 { break }
-    hung_up = holds.count(hold => hold == (second, :abandoned))
+    hung_up = holds.count(hold => hold == (second, true))
     holding -= holding * hung_up / at_risk
     steps.push(Step { at_risk, hung_up, holding })
   }
@@ -121,6 +126,7 @@ fn Model.free_in(self, volunteer: Person) -> Duration? {
   (usual, afterward) = match volunteer.duty {
     :ready => (0s, 0s)
     :talking => (@mean_talk(volunteer.script), gap)
+    :dialing => (@mean_talk(:long), gap)
     :wrapping_up if so_far <= 30s => (gap, 0s)
     :summoned => (15s, 0s)
     else => return none
@@ -188,8 +194,29 @@ fn Model.ring(edit self, party: Party?) {
   if caller.fate is :waiting { caller.told += "holding {ahead + 1}\n" }
 }
 
+fn Model.start_ring_backs(edit self) {
+  if not @waiting().is_empty() { return }
+  for volunteer in @volunteers_who_are(:ready).filter(n => not @people[n].is_reserve) {
+    donor = @people.find_where(person => person.is_booked() and person.due_at <= @now) else return
+    @people[donor].fate = :talking
+    @begin(volunteer, :dialing)
+    @people[volunteer].dialed = donor
+    @people[volunteer].told += "dial {donor - 2} {@people[donor].phone else panic("they booked")}\n"
+  }
+}
+
+fn Model.end_ring_back(edit self, volunteer: Size, fate: Fate) {
+  donor = @people[volunteer].dialed.take() else panic("they're dialing")
+  @people[donor].fate = fate
+  @people[donor].due_at = @now + @policy.retry
+  @begin(volunteer, :wrapping_up)
+  @people[volunteer].told += "ended\n"
+}
+
 fn Model.hang_up(edit self, index: Size) {
-  if @people[index].partner is some(partner) {
+  if @people[index].duty is :dialing {
+    @end_ring_back(index, :finished)
+  } else if @people[index].partner is some(partner) {
     volunteer = min(index, partner)
     @talks.push((@people[volunteer].script, @now - @people[volunteer].since))
     @begin(volunteer, :wrapping_up)
@@ -224,7 +251,7 @@ fn Model.set(edit self, edit state: State, desk: Desk, availability: line.Availa
   volunteer = Int(desk)
   person = @people[volunteer]
   state.obey(edit tx, person.party else return, :set(availability), @now)
-  if person.partner is not none { return @people[volunteer].told.add("error in-a-call\n") }
+  if person.duty is :talking | :dialing { return @people[volunteer].told.add("error in-a-call\n") }
   if availability is not :ready {
     @people[volunteer].is_reserve = availability is :reserve
     return @announce(volunteer, if availability is :reserve { :standing_by } else { :paused })
@@ -232,9 +259,10 @@ fn Model.set(edit self, edit state: State, desk: Desk, availability: line.Availa
 
   gap = @now - person.since
   if person.duty is :wrapping_up and gap <= 30s { @gaps.push(gap) }
-  if @waiting().is_empty() { return @announce(volunteer, :ready) }
   @begin(volunteer, :ready)
   @pair_up()
+  @start_ring_backs()
+  if @people[volunteer].duty is :ready { @announce(volunteer, :ready) }
 }
 
 fn Model.review_reserves(edit self) {
@@ -273,6 +301,7 @@ fn Model.act(edit self, edit state: State, action: Action) {
       )
       match @people[index].partner {
         some(partner) => @people[partner].told += "heard from {index}\n"
+        none if @people[index].duty is :dialing => @people[index].told += "error not-delivered\n"
         none => @people[index].told += "error not-in-a-call\n"
       }
     }
@@ -284,7 +313,12 @@ fn Model.act(edit self, edit state: State, action: Action) {
     :drop(who) => {
       index = @index_of(who) else return
       for _ in 0..2 { state.disconnect(edit tx, @party(index), @now) }
-      @hang_up(index)
+      if @people[index].duty is :dialing {
+        @end_ring_back(index, :waiting)
+      } else {
+        @hang_up(index)
+      }
+
       @people[index] = Person { ..@people[index], party: none, duty: :paused }
     }
     :ring_back(who, number) => {
@@ -300,6 +334,10 @@ fn Model.act(edit self, edit state: State, action: Action) {
       @now += Int(seconds) * 1s
       state.review_reserves(edit tx, @now)
       @review_reserves()
+    }
+    :start_ring_backs => {
+      state.start_ring_backs(edit tx, @now)
+      @start_ring_backs()
     }
   }
 }
@@ -340,7 +378,8 @@ fn Model.report(self, outlook: Outlook) -> Text {
     name = if appeal == 0 { "Before the first appeal" } else { "Number {appeal}" }
     rows += "appeal {appeal} calls={fates.size} {counts.join(" ")} predicted={predicted}"
     rows += " losses={predicted + lost} booked={callers.count(person => person.is_booked())}"
-    rows += " name={name}\n"
+    won_back = callers.count(person => person.fate is :finished and person.phone is not none)
+    rows += " won-back={won_back} name={name}\n"
   }
 
   rows + "end\n"
@@ -369,11 +408,11 @@ fn Model.compare(edit self, edit state: State) {
   expect reports.report(state.line, @now) == @report(outlook)
 
   hang_ups = state.line.callers.patience.seconds.sum(second => second.hung_up)
-  expect hang_ups == @callers().count(person => person.fate is :abandoned)
+  expect hang_ups == @callers().count(person => person.hung_up())
 }
 
 fn check_against_model(actions: [Action], limit: Losses = 0.5) {
-  policy = Policy { limit, patience: 90s, long_call: 1m, short_call: 20s }
+  policy = Policy { limit, patience: 90s, long_call: 1m, short_call: 20s, retry: 20s }
   var state = State { line: Frozen.of(Line(capacity, policy)) }
 
   var tx = Tx.for_test()
@@ -437,11 +476,13 @@ test "the state agrees with the model when reserves are needed" {
 // The evenings above have no bookings, apart from the short generated ones.
 test "the state agrees with the model when donors book ring-backs" {
   var rng = random.new(u64(each(0..12))), actions = List<Action>()
-  for _ in 0..150 {
-    actions.push(match rng.below(10) {
+  for n in 0..150 {
+    if n == 100 or n == 125 { actions.push(:drop(:volunteer(Desk.all[rng.below(3)]))) }
+    actions.push(match rng.below(11) {
       0..=1 => :ring
       2..=3 => :ring_back(:caller(rng.below(2)), rng.below(numbers.size))
       4 => :wait(u8(rng.below(4) * 5))
+      5 => :start_ring_backs
       else => random_action(edit rng)
     })
   }
@@ -458,7 +499,7 @@ test "the state agrees with the model on each side of a deadline" {
 }
 
 test "speech is refused once the listener has 16 KB unsent, until they catch up" {
-  policy = Policy { limit: 1, patience: 2m, long_call: 2m, short_call: 45s }
+  policy = Policy { limit: 1, patience: 2m, long_call: 2m, short_call: 45s, retry: 20s }
   var state = State { line: Frozen.of(Line(capacity, policy)) }, tx = Tx.for_test()
   now = MonotonicTime.distant_past()
   volunteer = state.sign_in(edit tx, "ann") else panic("there's room")

@@ -4,9 +4,12 @@ import ./phone { Phone }
 
 pub const max_bookings = 10_000
 
+// A donor who has been missed this many times is given up on.
+pub const max_misses = 3
+
 pub type Stage = due(at: MonotonicTime) | dialing(volunteer: VolunteerId, since: MonotonicTime)
 
-pub data Booking { appeal: Size, phone: Phone, stage: Stage }
+pub data Booking { appeal: Size, phone: Phone, stage: Stage, missed: Size = 0 }
 
 pub fn Booking.is_due(self, now: MonotonicTime) -> Bool { @stage is :due(at) and at <= now }
 

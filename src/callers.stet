@@ -1,6 +1,6 @@
 // Accounts for everyone who has rung. Other modules can read where a caller is, but only the
 // methods here can move one.
-import ./bookings { Booking, max_bookings }
+import ./bookings { Booking, max_bookings, max_misses }
 import ./ids { CallerId, VolunteerId }
 import ./notices { Problem }
 import ./patience { Curve, Patience }
@@ -22,7 +22,8 @@ pub data Appeal {
   finished: Size = 0,
   abandoned: Size = 0,
   turned_away: Size = 0,
-  won_back: Size = 0,  // Those of the finished who were reached by a ring-back.
+  won_back: Size = 0,   // Those of the finished who were reached by a ring-back.
+  unreached: Size = 0,  // Those of the abandoned who booked, and were missed too often.
 }
 
 pub data Counts { waiting: Int, talking: Int, finished: Int, abandoned: Int, turned_away: Int }
@@ -54,11 +55,11 @@ pub type Callers {
   claim every _, call in @talking { call.appeal < @appeals.size }
   claim every _, booking in @bookings { booking.appeal < @appeals.size }
 
-  // The estimate of patience has one hang-up for each caller who abandoned, and no other. Everyone
-  // who was answered or who booked is in it once, as answered.
-  claim @patience.hang_ups() == @appeals.sum(appeal => appeal.abandoned)
+  // The estimate of patience has one hang-up for each caller who abandoned a hold, and no other.
+  // Everyone who was answered or who booked is in it once, as answered.
+  claim @patience.hang_ups() == @appeals.sum(appeal => appeal.abandoned - appeal.unreached)
   claim @patience.answers()
-    == @talking.size + @bookings.size + @appeals.sum(appeal => appeal.finished)
+    == @talking.size + @bookings.size + @appeals.sum(appeal => appeal.finished + appeal.unreached)
 
   // The line is in the order that callers rang, and nobody has been answered ahead of it. So no
   // caller is in two places.
@@ -290,6 +291,18 @@ pub fn Callers.reach(edit self, id: CallerId) {
   booking = @bookings.swap_remove(id) else panic("a donor who is being dialed is on the list")
   @appeals[booking.appeal].finished += 1
   @appeals[booking.appeal].won_back += 1
+}
+
+// A donor who didn't answer is dialed again, or has abandoned if that was their last chance.
+pub fn Callers.miss(edit self, id: CallerId, due_at: MonotonicTime) {
+  booking = @bookings[id]
+  if booking.missed + 1 < max_misses {
+    @bookings[id] = Booking { ..booking, stage: :due(due_at), missed: booking.missed + 1 }
+  } else {
+    @bookings.swap_remove(id)
+    @appeals[booking.appeal].abandoned += 1
+    @appeals[booking.appeal].unreached += 1
+  }
 }
 
 // Takes a booking back from its volunteer, to be dialed again.

@@ -272,6 +272,16 @@ pub fn Line.hang_up(edit self, party: Party, now: MonotonicTime, edit mail: List
   }
 }
 
+pub fn Line.no_answer(edit self, id: VolunteerId, now: MonotonicTime, edit mail: List<Mail>) {
+  claim adds_no_call(old mail, mail)
+
+  to = Party.volunteer(id)
+  donor = @roster.dialed_by(id) else return mail.push(Mail { to, notice: :refused(:not_dialing) })
+  @callers.miss(donor, now + @planner.policy.retry)
+  @roster.set_status(id, :wrapping_up(now))
+  mail.push(Mail { to, notice: :ended })
+}
+
 // Accounts for a connection that has ended. It's safe to repeat.
 pub fn Line.disconnect(edit self, party: Party, now: MonotonicTime, edit mail: List<Mail>) {
   claim @is_after_hang_up(old self, party, now)

@@ -949,6 +949,40 @@ test "a ring-back whose volunteer drops is dialed again within a second of --ret
   })
 }
 
+test "each command about a ring-back is refused when it doesn't fit, and changes nothing" {
+  with_server(() => {
+    sign_in_producer()
+    book("5550101")
+    expect first_call_of("ann") == "dial 1 5550101\n"
+    wait(60s)
+    expect send("b", "call\n") == "holding 1\n"
+    for rest in ["", " 555010", " 555 0102", " 1234567890123456"] {
+      expect send("b", "ringback{rest}\n") == "error bad-number\n"
+    }
+
+    expect send("b", "ringback 5550101\n") == "error already-booked\n"
+    for name in ["b", "pat"] { expect send(name, "no-answer\n") == "error bad-command\n" }
+    expect send("ann", "hangup\nready\n") == "ended\ncall 2 long\n"
+    expect send("ann", "no-answer\nringbacks\n") == "error not-dialing\nerror bad-command\n"
+    expect send("b", "ringback 5550102\nsay Hello\n") == "answered ann\nerror in-a-call\n"
+    expect receive("ann") == "heard Hello\n"
+  })
+}
+
+test "a ring-back counts toward neither script's length, but the gap after it is learned" {
+  with_server(() => {
+    sign_in_producer()
+    book("5550101")
+    _ = first_call_of("ann")
+    wait(10m)
+    expect send("ann", each("hangup\n", "no-answer\n")) == "ended\n"
+    expect call_lengths() == "120 45"
+    wait(12s)
+    expect send("ann", "ready\n") == "ready\n"
+    expect call_lengths() == "122 47"
+  })
+}
+
 test "--retry is from a second to an hour" {
   with_server(() => {
     send_sigterm()

@@ -12,6 +12,7 @@ pub type Problem =
   | bad_number
   | already_booked
   | too_many_ringbacks
+  | not_dialing
 
 // Text that one client writes and another reads. With a control character, it could pass for a
 // line from the server, or take over the reader's terminal.

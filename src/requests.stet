@@ -8,7 +8,7 @@ pub type Greeting = call | volunteer(token: Text) | producer(token: Text)
 
 // What a caller or a volunteer may send after that. A `ring_back` has none for a bad number, since
 // how that's refused depends on who sent it.
-pub type Command = say(Speech) | hang_up | set(Availability) | ring_back(Phone?)
+pub type Command = say(Speech) | hang_up | set(Availability) | ring_back(Phone?) | no_answer
 
 // What a producer may send.
 pub type Order = appeal(name: Speech) | status | report | curve
@@ -27,6 +27,7 @@ pub fn parse_command(line: [u8]) -> Command? {
     ("say", some(words)) => :say(try Speech.of(words))
     ("hangup", none) => :hang_up
     ("ringback", number) => :ring_back(phone.parse(number else ""))
+    ("no-answer", none) => :no_answer
     (word, none) => :set(try Availability.from_name(word))
     else => none
   }

@@ -87,7 +87,8 @@ pub fn State.obey(edit self, edit tx: Tx, party: Party, command: Command, now: M
       @line.edit_value(line => line.book(id, phone, now, edit mail))
     }
     (:caller(_), :ring_back(none)) => mail.push(Mail { to: party, notice: :refused(:bad_number) })
-    (:caller(_), :set(_)) | (:volunteer(_), :ring_back(_)) => {
+    (:volunteer(id), :no_answer) => @line.edit_value(line => line.no_answer(id, now, edit mail))
+    (:caller(_), :set(_) | :no_answer) | (:volunteer(_), :ring_back(_)) => {
       mail.push(Mail { to: party, notice: :refused(:bad_command) })
     }
   }

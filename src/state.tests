@@ -28,6 +28,7 @@ type Action =
   | hang_up(Who)
   | drop(Who)
   | ring_back(Who, Number)
+  | no_answer(Who)
   | appeal
   | wait(u8)
   | start_ring_backs
@@ -47,6 +48,7 @@ data Person {
   held: Duration? = none,  // This is set when their hold ends.
   phone: Text? = none,     // This is set when they book, and stays set.
   due_at: MonotonicTime = MonotonicTime.distant_past(),
+  missed: Int = 0,
   // For a volunteer:
   duty: Duty = :paused,
   script: Script = :long,
@@ -213,6 +215,13 @@ fn Model.end_ring_back(edit self, volunteer: Size, fate: Fate) {
   @people[volunteer].told += "ended\n"
 }
 
+fn Model.no_answer(edit self, index: Size) {
+  if index >= 3 { return @people[index].told.add("error bad-command\n") }
+  donor = @people[index].dialed else return @people[index].told.add("error not-dialing\n")
+  @people[donor].missed += 1
+  @end_ring_back(index, if @people[donor].missed == 3 { :abandoned } else { :waiting })
+}
+
 fn Model.hang_up(edit self, index: Size) {
   if @people[index].duty is :dialing {
     @end_ring_back(index, :finished)
@@ -325,6 +334,11 @@ fn Model.act(edit self, edit state: State, action: Action) {
       index = @index_of(who) else return
       state.obey(edit tx, @party(index), :ring_back(phone.parse(numbers[number])), @now)
       @book(index, numbers[number])
+    }
+    :no_answer(who) => {
+      index = @index_of(who) else return
+      state.obey(edit tx, @party(index), :no_answer, @now)
+      @no_answer(index)
     }
     :appeal => {
       @appeal += 1
@@ -484,6 +498,23 @@ test "the state agrees with the model when donors book ring-backs" {
       4 => :wait(u8(rng.below(4) * 5))
       5 => :start_ring_backs
       else => random_action(edit rng)
+    })
+  }
+
+  check_against_model(actions)
+}
+
+// In the evenings above, a donor is seldom missed three times.
+test "the state agrees with the model when donors don't answer" {
+  var rng = random.new(u64(each(0..8))), actions = List<Action>()
+  for _ in 0..150 {
+    desk = Desk.all[rng.below(3)]
+    actions.extend(match rng.below(8) {
+      0 => [:ring, :ring_back(:caller(0), rng.below(numbers.size))]
+      1..=3 => [:no_answer(:volunteer(desk)), :ready(desk)]
+      4 => [:wait(u8(rng.below(3) * 10)), :start_ring_backs]
+      5 => [:wait(u8(rng.below(3) * 10)), :ready(desk)]
+      else => [random_action(edit rng), :no_answer(:caller(0))]
     })
   }
 

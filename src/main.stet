@@ -35,6 +35,7 @@ claim never uses Callers.start_appeal except [talk.serve_producer]
 claim never uses reports.status except [talk.serve_producer]
 claim never uses reports.report except [talk.serve_producer]
 claim never uses reports.curve except [talk.serve_producer]
+claim never uses reports.ringbacks except [talk.serve_producer]
 
 // No token is taken without a check that it can sign in.
 claim never uses config.tokens_from_env except [tokens.from_env]

@@ -894,6 +894,99 @@ fn first_call_of(name: Str) -> Text {
   send(name, "ready\n")
 }
 
+test "a donor who books is dialed, and is won back when they're reached" {
+  with_server(() => {
+    sign_in_producer()
+    book("+15550100")
+    expect appeal_row(0)
+      == "appeal 0 calls=1 waiting=1 talking=0 finished=0 abandoned=0 turned-away=0 predicted=0.00 losses=0.00 booked=1 won-back=0 name=Before the first appeal"
+    expect first_call_of("ann") == "dial 1 +15550100\n"
+    expect appeal_row(0).contains(" waiting=0 talking=1 ") and appeal_row(0).contains(" booked=0 ")
+    expect send("pat", "ringbacks\n")
+      == "ringback 1 appeal=0 missed=0 dialing=yes phone=+15550100\nend\n"
+
+    wait(30s)
+    expect send("ann", "hangup\n") == "ended\n"
+    expect appeal_row(0).contains(" finished=1 ") and appeal_row(0).contains(" won-back=1 ")
+    expect send("pat", "ringbacks\n") == "end\n"
+    expect status_of("long-seconds") == "120"
+  })
+}
+
+test "a donor who is missed three times has abandoned, in their own appeal and off the curve" {
+  with_server(() => {
+    sign_in_producer()
+    book("5550101")
+    expect send("pat", "appeal Ward\n") == "on-air 1\n"
+    expect first_call_of("ann") == "dial 1 5550101\n"
+    for missed in 1..=2 {
+      expect send("ann", "no-answer\nready\n") == "ended\nready\n"
+      expect send("pat", "ringbacks\n")
+        == "ringback 1 appeal=0 missed={missed} dialing=no phone=5550101\nend\n"
+      wait(299s)
+      expect receive("ann") == ""
+      wait(1500ms)
+      expect receive("ann") == "dial 1 5550101\n"
+    }
+
+    expect send("ann", "no-answer\nready\n") == "ended\nready\n"
+    expect appeal_row(0).contains(
+      " waiting=0 talking=0 finished=0 abandoned=1 turned-away=0 predicted=0.00 losses=1.00 "
+    )
+    expect appeal_row(1).contains(" calls=0 ")
+    expect send("pat", "curve\nringbacks\n") == "end\nend\n"
+    wait(10m)
+    expect send("ann", "pause\n") == "paused\n"
+    book("5550101")
+  })
+}
+
+test "a ring-back whose volunteer drops is no miss, and goes to another after five minutes" {
+  with_server(() => {
+    sign_in_producer()
+    book("5550101")
+    expect [first_call_of("ann"), first_call_of("bo")] == ["dial 1 5550101\n", "ready\n"]
+    close("ann")
+    wait(1ms)
+    expect send("pat", "ringbacks\n")
+      == "ringback 1 appeal=0 missed=0 dialing=no phone=5550101\nend\n"
+    expect appeal_row(0).contains(" waiting=1 talking=0 finished=0 ")
+    wait(299s)
+    expect receive("bo") == ""
+    wait(1500ms)
+    expect receive("bo") == "dial 1 5550101\n"
+  })
+}
+
+// Everything that's sent to those who aren't to dial this number, from its booking to its end.
+fn seen_around_booking(number: Str) -> List<Text> {
+  var seen = List<Text>()
+  with_server(() => {
+    since = checkpoint()
+    sign_in_producer()
+    sign_in("bo")
+    stand_by("cy")
+    start_call("bo", "b")
+    book(number)
+    expect first_call_of("ann") == "dial 2 {number}\n"
+    _ = send("c", "call\n")
+    for name in ["b", "bo", "c", "cy"] { seen.push(send(name, "ringbacks\nno-answer\n")) }
+    _ = send("ann", "say {number}\nringback {number}\n")
+    close("ann")
+    wait(10m)
+    for name in ["b", "bo", "c", "cy"] { seen.push(receive(name)) }
+    seen.push(send("pat", "status\nreport\ncurve\n"))
+    send_sigterm()
+    expect not since.was_logged(number) and not since.output().contains(number)
+  })
+
+  seen
+}
+
+test "a booked number isn't logged, or shown to anyone but its volunteer and producers" {
+  expect seen_around_booking("5550101") == seen_around_booking("+442079460000")
+}
+
 test "donors on hold come first, and then bookings in the order that their donors rang" {
   with_server(() => {
     surge(3)

@@ -61,3 +61,16 @@ pub fn curve(line: Line, now: MonotonicTime) -> Text {
 
   rows + "end\n"
 }
+
+// One row for each booking on the list, by caller's number.
+pub fn ringbacks(line: Line) -> Text {
+  var rows = ""
+  for id in line.callers.bookings.keys().sorted() {
+    booking = line.callers.bookings[id]
+    dialing = if booking.stage is :dialing(_, _) { "yes" } else { "no" }
+    rows.add("ringback {Int(id)} appeal={booking.appeal} missed={booking.missed}")
+    rows.add(" dialing={dialing} phone={booking.phone.written()}\n")
+  }
+
+  rows + "end\n"
+}

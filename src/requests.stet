@@ -11,7 +11,7 @@ pub type Greeting = call | volunteer(token: Text) | producer(token: Text)
 pub type Command = say(Speech) | hang_up | set(Availability) | ring_back(Phone?) | no_answer
 
 // What a producer may send.
-pub type Order = appeal(name: Speech) | status | report | curve
+pub type Order = appeal(name: Speech) | status | report | curve | ringbacks
 
 pub fn parse_greeting(line: [u8]) -> Greeting? {
   match (try line.utf8()).words().list() {
@@ -39,6 +39,7 @@ pub fn parse_order(line: [u8]) -> Order? {
     ("status", none) => :status
     ("report", none) => :report
     ("curve", none) => :curve
+    ("ringbacks", none) => :ringbacks
     else => none
   }
 }

@@ -399,6 +399,18 @@ fn Model.report(self, outlook: Outlook) -> Text {
   rows + "end\n"
 }
 
+fn Model.ringbacks(self) -> Text {
+  var rows = ""
+  for n, person in @callers() {
+    if not person.is_listed() { continue }
+    rows += "ringback {n + 1} appeal={person.appeal} missed={person.missed}"
+    rows += " dialing={if person.fate is :talking { "yes" } else { "no" }}"
+    rows += " phone={person.phone else panic("they booked")}\n"
+  }
+
+  rows + "end\n"
+}
+
 fn Model.compare(edit self, edit state: State) {
   var tx = Tx.for_test()
   for index, edit person in @people {
@@ -420,6 +432,7 @@ fn Model.compare(edit self, edit state: State) {
     == Outlook { ..outlook, free_in: outlook.free_in.sorted() }
   expect reports.status(state.line, @now) == @status(outlook)
   expect reports.report(state.line, @now) == @report(outlook)
+  expect reports.ringbacks(state.line) == @ringbacks()
 
   hang_ups = state.line.callers.patience.seconds.sum(second => second.hung_up)
   expect hang_ups == @callers().count(person => person.hung_up())

@@ -204,6 +204,7 @@ fn carry_out(order: Order) -> Text {
     :status => shared_state.read(Shared, state => reports.status(state.line, Clock.monotonic()))
     :report => shared_state.read(Shared, state => reports.report(state.line, Clock.monotonic()))
     :curve => shared_state.read(Shared, state => reports.curve(state.line, Clock.monotonic()))
+    :ringbacks => shared_state.read(Shared, state => reports.ringbacks(state.line))
   }
 }
 

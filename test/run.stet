@@ -1,5 +1,6 @@
-// Runs the built server at its largest sizes, on real sockets: 10,000 callers on hold, 1,000
-// volunteers and 1,000 appeals. It needs the program's path in PROGRAM, and a free port in PORT.
+// Runs the built server at its largest sizes, on real sockets: 10,000 callers on hold, 10,000
+// bookings, 1,000 volunteers and 1,000 appeals. It needs the program's path in PROGRAM, and a free
+// port in PORT.
 import exec
 import io
 import net
@@ -9,6 +10,7 @@ import unix
 import server/listener
 
 const max_waiting = 10_000
+const max_bookings = 10_000
 const max_volunteers = 1000
 const max_appeals = 1000
 const volunteer_token: Literal = "ann-0123456789abcdef"
@@ -63,9 +65,39 @@ fn timed<E>(step: Literal, work: fn() fails E) {
   Console.line("{step}: {(Clock.monotonic() - began).ms()} ms")
 }
 
+// The longest number there can be, and a different one for each caller.
+fn phone_of(caller: Int) -> Text { "+{caller.zero_pad(15)}" }
+
+fn book(port: net.Port, caller: Int) {
+  var donor = greet(port, "call\nringback {phone_of(caller)}", "holding 1")
+  _ = donor.expect_line("booked")
+}
+
+// Every volunteer dials at once, until the list is empty.
+fn ring_everyone_back(edit volunteers: List<Client>) {
+  for edit volunteer in volunteers {
+    volunteer.send("pause")  // A reserve isn't given ring-backs.
+    _ = volunteer.expect_line("paused")
+  }
+
+  for _ in 0..max_bookings / max_volunteers {
+    for volunteer in volunteers { volunteer.send("ready") }
+    for edit volunteer in volunteers {
+      (number, phone) = volunteer.expect_line("dial ").cut(' ')
+      if phone != phone_of(number.to_int() else panic("no caller")) { panic("the wrong number") }
+      volunteer.send("hangup")
+      _ = volunteer.expect_line("ended")
+    }
+  }
+}
+
 fn run_evening(port: net.Port) {
   var producer = greet(port, "producer {producer_token}", "ok")
   var callers = List<Client>(), volunteers = List<Client>()
+  timed("fill the list", () => {
+    for caller in 1..=max_bookings { book(port, caller) }
+  })
+
   timed("fill the line", () => {
     for n in 0..max_waiting {
       if n % (max_waiting / max_appeals) == 0 {
@@ -78,6 +110,10 @@ fn run_evening(port: net.Port) {
   })
 
   _ = greet(port, "call", "busy")
+  for (caller, refusal) in [(max_bookings, "already-booked"), (0, "too-many-ringbacks")] {
+    callers[0].send("ringback {phone_of(caller)}")
+    _ = callers[0].expect_line("error {refusal}")
+  }
 
   timed("summon every reserve", () => {
     for _ in 0..max_volunteers {
@@ -94,7 +130,17 @@ fn run_evening(port: net.Port) {
   _ = greet(port, "volunteer {volunteer_token}", "error too-many-volunteers")
 
   timed("report", () => {
-    if totals(edit producer, ["waiting"]) != [max_waiting] { panic("the line isn't full") }
+    counts = totals(edit producer, ["waiting", "booked"])
+    if counts != [max_waiting + max_bookings, max_bookings] { panic("the counts are {counts}") }
+  })
+
+  timed("ringbacks", () => {
+    producer.send("ringbacks")
+    for n in 1..=max_bookings {
+      _ = producer.expect_line("ringback {n} appeal=0 missed=0 dialing=no phone={phone_of(n)}")
+    }
+
+    _ = producer.expect_line("end")
   })
 
   // Every volunteer takes a call at once, and passes on a line of the largest size.
@@ -104,7 +150,7 @@ fn run_evening(port: net.Port) {
       for edit volunteer in volunteers {
         number = volunteer.expect_line("call ").trim_suffix(" short").to_int()
           else panic("a surge needs the short script")
-        edit caller = callers[number - 1]
+        edit caller = callers[number - max_bookings - 1]
         _ = caller.expect_line("answered ann")
         words = "{number}".pad_end(1020, fill: '!')
         caller.send("say {words}")
@@ -121,9 +167,12 @@ fn run_evening(port: net.Port) {
     for edit caller in callers[max_waiting / 2..] { _ = caller.expect_line("ended") }
   })
 
-  counts =
-    totals(edit producer, ["calls", "waiting", "talking", "finished", "abandoned", "turned-away"])
-  if counts != [10_001, 0, 0, 5000, 5000, 1] { panic("the counts are {counts}") }
+  timed("ring everyone back", () => ring_everyone_back(edit volunteers))
+
+  counts = totals(edit producer, [
+    "calls", "waiting", "talking", "finished", "abandoned", "turned-away", "booked", "won-back",
+  ])
+  if counts != [20_001, 0, 0, 15_000, 5000, 1, 0, 10_000] { panic("the counts are {counts}") }
 }
 
 fn main() {

@@ -32,7 +32,8 @@ pub type Callers {
   pub readonly capacity: Capacity,
   pub readonly waiting: List<Caller> = [],  // Just those on hold, and not those who have booked.
   pub readonly talking: Map<CallerId, Call> = Map(),
-  pub readonly bookings: Map<CallerId, Booking> = Map(),
+  // Most changes leave these alone, and freezing them spares those drafts a copy.
+  pub readonly bookings: Frozen<Map<CallerId, Booking>> = Frozen.of(Map()),
   pub readonly appeals: List<Appeal> = [Appeal {}],
   // These are apart from the counts so that each draft of the line can share them.
   pub readonly appeal_names: Frozen<List<Text>> = Frozen.of(["Before the first appeal"]),
@@ -264,7 +265,12 @@ pub fn Callers.book(edit self, id: CallerId, phone: Phone, now: MonotonicTime) -
 
   caller = @waiting.remove(place)
   @patience.record_answer(now - caller.rang_at)
-  @bookings[id] = Booking { appeal: caller.appeal, phone, stage: :due(now) }
+  @bookings.edit_value(list => list[id] = Booking {
+    appeal: caller.appeal,
+    phone,
+    stage: :due(now),
+  })
+
   none
 }
 
@@ -281,14 +287,14 @@ pub fn Callers.next_due(self, now: MonotonicTime) -> CallerId? {
 
 // Gives a booking to a volunteer, and returns the number for them to dial.
 pub fn Callers.dial(edit self, id: CallerId, volunteer: VolunteerId, now: MonotonicTime) -> Phone {
-  edit booking = @bookings[id]
-  booking.stage = :dialing(volunteer, now)
-  booking.phone
+  @bookings.edit_value(list => list[id].stage = :dialing(volunteer, now))
+  @bookings[id].phone
 }
 
 // A donor who was reached has finished.
 pub fn Callers.reach(edit self, id: CallerId) {
-  booking = @bookings.swap_remove(id) else panic("a donor who is being dialed is on the list")
+  booking = @bookings.edit_value(list => list.swap_remove(id))
+    else panic("a donor who is being dialed is on the list")
   @appeals[booking.appeal].finished += 1
   @appeals[booking.appeal].won_back += 1
 }
@@ -297,9 +303,10 @@ pub fn Callers.reach(edit self, id: CallerId) {
 pub fn Callers.miss(edit self, id: CallerId, due_at: MonotonicTime) {
   booking = @bookings[id]
   if booking.missed + 1 < max_misses {
-    @bookings[id] = Booking { ..booking, stage: :due(due_at), missed: booking.missed + 1 }
+    @bookings.edit_value(list => list[id].missed += 1)
+    @put_off(id, due_at)
   } else {
-    @bookings.swap_remove(id)
+    _ = @bookings.edit_value(list => list.swap_remove(id))
     @appeals[booking.appeal].abandoned += 1
     @appeals[booking.appeal].unreached += 1
   }
@@ -307,5 +314,5 @@ pub fn Callers.miss(edit self, id: CallerId, due_at: MonotonicTime) {
 
 // Takes a booking back from its volunteer, to be dialed again.
 pub fn Callers.put_off(edit self, id: CallerId, due_at: MonotonicTime) {
-  @bookings[id].stage = :due(due_at)
+  @bookings.edit_value(list => list[id].stage = :due(due_at))
 }

@@ -11,6 +11,9 @@ pub type Stage = due(at: MonotonicTime) | dialing(volunteer: VolunteerId, since:
 
 pub data Booking { appeal: Size, phone: Phone, stage: Stage, missed: Size = 0 }
 
+// How a ring-back ended. If the booking stays on the list, it's due again at this time.
+pub type Outcome = reached | missed(due_at: MonotonicTime) | dropped(due_at: MonotonicTime)
+
 pub fn Booking.is_due(self, now: MonotonicTime) -> Bool { @stage is :due(at) and at <= now }
 
 pub fn Booking.dialer(self) -> VolunteerId? {

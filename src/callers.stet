@@ -1,6 +1,6 @@
 // Accounts for everyone who has rung. Other modules can read where a caller is, but only the
 // methods here can move one.
-import ./bookings { Booking, max_bookings, max_misses }
+import ./bookings { Booking, Outcome, max_bookings, max_misses }
 import ./ids { CallerId, VolunteerId }
 import ./notices { Problem }
 import ./patience { Curve, Patience }
@@ -216,12 +216,14 @@ pub spec fn Callers.is_after_leaving(
     and every other: CallerId {
       other == id or @talking.get(other) == before.talking.get(other)
     }
+    and identical(@bookings.value, before.bookings.value)
     and @rung == before.rung
     and @appeals.size == before.appeals.size
     and every number, appeal in @appeals {
       was = before.appeals[number]
       appeal.calls == was.calls
         and appeal.turned_away == was.turned_away
+        and appeal.won_back == was.won_back
         and appeal.finished == was.finished + (if call?.appeal == number { 1 } else { 0 })
         and appeal.abandoned == was.abandoned + (if held?.appeal == number { 1 } else { 0 })
     }
@@ -233,7 +235,7 @@ pub spec fn Callers.is_after_leaving(
 }
 
 // A caller who leaves while on hold has abandoned, and one who was answered has finished. It does
-// nothing for a caller who has already left.
+// nothing for a caller who has already left, or who has booked.
 pub fn Callers.leave(edit self, id: CallerId, now: MonotonicTime) {
   claim @is_after_leaving(old self, id, now)
   claim not @talking.has(id) and every caller in @waiting { caller.id != id }
@@ -257,8 +259,46 @@ pub fn Callers.leave(edit self, id: CallerId, now: MonotonicTime) {
   }
 }
 
+// Since `before`, this caller has gone from the line to the list, where they're due at once. Their
+// hold ended as an answer would. Everyone else is where they were.
+pub spec fn Callers.is_after_booking(
+  self,
+  before: Callers,
+  id: CallerId,
+  phone: Phone,
+  now: MonotonicTime,
+) -> Bool {
+  place = before.waiting.find_where(caller => caller.id == id) else return false
+  caller = before.waiting.get(place) else return false
+  @waiting == before.waiting.without(place)
+    and @bookings.get(id) == Booking { appeal: caller.appeal, phone, stage: :due(now) }
+    and @has_same_other_bookings(before, id)
+    and identical(@talking, before.talking)
+    and @appeals == before.appeals
+    and @patience.adds_hold(before.patience, now - caller.rang_at, is_hang_up: false)
+}
+
+spec fn Callers.has_same_other_bookings(self, before: Callers, id: CallerId) -> Bool {
+  every other: CallerId {
+    other == id or @bookings.get(other) == before.bookings.get(other)
+  }
+}
+
+pub spec fn Callers.may_book(self, id: CallerId, phone: Phone) -> Bool {
+  @bookings.size < 10_000
+    and (any caller in @waiting { caller.id == id })
+    and every _, booking in @bookings { booking.phone != phone }
+}
+
 // Moves a caller from the line to the list of ring-backs, or else returns why it can't.
 pub fn Callers.book(edit self, id: CallerId, phone: Phone, now: MonotonicTime) -> Problem? {
+  claim (result is none) == (old self).may_book(id, phone)
+  claim if result is none {
+    @is_after_booking(old self, id, phone, now)
+  } else {
+    identical(self, old self)
+  }
+
   place = @waiting.find_where(caller => caller.id == id) else return :in_a_call
   if @bookings.any((_, booking) => booking.phone == phone) { return :already_booked }
   if @bookings.size >= max_bookings { return :too_many_ringbacks }
@@ -276,6 +316,11 @@ pub fn Callers.book(edit self, id: CallerId, phone: Phone, now: MonotonicTime) -
 
 // Of the bookings that are due, the one whose donor rang first.
 pub fn Callers.next_due(self, now: MonotonicTime) -> CallerId? {
+  claim if result is some(id) { @bookings.has(id) and @bookings[id].is_due(now) }
+  claim every id, booking in @bookings {
+    if booking.is_due(now) { result is some(first) and first <= id }
+  }
+
   var first: CallerId? = none
   for id, booking in @bookings {
     if not booking.is_due(now) or (first is some(other) and other < id) { continue }
@@ -291,8 +336,48 @@ pub fn Callers.dial(edit self, id: CallerId, volunteer: VolunteerId, now: Monoto
   @bookings[id].phone
 }
 
+// Since `before`, this booking's ring-back has ended this way. No other caller has moved, and
+// patience is as it was.
+pub spec fn Callers.is_after_ring_back(
+  self,
+  before: Callers,
+  id: CallerId,
+  outcome: Outcome,
+) -> Bool {
+  was = before.bookings.get(id) else return false
+  is_won = outcome is :reached
+  is_lost = outcome is :missed(_) and was.missed >= 2
+  @has_same_other_bookings(before, id)
+    and @waiting == before.waiting
+    and identical(@talking, before.talking)
+    and @patience.seconds == before.patience.seconds
+    and @bookings.has(id) == not (is_won or is_lost)
+    and (if @bookings.get(id) is some(booking) {
+      booking.phone == was.phone and booking.appeal == was.appeal and match outcome {
+        :missed(at) => booking.stage == :due(at) and booking.missed == was.missed + 1
+        :dropped(at) => booking.stage == :due(at) and booking.missed == was.missed
+        :reached => false
+      }
+    } else {
+      true
+    })
+    and @appeals.size == before.appeals.size
+    and every number, appeal in @appeals {
+      earlier = before.appeals[number]
+      won = if number == was.appeal and is_won { 1 } else { 0 }
+      lost = if number == was.appeal and is_lost { 1 } else { 0 }
+      appeal.calls == earlier.calls
+        and appeal.turned_away == earlier.turned_away
+        and appeal.finished == earlier.finished + won
+        and appeal.won_back == earlier.won_back + won
+        and appeal.abandoned == earlier.abandoned + lost
+    }
+}
+
 // A donor who was reached has finished.
 pub fn Callers.reach(edit self, id: CallerId) {
+  claim @is_after_ring_back(old self, id, :reached)
+
   booking = @bookings.edit_value(list => list.swap_remove(id))
     else panic("a donor who is being dialed is on the list")
   @appeals[booking.appeal].finished += 1
@@ -301,6 +386,8 @@ pub fn Callers.reach(edit self, id: CallerId) {
 
 // A donor who didn't answer is dialed again, or has abandoned if that was their last chance.
 pub fn Callers.miss(edit self, id: CallerId, due_at: MonotonicTime) {
+  claim @is_after_ring_back(old self, id, :missed(due_at))
+
   booking = @bookings[id]
   if booking.missed + 1 < max_misses {
     @bookings.edit_value(list => list[id].missed += 1)
@@ -314,5 +401,7 @@ pub fn Callers.miss(edit self, id: CallerId, due_at: MonotonicTime) {
 
 // Takes a booking back from its volunteer, to be dialed again.
 pub fn Callers.put_off(edit self, id: CallerId, due_at: MonotonicTime) {
+  claim @is_after_ring_back(old self, id, :dropped(due_at))
+
   @bookings.edit_value(list => list[id].stage = :due(due_at))
 }

@@ -29,6 +29,15 @@ pub type Line {
     if volunteer.status is :talking(caller) { @callers.talking.get(caller)?.volunteer == id }
   }
 
+  // A booking and a volunteer always agree that one is being dialed by the other. So no donor is
+  // with two volunteers, and nobody is dialed who isn't on the list.
+  claim every id, booking in @callers.bookings {
+    if booking.dialer() is some(volunteer) { @roster.dialed_by(volunteer) == id }
+  }
+  claim every id, volunteer in @roster.volunteers {
+    if volunteer.status is :dialing(donor) { @callers.bookings.get(donor)?.dialer() == id }
+  }
+
   // A call keeps its script and its volunteer until it ends.
   claim every method {
     every id, call in (old self).callers.talking {
@@ -47,29 +56,38 @@ pub fn Line.new(capacity: Capacity, policy: Policy, desks: Size = max_volunteers
   Line { callers: Callers(capacity), roster: Roster(desks), planner: Planner(policy) }
 }
 
-// A `call` notice goes to the volunteer in that call, and has the call's script. Speech isn't the
-// line's to send.
+// A `call` notice goes to the volunteer in that call, and has the call's script. A `dial` goes to
+// the volunteer who has that booking, and has its number. Speech isn't the line's to send.
 pub spec fn Line.agrees_with(self, item: Mail) -> Bool {
   match item.notice {
     :call(id, script) => @callers.talking.get(id) is some(call)
       and call.script == script
       and item.to == :volunteer(call.volunteer)
+    :dial(id, phone) => @callers.bookings.get(id) is some(booking)
+      and booking.phone == phone
+      and booking.dialer() is some(volunteer)
+      and item.to == :volunteer(volunteer)
     :heard(_) => false
     else => true
   }
 }
 
-// What was added to the mail starts no call, and carries no speech.
+// What was added to the mail starts no call or ring-back, and carries no speech.
 spec fn adds_no_call(before: [Mail], mail: [Mail]) -> Bool {
-  mail.starts_with(before)
-    and every item in mail[before.size..] { item.notice is not :call(_, _) | :heard(_) }
+  mail.starts_with(before) and every item in mail[before.size..] {
+    item.notice is not :call(_, _) | :dial(_, _) | :heard(_)
+  }
 }
 
-// It carries no speech, and any `call` notice is right, and is for a volunteer who had no call.
+// It carries no speech, and any `call` or `dial` is right, and is for a volunteer who had neither.
 spec fn Line.adds_only_new_calls(self, was: Line, before: [Mail], mail: [Mail]) -> Bool {
   mail.starts_with(before) and every item in mail[before.size..] {
     @agrees_with(item)
-      and if item.notice is :call(_, _) { was.partner_of(item.to) is none } else { true }
+      and if item.notice is :call(_, _) | :dial(_, _) {
+        was.partner_of(item.to) is none and was.dialed_by(item.to) is none
+      } else {
+        true
+      }
   }
 }
 
@@ -93,7 +111,20 @@ pub fn Line.ring(edit self, now: MonotonicTime, edit mail: List<Mail>) -> Caller
   id
 }
 
+// This caller has booked since `before` if they could, and otherwise nothing has changed.
+pub spec fn Line.is_after_asking_to_book(
+  self,
+  before: Line,
+  id: CallerId,
+  phone: Phone,
+  now: MonotonicTime,
+) -> Bool {
+  if not before.callers.may_book(id, phone) { return identical(self, before) }
+  @callers.is_after_booking(before.callers, id, phone, now)
+}
+
 pub fn Line.book(edit self, id: CallerId, phone: Phone, now: MonotonicTime, edit mail: List<Mail>) {
+  claim @is_after_asking_to_book(old self, id, phone, now)
   claim adds_no_call(old mail, mail)
 
   mail.push(match @callers.book(id, phone, now) {
@@ -111,8 +142,9 @@ pub fn Line.sign_in(edit self, name: Str, edit mail: List<Mail>) -> VolunteerId?
   id
 }
 
-// This volunteer's request has been granted since `before`, unless they were in a call. If they
-// asked for a call, they have the donor who was first in line, or are ready for the next to ring.
+// This volunteer's request has been granted since `before`, unless they were in a call or dialing.
+// If they asked for a call, they have the donor who was first in line. If there was none, they have
+// a ring-back or are ready for the next to ring.
 pub spec fn Line.is_after_asking(
   self,
   before: Line,
@@ -122,9 +154,10 @@ pub spec fn Line.is_after_asking(
   volunteer = @roster.volunteers.get(id) else return false
   status = volunteer.status
   if before.roster.caller_of(id) is some(caller) { return status == :talking(caller) }
+  if before.roster.dialed_by(id) is some(donor) { return status == :dialing(donor) }
   match (availability, before.callers.waiting.first()) {
     (:ready, some(first)) => status == :talking(first.id)
-    (:ready, none) => status is :ready(_)
+    (:ready, none) => status is :ready(_) | :dialing(_)
     (:pause, _) => status is :paused
     (:reserve, _) => status is :standing_by(_)
   }
@@ -177,18 +210,45 @@ pub fn Line.set_availability(
   }
 }
 
+// All that has happened since `before` is that volunteers who were ready have begun to dial.
+spec fn Line.only_starts_ring_backs(self, before: Line) -> Bool {
+  @callers.waiting == before.callers.waiting
+    and identical(@callers.talking, before.callers.talking)
+    and @callers.appeals == before.callers.appeals
+    and every id: VolunteerId {
+      status = @roster.volunteers.get(id)?.status
+      was = before.roster.volunteers.get(id)?.status
+      status == was or (was is some(:ready(_)) and status is some(:dialing(_)))
+    }
+}
+
 // Gives the bookings that are due to the volunteers who have been ready for longest. Call it
 // regularly, since time alone makes a booking due.
 pub fn Line.start_ring_backs(edit self, now: MonotonicTime, edit mail: List<Mail>) {
+  claim @adds_only_new_calls(old self, old mail, mail)
+  claim @only_starts_ring_backs(old self)
+
   loop {
+    invariant @adds_only_new_calls(old self, old mail, mail)
+    invariant @only_starts_ring_backs(old self)
+
     // Nobody is on hold if a volunteer is ready, and a reserve is only next if no other is.
     volunteer = @roster.next_ready() else return
     if @roster.volunteers[volunteer].is_reserve { return }
-    caller = @callers.next_due(now) else return
-    phone = @callers.dial(caller, volunteer, now)
-    @roster.set_status(volunteer, :dialing(caller))
-    mail.push(Mail { to: :volunteer(volunteer), notice: :dial(caller, phone) })
+    donor = @callers.next_due(now) else return
+    mail.push(Mail {
+      to: :volunteer(volunteer),
+      notice: :dial(donor, @dial(donor, volunteer, now)),
+    })
   }
+}
+
+fn Line.dial(edit self, donor: CallerId, volunteer: VolunteerId, now: MonotonicTime) -> Phone {
+  proved require @roster.volunteers.get(volunteer)?.status is some(:ready(_))
+  proved require @callers.bookings.get(donor) is some(booking) and booking.is_due(now)
+
+  @roster.set_status(volunteer, :dialing(donor))
+  @callers.dial(donor, volunteer, now)
 }
 
 // Gives up on reserves who haven't come, stands down those who are idle, and summons those who are
@@ -233,14 +293,23 @@ pub fn Line.partner_of(self, party: Party) -> Party? {
   }
 }
 
+// The booked donor whom this party is dialing.
+pub fn Line.dialed_by(self, party: Party) -> CallerId? {
+  if party is :volunteer(id) { @roster.dialed_by(id) } else { none }
+}
+
 // Partners are mutual, so no third person can speak into a call or hear it.
 pub proof fn partners_are_mutual(line: Line, speaker: Party) {
   claim if line.partner_of(speaker) is some(listener) { line.partner_of(listener) == speaker }
 }
 
 // This party has hung up since `before`. If they're a caller, or were talking to one, that caller
-// has left. No other caller has moved.
+// has left. If they were dialing, that donor was reached. No other caller has moved.
 pub spec fn Line.is_after_hang_up(self, before: Line, party: Party, now: MonotonicTime) -> Bool {
+  if before.dialed_by(party) is some(donor) {
+    return @callers.is_after_ring_back(before.callers, donor, :reached)
+  }
+
   leaver: CallerId? = match party {
     :caller(id) => id
     :volunteer(id) => before.roster.caller_of(id)
@@ -272,7 +341,20 @@ pub fn Line.hang_up(edit self, party: Party, now: MonotonicTime, edit mail: List
   }
 }
 
+// If this volunteer was dialing, that donor has been missed since `before`. Otherwise nothing has
+// changed.
+pub spec fn Line.is_after_no_answer(
+  self,
+  before: Line,
+  id: VolunteerId,
+  now: MonotonicTime,
+) -> Bool {
+  donor = before.roster.dialed_by(id) else return identical(self, before)
+  @callers.is_after_ring_back(before.callers, donor, :missed(now + before.planner.policy.retry))
+}
+
 pub fn Line.no_answer(edit self, id: VolunteerId, now: MonotonicTime, edit mail: List<Mail>) {
+  claim @is_after_no_answer(old self, id, now)
   claim adds_no_call(old mail, mail)
 
   to = Party.volunteer(id)
@@ -282,14 +364,20 @@ pub fn Line.no_answer(edit self, id: VolunteerId, now: MonotonicTime, edit mail:
   mail.push(Mail { to, notice: :ended })
 }
 
+// The end of a connection is a hang-up, except that a donor who was being dialed stays on the list.
+pub spec fn Line.is_after_disconnect(self, before: Line, party: Party, now: MonotonicTime) -> Bool {
+  donor = before.dialed_by(party) else return @is_after_hang_up(before, party, now)
+  @callers.is_after_ring_back(before.callers, donor, :dropped(now + before.planner.policy.retry))
+}
+
 // Accounts for a connection that has ended. It's safe to repeat.
 pub fn Line.disconnect(edit self, party: Party, now: MonotonicTime, edit mail: List<Mail>) {
-  claim @is_after_hang_up(old self, party, now)
+  claim @is_after_disconnect(old self, party, now)
   claim if party is :volunteer(id) { not @roster.volunteers.has(id) }
   claim adds_no_call(old mail, mail)
 
   // A volunteer who drops while dialing hasn't said that the donor was reached.
-  if party is :volunteer(id) and @roster.dialed_by(id) is some(donor) {
+  if @dialed_by(party) is some(donor) {
     @callers.put_off(donor, now + @planner.policy.retry)
   } else {
     @hang_up(party, now, edit mail)

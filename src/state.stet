@@ -75,6 +75,20 @@ pub fn State.obey(edit self, edit tx: Tx, party: Party, command: Command, now: M
 
   claim if command is :set(_) { @line.callers.appeals == old @line.callers.appeals }
   claim if command is :set(_) and party is :caller(_) { identical(@line.value, old @line.value) }
+  claim if command is :ring_back(number) {
+    if party is :caller(id) and number is some(phone) {
+      @line.is_after_asking_to_book(old @line, id, phone, now)
+    } else {
+      identical(@line.value, old @line.value)
+    }
+  }
+
+  claim if command is :no_answer {
+    match party {
+      :volunteer(id) => @line.is_after_no_answer(old @line, id, now)
+      :caller(_) => identical(@line.value, old @line.value)
+    }
+  }
 
   var mail = List<Mail>()
   match (party, command) {
@@ -167,7 +181,7 @@ fn State.relay(self, speaker: Party, speech: Speech) -> Mail {
   }
 
   // A ring-back is on the volunteer's own phone.
-  if speaker is :volunteer(id) and @line.roster.dialed_by(id) is not none {
+  if @line.dialed_by(speaker) is not none {
     return Mail { to: speaker, notice: :refused(:not_delivered) }
   }
 
@@ -183,7 +197,7 @@ fn State.relay(self, speaker: Party, speech: Speech) -> Mail {
 // It's safe to repeat this, as a cleanup that's interrupted does.
 pub fn State.disconnect(edit self, edit tx: Tx, party: Party, now: MonotonicTime) {
   claim if (old @outboxes).has(party) {
-    @line.is_after_hang_up(old @line, party, now)
+    @line.is_after_disconnect(old @line, party, now)
   } else {
     identical(@line.value, old @line.value)
   }

@@ -73,6 +73,13 @@ pub type Callers {
   claim every caller in @waiting { not @bookings.has(caller.id) }
   claim every id, _ in @talking { not @bookings.has(id) }
 
+  // The list has each phone number once at most, and nobody who has been missed three times.
+  claim @bookings.size <= 10_000
+  claim every id, booking in @bookings {
+    booking.missed < 3
+      and every other_id, other in @bookings { other_id == id or other.phone != booking.phone }
+  }
+
   // The next caller's number is new.
   claim every caller in @waiting { Int(caller.id) <= @rung }
   claim every id, _ in @talking { Int(id) <= @rung }
@@ -145,6 +152,21 @@ pub spec fn Callers.keeps_everyone(self, before: Callers) -> Bool {
   answered = if before.waiting.first() is some(first) and @talking.has(first.id) { 1 } else { 0 }
   @waiting.starts_with(before.waiting[answered..])
     and every id, _ in before.talking { @talking.has(id) }
+}
+
+// Everyone who was on the list still is, with the same number and no more misses.
+pub spec fn Callers.keeps_bookings(self, before: Callers) -> Bool {
+  every id, was in before.bookings {
+    @bookings.get(id) is some(booking)
+      and booking.phone == was.phone
+      and booking.appeal == was.appeal
+      and booking.missed == was.missed
+  }
+}
+
+// This caller has rung, and is no longer on hold or on the list.
+pub spec fn Callers.is_past_booking(self, id: CallerId) -> Bool {
+  Int(id) <= @rung and not @bookings.has(id) and every caller in @waiting { caller.id != id }
 }
 
 // Puts a new caller at the back of the line, or turns them away and returns none if it's full.

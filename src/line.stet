@@ -51,13 +51,38 @@ pub type Line {
     @callers.keeps_everyone((old self).callers)
   }
 
+  // Only a volunteer's `hangup` or `no-answer` takes a donor off the list, and they never return.
+  claim every method except [hang_up, no_answer] { @callers.keeps_bookings((old self).callers) }
+  claim every method {
+    every id: CallerId {
+      if (old self).callers.is_past_booking(id) { @callers.is_past_booking(id) }
+    }
+  }
+
+  // A ring-back only starts when nobody is on hold, and for a booking that was due. So one that's
+  // under way is never handed to a second volunteer.
+  claim every method {
+    every id, booking in @callers.bookings {
+      was = (old self).callers.bookings.get(id)
+      if booking.stage is :dialing(_, since) and was?.stage != booking.stage {
+        (old self).callers.waiting.is_empty() and was is some(due) and due.is_due(since)
+      }
+    }
+  }
+
+  // A reserve never dials.
+  claim every _, volunteer in @roster.volunteers {
+    if volunteer.status is :dialing(_) { not volunteer.is_reserve }
+  }
+
 // `desks` is how many volunteers may be signed in at once.
 pub fn Line.new(capacity: Capacity, policy: Policy, desks: Size = max_volunteers) -> Line {
   Line { callers: Callers(capacity), roster: Roster(desks), planner: Planner(policy) }
 }
 
 // A `call` notice goes to the volunteer in that call, and has the call's script. A `dial` goes to
-// the volunteer who has that booking, and has its number. Speech isn't the line's to send.
+// the volunteer who has that booking, and has its number. Only a donor on the list is told
+// `booked`. Speech isn't the line's to send.
 pub spec fn Line.agrees_with(self, item: Mail) -> Bool {
   match item.notice {
     :call(id, script) => @callers.talking.get(id) is some(call)
@@ -67,15 +92,16 @@ pub spec fn Line.agrees_with(self, item: Mail) -> Bool {
       and booking.phone == phone
       and booking.dialer() is some(volunteer)
       and item.to == :volunteer(volunteer)
+    :booked => item.to is :caller(id) and @callers.bookings.has(id)
     :heard(_) => false
     else => true
   }
 }
 
-// What was added to the mail starts no call or ring-back, and carries no speech.
+// What was added to the mail starts no call, booking or ring-back, and carries no speech.
 spec fn adds_no_call(before: [Mail], mail: [Mail]) -> Bool {
   mail.starts_with(before) and every item in mail[before.size..] {
-    item.notice is not :call(_, _) | :dial(_, _) | :heard(_)
+    item.notice is not :call(_, _) | :dial(_, _) | :booked | :heard(_)
   }
 }
 
@@ -125,7 +151,7 @@ pub spec fn Line.is_after_asking_to_book(
 
 pub fn Line.book(edit self, id: CallerId, phone: Phone, now: MonotonicTime, edit mail: List<Mail>) {
   claim @is_after_asking_to_book(old self, id, phone, now)
-  claim adds_no_call(old mail, mail)
+  claim @adds_only_new_calls(old self, old mail, mail)
 
   mail.push(match @callers.book(id, phone, now) {
     some(problem) => Mail { to: :caller(id), notice: :refused(problem) }
@@ -210,11 +236,17 @@ pub fn Line.set_availability(
   }
 }
 
-// All that has happened since `before` is that volunteers who were ready have begun to dial.
+// All that has happened since `before` is that volunteers who were ready have begun to dial
+// bookings that were due.
 spec fn Line.only_starts_ring_backs(self, before: Line) -> Bool {
   @callers.waiting == before.callers.waiting
     and identical(@callers.talking, before.callers.talking)
     and @callers.appeals == before.callers.appeals
+    and every id, booking in @callers.bookings {
+      before.callers.bookings.get(id) is some(was)
+        and (booking.stage == was.stage
+          or (booking.stage is :dialing(_, since) and was.is_due(since)))
+    }
     and every id: VolunteerId {
       status = @roster.volunteers.get(id)?.status
       was = before.roster.volunteers.get(id)?.status
@@ -244,7 +276,9 @@ pub fn Line.start_ring_backs(edit self, now: MonotonicTime, edit mail: List<Mail
 }
 
 fn Line.dial(edit self, donor: CallerId, volunteer: VolunteerId, now: MonotonicTime) -> Phone {
-  proved require @roster.volunteers.get(volunteer)?.status is some(:ready(_))
+  proved require @roster.volunteers.get(volunteer) is some(dialer)
+    and dialer.status is :ready(_)
+    and not dialer.is_reserve
   proved require @callers.bookings.get(donor) is some(booking) and booking.is_due(now)
 
   @roster.set_status(volunteer, :dialing(donor))

@@ -9,6 +9,8 @@ import server/listener
 import ./callers { Callers, Capacity }
 import ./forecast { Losses }
 import ./line { Line }
+import ./notices { Notice }
+import ./phone { Phone }
 import ./planner { Guess, Policy, Retry }
 import ./reports
 import ./roster { Roster, max_volunteers }
@@ -46,7 +48,18 @@ claim never uses State.take_outbox except [talk.serve_party]
 claim never uses talk.serve_party except [talk.handle_connection]
 claim never uses Line.set_availability except [State.obey]
 
-// Only a hang-up or the end of a connection makes a caller leave.
+// A booked number is only written out in a `dial` for an outbox, or in the producers' list.
+claim never uses Phone.written except [Notice.line, reports.ringbacks]
+claim never uses Notice.line except [State.post, talk.refuse]
+
+// Only a donor's own command books, and only a volunteer's says how a ring-back went.
+claim never uses Callers.book except [Line.book]
+claim never uses Line.book except [State.obey]
+claim never uses Callers.reach except [Line.hang_up]
+claim never uses Callers.miss except [Line.no_answer]
+claim never uses Line.no_answer except [State.obey]
+
+// Only a hang-up or the end of a connection makes a caller leave a hold or a call.
 claim never uses Callers.leave except [Line.hang_up]
 claim never uses Line.hang_up except [State.obey, State.disconnect]
 claim never uses State.disconnect except [talk.disconnect]

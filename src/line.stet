@@ -260,6 +260,12 @@ pub fn Line.start_ring_backs(edit self, now: MonotonicTime, edit mail: List<Mail
   claim @adds_only_new_calls(old self, old mail, mail)
   claim @only_starts_ring_backs(old self)
 
+  // No booking is left due while a volunteer who could dial it is ready.
+  claim (every _, booking in @callers.bookings { not booking.is_due(now) })
+    or every _, volunteer in @roster.volunteers {
+      volunteer.is_reserve or volunteer.status is not :ready(_)
+    }
+
   loop {
     invariant @adds_only_new_calls(old self, old mail, mail)
     invariant @only_starts_ring_backs(old self)

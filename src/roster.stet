@@ -59,12 +59,23 @@ pub fn Roster.dialed_by(self, id: VolunteerId) -> CallerId? {
 // they fall idle and can be stood down.
 pub fn Roster.next_ready(self) -> VolunteerId? {
   claim if result is some(id) { @volunteers.has(id) and @volunteers[id].status is :ready(_) }
+  claim if result is some(id) and @volunteers[id].is_reserve {
+    every _, volunteer in @volunteers { volunteer.is_reserve or volunteer.status is not :ready(_) }
+  }
+
   claim if result is none {
     every _, volunteer in @volunteers { volunteer.status is not :ready(_) }
   }
 
   var best: (Bool, MonotonicTime, VolunteerId)? = none
   for id, volunteer in @volunteers {
+    invariant if best is some(found) { @volunteers.get(found.2)?.is_reserve == found.0 }
+    invariant every seen, other in @volunteers {
+      if not _rest.has(seen) and other.status is :ready(_) and not other.is_reserve {
+        best?.0 == false
+      }
+    }
+
     :ready(since) = volunteer.status else continue
     rank = (volunteer.is_reserve, since, id)
     if best is some(other) and other < rank { continue }

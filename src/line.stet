@@ -65,7 +65,7 @@ pub type Line {
     every id, booking in @callers.bookings {
       was = (old self).callers.bookings.get(id)
       if booking.stage is :dialing(_, since) and was?.stage != booking.stage {
-        (old self).callers.waiting.is_empty() and was is some(due) and due.is_due(since)
+        (old self).callers.waiting.is_empty() and was?.stage is some(:due(at)) and at <= since
       }
     }
   }
@@ -238,14 +238,14 @@ pub fn Line.set_availability(
 
 // All that has happened since `before` is that volunteers who were ready have begun to dial
 // bookings that were due.
-spec fn Line.only_starts_ring_backs(self, before: Line) -> Bool {
+spec fn Line.only_starts_ring_backs(self, before: Line, now: MonotonicTime) -> Bool {
   @callers.waiting == before.callers.waiting
     and identical(@callers.talking, before.callers.talking)
     and @callers.appeals == before.callers.appeals
     and every id, booking in @callers.bookings {
       before.callers.bookings.get(id) is some(was)
         and (booking.stage == was.stage
-          or (booking.stage is :dialing(_, since) and was.is_due(since)))
+          or (booking.stage is :dialing(_, since) and was.stage is :due(at) and at <= since == now))
     }
     and every id: VolunteerId {
       status = @roster.volunteers.get(id)?.status
@@ -258,17 +258,19 @@ spec fn Line.only_starts_ring_backs(self, before: Line) -> Bool {
 // regularly, since time alone makes a booking due.
 pub fn Line.start_ring_backs(edit self, now: MonotonicTime, edit mail: List<Mail>) {
   claim @adds_only_new_calls(old self, old mail, mail)
-  claim @only_starts_ring_backs(old self)
+  claim @only_starts_ring_backs(old self, now)
 
   // No booking is left due while a volunteer who could dial it is ready.
-  claim (every _, booking in @callers.bookings { not booking.is_due(now) })
+  claim (every _, booking in @callers.bookings {
+    if booking.stage is :due(at) { now < at }
+  })
     or every _, volunteer in @roster.volunteers {
       volunteer.is_reserve or volunteer.status is not :ready(_)
     }
 
   loop {
     invariant @adds_only_new_calls(old self, old mail, mail)
-    invariant @only_starts_ring_backs(old self)
+    invariant @only_starts_ring_backs(old self, now)
 
     // Nobody is on hold if a volunteer is ready, and a reserve is only next if no other is.
     volunteer = @roster.next_ready() else return

@@ -1,9 +1,5 @@
 # Notes
 
-## Open questions
-- **Does the gap before `ready` count after a ring-back?** It's taken to, since the volunteer carries on as after any call. The ring-back's own length counts toward neither script. But `long-seconds` and `short-seconds` include the mean gap, so they can move once that volunteer sends `ready`.
-- **May a donor learn that a number is booked?** `error already-booked` tells anyone on hold who guesses a number that it's on the list. It's given as the ticket asks, since it shows no number that they didn't send.
-
 ## Rules that must always hold
 1. Every caller is counted exactly once, as waiting, talking, finished, abandoned or turned away.
 2. A donor who was answered, or who booked a ring-back, is never treated as a hang-up when patience is estimated, however that ends.
@@ -22,7 +18,7 @@
 ## Other rules
 **Callers**
 - A connection becomes a caller when it sends `call`. One that's refused with `error overloaded` hasn't said who it is, so it isn't counted. Those who have been let in leave room for newcomers, but a burst can outrun that room.
-- The gateway is trusted to stop abuse. Anyone who reaches the port can fill the line, skew the curve, or use more memory than a connection is budgeted.
+- The gateway is trusted to stop abuse. Anyone who reaches the port can fill the line, skew the curve, make false bookings, or use more memory than a connection is budgeted.
 - There's no limit on the connections from one address, since a gateway carries everyone's. When they run out, a newcomer takes the place of one that has sent nothing for 5 s.
 - Callers before the first appeal belong to appeal 0. A caller stays in the appeal that they rang during.
 - A call that either side drops has finished. The donor isn't put back in line.
@@ -45,6 +41,9 @@
 - A booking that falls due again keeps its turn, by when its donor rang.
 - A volunteer's `ready` only gets a `dial` if one is left after those who have been ready for longer have theirs.
 - A ring-back that has started goes on when a donor rings. Silence never ends one.
+- The gap before `ready` counts after a ring-back, as after any call. So `long-seconds` and `short-seconds` can move then, though the ring-back's own length counts toward neither.
+- `error already-booked` goes to anyone on hold who gives a number that's on the list, even if they guessed it.
+- Nothing limits one client's bookings, or checks whose number they give. Stopping false bookings is the gateway's job.
 
 **The forecast**
 - Holds are measured in whole seconds. Someone who was answered or booked in the same second as a hang-up was at risk for it.

@@ -1,5 +1,10 @@
 # Notes
 
+## Open questions
+- **Should a hold after a cut-off count toward patience?** It's taken not to. Rule 2 says that a donor who was answered is never a hang-up, so one who gives up after a cut-off has abandoned, but isn't one on the curve. Counting their time at risk without their hang-ups would make donors seem more patient than they are, and would let one donor be all five of rule 8's callers.
+- **Does a donor who was cut off keep their priority if they book?** It's taken to end with their hold, and the booking takes its usual turn. Rule 12 puts everyone on hold ahead of it, even those who have yet to be answered.
+- **Who should hear words that cross with `cut-off`?** A donor's line belongs to the call that they're in when the server reads it. The ticket has them answered at once, and they send nothing to show that they've seen it. So a `say` or a `hangup` that was already on its way applies to the new call. To rule that out, the donor would have to confirm first, as a volunteer does with `ready`.
+
 ## Rules that must always hold
 1. Every caller is counted exactly once, as waiting, talking, finished, abandoned or turned away.
 2. A donor who was answered, or who booked a ring-back, is never treated as a hang-up when patience is estimated, however that ends.
@@ -14,6 +19,8 @@
 11. A booked donor stays on the list until they're reached or missed three times, is never dialed after that, and is never with two volunteers at once.
 12. No ring-back starts while a donor is on hold.
 13. A booked number is shown only to the volunteer who's to dial it and to producers, and is never logged.
+14. A donor never loses their connection because a volunteer lost theirs.
+15. A donor who was cut off never waits on hold behind someone who has yet to be answered.
 
 ## Other rules
 **Callers**
@@ -21,7 +28,6 @@
 - The gateway is trusted to stop abuse. Anyone who reaches the port can fill the line, skew the curve, make false bookings, or use more memory than a connection is budgeted.
 - There's no limit on the connections from one address, since a gateway carries everyone's. When they run out, a newcomer takes the place of one that has sent nothing for 5 s.
 - Callers before the first appeal belong to appeal 0. A caller stays in the appeal that they rang during.
-- A call that either side drops has finished. The donor isn't put back in line.
 - A caller who is turned away says nothing about patience.
 - Silence never ends a hold or a call, unless it lasts 60 s partway through a line. Blocking the server's writes for that long ends one too.
 - A client who is partway through an overlong line is sent nothing until that line ends.
@@ -33,6 +39,12 @@
 - A call goes to whoever has been ready for longest, and to a reserve only if no other volunteer is ready.
 - Repeating `ready` or `reserve` doesn't restart a volunteer's wait.
 - Several volunteers may share a token. Up to 1,000 may be signed in (see Starting), and there may be 1,000 appeals after appeal 0.
+
+**Cut-offs**
+- Any end of a volunteer's connection during a call is a cut-off, including a timeout.
+- Donors who were cut off hold in the order that they first rang, whichever was cut off first. So one may be told `holding 1` when another already was.
+- Only a donor's first hold counts toward patience. A later one is neither at risk nor a hang-up, however it ends.
+- If a donor gives up just as their volunteer drops, whichever the server reads first decides whether they've finished or abandoned.
 
 **Ring-backs**
 - One space comes between `ringback` and its number. A line that's too long or isn't UTF-8 is refused like any other, and not as a bad number.
@@ -48,6 +60,7 @@
 **The forecast**
 - Holds are measured in whole seconds. Someone who was answered or booked in the same second as a hang-up was at risk for it.
 - The whole curve ends at the longest hold so far, or at an hour.
+- A donor who was cut off can outlast the curve, even one that has fallen to zero. They're then taken to give up at the average rate.
 - In the average rate, a longer hold counts as far as the start of the last second that five have reached.
 - A call takes the mean of its script's calls, plus the mean gap before `ready`. Each first guess counts as five calls, and the gap's is 0.
 - A call that's under way is always expected to last at least a quarter of the mean more.

@@ -58,10 +58,15 @@ pub fn total(risks: [F64]) -> Losses {
 // surge would seem harmless. So from there on, donors are taken to give up at the average rate.
 fn Outlook.chance_of_holding(self, held: Duration, wait: Duration) -> F64 {
   end = @curve.steps.size * 1s
-  from = share_reaching(@curve, min(held, end))
-  if from == 0 { panic("the curve includes those who are still holding") }
 
-  on_curve = F64(share_reaching(@curve, min(held + wait, end))) / F64(from)
+  // A hold that the curve doesn't count can outlast it, even where it ends at zero.
+  var on_curve = 1.0
+  if held < end {
+    from = share_reaching(@curve, held)
+    if from == 0 { panic("the curve only reaches zero at its end") }
+    on_curve = F64(share_reaching(@curve, min(held + wait, end))) / F64(from)
+  }
+
   beyond = max(held + wait, end) - max(held, end)
   if beyond == 0s { return on_curve }
   on_curve * (-beyond.float_seconds() / @mean_patience.float_seconds()).exp()

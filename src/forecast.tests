@@ -59,6 +59,14 @@ test "a caller who has held for days has the same risk as any past the curve" {
   expect shown(outlook.risks(1m)) == "0.63"
 }
 
+test "a hold that outlasts a curve which ends at zero goes by the average rate" {
+  var patience = Patience()
+  for _ in 0..5 { patience.record_hang_up(10s) }
+  (held, risk) = each((0s, "1.00"), (10_999ms, "1.00"), (11s, "0.63"), (2h, "0.63"))
+  outlook = Outlook { ..outlook_of(patience, [], [1m]), holds: [held], mean_patience: 1m }
+  expect shown(outlook.risks(1m)) == risk
+}
+
 type Seconds = Int where 0 <= it <= 90
 
 test "risks are chances, and nobody who gets a free volunteer is at risk" (
@@ -73,6 +81,20 @@ test "risks are chances, and nobody who gets a free volunteer is at risk" (
     outlook_of(patience, holds.map(n => n * 1s), free_in.map(n => n * 1s)).risks(call_length * 1s)
   expect risks.size == holds.size and risks.all(risk => 0.0 <= risk <= 1.0)
   expect risks.first_items(free_in.count(n => n == 0)).all(risk => risk == 0.0)
+}
+
+test "risks are chances for holds that the curve doesn't count" (
+  hung_up: List<Seconds>,
+  holds: List<Seconds>,
+  wait: Seconds,
+) {
+  var patience = Patience()
+  for seconds in hung_up {
+    for _ in 0..5 { patience.record_hang_up(seconds * 1s) }
+  }
+
+  outlook = Outlook { ..outlook_of(patience, [], [wait * 1s]), holds: holds.map(n => n * 1s) }
+  expect outlook.risks(1m).all(risk => 0.0 <= risk <= 1.0)
 }
 
 // The forecast as README.md and NOTES.md word it, straight from the holds and all in seconds.

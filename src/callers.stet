@@ -13,7 +13,14 @@ const max_appeals = 1000
 pub type Capacity = Int where 1 <= it <= 10_000
 
 // A caller belongs to the appeal that was on air when they rang, whenever they leave.
-pub data Caller { id: CallerId, appeal: Size, rang_at: MonotonicTime }
+pub data Caller {
+  id: CallerId,
+  appeal: Size,
+  holding_since: MonotonicTime,
+  // They've been answered already, so this hold says nothing about patience.
+  was_cut_off: Bool = false,
+}
+
 pub data Call { appeal: Size, volunteer: VolunteerId, script: Script, answered_at: MonotonicTime }
 
 // How many have rung during an appeal, and what became of those who have left.
@@ -24,6 +31,7 @@ pub data Appeal {
   turned_away: Size = 0,
   won_back: Size = 0,   // Those of the finished who were reached by a ring-back.
   unreached: Size = 0,  // Those of the abandoned who booked, and were missed too often.
+  cut_off: Size = 0,    // Those of the abandoned who gave up after they were cut off.
 }
 
 pub data Counts { waiting: Int, talking: Int, finished: Int, abandoned: Int, turned_away: Int }
@@ -127,15 +135,20 @@ pub fn Callers.booked_in(self, number: Size) -> Size {
 // How long each caller in line has held, from the front to the back.
 pub fn Callers.holds(self, now: MonotonicTime) -> List<Duration> {
   claim result.size == @waiting.size
-  claim every place, caller in @waiting { result[place] == now - caller.rang_at }
+  claim every place, caller in @waiting { result[place] == now - caller.holding_since }
 
-  @waiting.map(caller => now - caller.rang_at)
+  @waiting.map(caller => now - caller.holding_since)
+}
+
+// The holds that count toward patience, which are of those who have yet to be answered.
+pub fn Callers.first_holds(self, now: MonotonicTime) -> List<Duration> {
+  @waiting.filter(caller => not caller.was_cut_off).map(caller => now - caller.holding_since)
 }
 
 pub fn Callers.curve(self, now: MonotonicTime) -> Curve {
-  claim result.is_estimate_of(@patience, @holds(now), fewest: 1)
+  claim result.is_estimate_of(@patience, @first_holds(now), fewest: 1)
 
-  @patience.curve(@holds(now))
+  @patience.curve(@first_holds(now))
 }
 
 // Nobody has finished or abandoned since `before`.
@@ -178,7 +191,7 @@ pub fn Callers.ring(edit self, now: MonotonicTime) -> CallerId? {
   claim @rung == old @rung + 1 and @appeals[on_air].calls == (old @appeals)[on_air].calls + 1
   claim @talking == old @talking and @has_same_leavers(old self)
   claim if result is some(id) {
-    @waiting == old @waiting + [Caller { id, appeal: on_air, rang_at: now }]
+    @waiting == old @waiting + [Caller { id, appeal: on_air, holding_since: now }]
   } else {
     @waiting == old @waiting
       and @appeals[on_air].turned_away == (old @appeals)[on_air].turned_away + 1
@@ -193,7 +206,7 @@ pub fn Callers.ring(edit self, now: MonotonicTime) -> CallerId? {
   }
 
   id = CallerId(@rung)
-  @waiting.push(Caller { id, appeal, rang_at: now })
+  @waiting.push(Caller { id, appeal, holding_since: now })
   id
 }
 
@@ -214,12 +227,21 @@ pub fn Callers.answer(
   }
 
   // They stay at risk for as long as they held, and aren't a hang-up.
-  claim @patience.adds_hold(old @patience, now - (old @waiting)[0].rang_at, is_hang_up: false)
+  claim @patience.adds_hold(old @patience, now - (old @waiting)[0].holding_since, is_hang_up: false)
 
   caller = @waiting.remove(0)
-  @patience.record_answer(now - caller.rang_at)
+  if not caller.was_cut_off { @patience.record_answer(now - caller.holding_since) }
   @talking[caller.id] = Call { appeal: caller.appeal, volunteer, script, answered_at: now }
   caller.id
+}
+
+// Puts a caller who was in a call back on hold, and returns their place, counting from 1. They go
+// by when they first rang, which puts them ahead of everyone who has yet to be answered.
+pub fn Callers.put_back(edit self, id: CallerId, now: MonotonicTime) -> Size {
+  call = @talking.swap_remove(id) else panic("a caller who is cut off was in a call")
+  ahead = @waiting.find_where(caller => caller.id > id) else @waiting.size
+  @waiting.insert(ahead, Caller { id, appeal: call.appeal, holding_since: now, was_cut_off: true })
+  ahead + 1
 }
 
 // This caller has left since `before`, and everyone else is where they were. They're counted in
@@ -250,13 +272,13 @@ pub spec fn Callers.is_after_leaving(
         and appeal.abandoned == was.abandoned + (if held?.appeal == number { 1 } else { 0 })
     }
     and if held is some(caller) {
-      @patience.adds_hold(before.patience, now - caller.rang_at, is_hang_up: true)
+      @patience.adds_hold(before.patience, now - caller.holding_since, is_hang_up: true)
     } else {
       @patience.seconds == before.patience.seconds
     }
 }
 
-// A caller who leaves while on hold has abandoned, and one who was answered has finished. It does
+// A caller who leaves while on hold has abandoned, and one who is in a call has finished. It does
 // nothing for a caller who has already left, or who has booked.
 pub fn Callers.leave(edit self, id: CallerId, now: MonotonicTime) {
   claim @is_after_leaving(old self, id, now)
@@ -276,8 +298,12 @@ pub fn Callers.leave(edit self, id: CallerId, now: MonotonicTime) {
     @appeals[call.appeal].finished += 1
   } else if @waiting.find_where(caller => caller.id == id) is some(place) {
     caller = @waiting.remove(place)
-    @patience.record_hang_up(now - caller.rang_at)
     @appeals[caller.appeal].abandoned += 1
+    if caller.was_cut_off {
+      @appeals[caller.appeal].cut_off += 1
+    } else {
+      @patience.record_hang_up(now - caller.holding_since)
+    }
   }
 }
 
@@ -297,7 +323,7 @@ pub spec fn Callers.is_after_booking(
     and @has_same_other_bookings(before, id)
     and identical(@talking, before.talking)
     and @appeals == before.appeals
-    and @patience.adds_hold(before.patience, now - caller.rang_at, is_hang_up: false)
+    and @patience.adds_hold(before.patience, now - caller.holding_since, is_hang_up: false)
 }
 
 spec fn Callers.has_same_other_bookings(self, before: Callers, id: CallerId) -> Bool {
@@ -326,7 +352,7 @@ pub fn Callers.book(edit self, id: CallerId, phone: Phone, now: MonotonicTime) -
   if @bookings.size >= max_bookings { return :too_many_ringbacks }
 
   caller = @waiting.remove(place)
-  @patience.record_answer(now - caller.rang_at)
+  if not caller.was_cut_off { @patience.record_answer(now - caller.holding_since) }
   @bookings.edit_value(list => list[id] = Booking {
     appeal: caller.appeal,
     phone,

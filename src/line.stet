@@ -418,14 +418,31 @@ pub fn Line.disconnect(edit self, party: Party, now: MonotonicTime, edit mail: L
   claim if party is :volunteer(id) { not @roster.volunteers.has(id) }
   claim adds_no_call(old mail, mail)
 
-  // A volunteer who drops while dialing hasn't said that the donor was reached.
-  if @dialed_by(party) is some(donor) {
-    @callers.put_off(donor, now + @planner.policy.retry)
-  } else {
-    @hang_up(party, now, edit mail)
-  }
+  :volunteer(id) = party else return @hang_up(party, now, edit mail)
+  if @roster.caller_of(id) is some(caller) { return @cut_off(id, caller, now, edit mail) }
 
-  if party is :volunteer(id) { @roster.sign_out(id) }
+  // A volunteer who drops while dialing hasn't said that the donor was reached.
+  if @roster.dialed_by(id) is some(donor) { @callers.put_off(donor, now + @planner.policy.retry) }
+  @roster.sign_out(id)
+}
+
+// Signs out a volunteer who dropped during a call, and keeps their caller for the next. The call
+// was broken off, so its length isn't recorded.
+fn Line.cut_off(
+  edit self,
+  volunteer: VolunteerId,
+  caller: CallerId,
+  now: MonotonicTime,
+  edit mail: List<Mail>,
+) {
+  @roster.sign_out(volunteer)
+  place = @callers.put_back(caller, now)
+  mail.push(Mail { to: :caller(caller), notice: :cut_off })
+  if @roster.next_ready() is some(next) {
+    connect(edit @callers, edit @roster, @planner, next, now, edit mail)
+  } else {
+    mail.push(Mail { to: :caller(caller), notice: :holding(place) })
+  }
 }
 
 // Ends a caller's wait or their call. The volunteer gets no other call until they ask for one, so
@@ -466,7 +483,7 @@ fn connect(
 
   claim callers.patience.adds_hold(
     old callers.patience,
-    now - old callers.waiting[0].rang_at,
+    now - old callers.waiting[0].holding_since,
     is_hang_up: false,
   )
 

@@ -201,7 +201,7 @@ test "when either side drops, the other is told" {
     _ = send("ann", "ready\n")
     expect send("b", "call\n") == "answered ann\n"
     close("ann")
-    expect last_words("b") == "ended\n"
+    expect receive("b") == "cut-off\nholding 1\n"
   })
 }
 
@@ -385,16 +385,16 @@ test "a caller who hangs up just as they're answered is counted once" {
   })
 }
 
-test "a call that both sides drop at once finishes once" {
+test "a donor who hangs up just as their volunteer drops is counted once" {
   with_server(() => {
     sign_in("ann")
     sign_in_producer()
     start_call("ann", "a")
-    simulate(only: [], () => {
-      _ = tasks.all(() => close("ann"), () => send("a", "hangup\n"))
-    })
-
-    expect appeal_row(0).contains(" calls=1 waiting=0 talking=0 finished=1 abandoned=0 ")
+    (_, told) = simulate(only: [], () => tasks.all(() => close("ann"), () => send("a", "hangup\n")))
+    expect told is "ended\n" | "cut-off\nholding 1\nended\n"
+    outcome = if told == "ended\n" { "finished=1 abandoned=0" } else { "finished=0 abandoned=1" }
+    expect appeal_row(0).contains(" calls=1 waiting=0 talking=0 {outcome} ")
+    expect send("pat", "curve\n") == "end\n"
   })
 }
 
@@ -455,10 +455,12 @@ test "an answered call isn't a hang-up, however it ends" {
     wait(5s)
     _ = send("ann", "ready\n")
     side = each("a", "ann")
-    if each(true, false) { close(side) } else { _ = send(side, "hangup\n") }
+    is_dropped = each(true, false)
+    if is_dropped { close(side) } else { _ = send(side, "hangup\n") }
     wait(1s)
     expect send("pat", "curve\n") == "end\n"
-    expect appeal_row(0).contains(" finished=1 abandoned=0 ")
+    finished = if is_dropped and side == "ann" { 0 } else { 1 }
+    expect appeal_row(0).contains(" finished={finished} abandoned=0 ")
   })
 }
 
@@ -601,7 +603,7 @@ test "the first guess at patience comes from its option" {
   })
 }
 
-test "a call's length is learned for its own script, whoever ends it and however" {
+test "a call's length is learned for its own script, unless its volunteer drops" {
   // A call of 90 s is averaged with a guess that counts as five calls.
   (limit, script, lengths) = each(("9", "long", "65 30"), ("0", "short", "60 40"))
   with_server(["--limit", limit, "--long-call", "60s", "--short-call", "30s"], () => {
@@ -614,9 +616,10 @@ test "a call's length is learned for its own script, whoever ends it and however
     expect call_lengths() == "60 30"
 
     side = each("caller-0", "ann")
-    if each(true, false) { close(side) } else { _ = send(side, "hangup\n") }
+    is_dropped = each(true, false)
+    if is_dropped { close(side) } else { _ = send(side, "hangup\n") }
     wait(1s)
-    expect call_lengths() == lengths
+    expect call_lengths() == if is_dropped and side == "ann" { "60 30" } else { lengths }
   })
 }
 
@@ -1108,6 +1111,122 @@ test "a donor who books just as they're answered gets one or the other" {
       or replies.0 == "call 1 long\n"
         and replies.1.lines().sorted() == ["answered ann", "error in-a-call"]
     expect appeal_row(0).contains(" calls=1 waiting=0 talking=1 finished=0 abandoned=0 ")
+  })
+}
+
+// ## Cut-offs
+
+// Has a volunteer who is signed in take a call from a new caller, and then drop.
+fn cut_off(volunteer: Str, caller: Str) {
+  start_call(volunteer, caller)
+  close(volunteer)
+  expect receive(caller) == "cut-off\nholding 1\n"
+}
+
+test "a donor whose volunteer drops goes back on hold, and finishes with the next" {
+  with_server(() => {
+    sign_in("ann")
+    sign_in_producer()
+    cut_off("ann", "a")
+    expect send("a", "say hello\n") == "error not-in-a-call\n"
+    expect appeal_row(0)
+      == "appeal 0 calls=1 waiting=1 talking=0 finished=0 abandoned=0 turned-away=0 predicted=1.00 losses=1.00 booked=0 won-back=0 name=Before the first appeal"
+
+    expect first_call_of("bo") == "call 1 long\n"
+    expect send("a", "say hello\n") == "answered bo\n"
+    expect send("bo", "hangup\n") == "heard hello\nended\n"
+    expect appeal_row(0).contains(" calls=1 waiting=0 talking=0 finished=1 ")
+  })
+}
+
+test "a donor who is cut off goes straight to a ready volunteer, and the broken call isn't timed" {
+  with_server(() => {
+    sign_in_producer()
+    for name in ["ann", "bo"] { expect first_call_of(name) == "ready\n" }
+    expect send("a", "call\n") == "answered ann\n"
+    wait(30s)
+    close("ann")
+    expect receive("a") == "cut-off\nanswered bo\n"
+    expect receive("bo") == "call 1 long\n"
+    expect send("pat", "status\n").starts_with("line waiting=0 talking=1 on-duty=1 ")
+    expect status_of("long-seconds") == "120"
+  })
+}
+
+test "a donor who is cut off goes first, keeps their appeal, and gets a script chosen afresh" {
+  with_server(() => {
+    sign_in("ann")
+    sign_in_producer()
+    start_call("ann", "a")
+    surge(2)
+    expect send("pat", "appeal Ward\n") == "on-air 1\n"
+    close("ann")
+    expect ["a", "caller-0", "caller-1"].map(name => receive(name))
+      == ["cut-off\nholding 1\n", "", ""]
+    expect send("d", "call\n") == "holding 4\n"
+    expect appeal_row(0).contains(" calls=3 waiting=3 ")
+    expect appeal_row(1).contains(" calls=1 waiting=1 ")
+    expect first_call_of("bo") == "call 1 short\n"
+  })
+}
+
+test "a full line takes back a donor who is cut off, and is busy until it has room" {
+  with_server(["--max-waiting", "1"], () => {
+    sign_in("ann")
+    sign_in_producer()
+    start_call("ann", "a")
+    surge(1)
+    close("ann")
+    expect receive("a") == "cut-off\nholding 1\n"
+    expect status_of("waiting") == "2"
+    expect last_words("c", "call\n") == "busy\n"
+    expect first_call_of("bo") == "call 1 long\n"
+    expect last_words("d", "call\n") == "busy\n"
+  })
+}
+
+test "a donor who is cut off may book a ring-back" {
+  with_server(() => {
+    sign_in("ann")
+    sign_in_producer()
+    cut_off("ann", "a")
+    expect last_words("a", "ringback 5550101\n") == "booked\n"
+    expect first_call_of("bo") == "dial 1 5550101\n"
+    close("bo")
+    wait(1ms)
+    expect send("pat", "ringbacks\n")
+      == "ringback 1 appeal=0 missed=0 dialing=no phone=5550101\nend\n"
+    expect appeal_row(0).contains(" calls=1 waiting=1 ") and appeal_row(0).contains(" booked=1 ")
+  })
+}
+
+test "a reserve is summoned for a donor who is cut off, and may be cut off too" {
+  with_server(() => {
+    sign_in("ann")
+    stand_by("bo")
+    sign_in_producer()
+    cut_off("ann", "a")
+    wait(1800ms)
+    expect receive("bo") == "summoned\n"
+    expect send("bo", "ready\n") == "call 1 long\n"
+    close("bo")
+    expect receive("a") == "answered bo\ncut-off\nholding 1\n"
+    expect appeal_row(0).contains(" calls=1 waiting=1 talking=0 finished=0 ")
+  })
+}
+
+test "a volunteer's hangup or the donor's own drop still finishes a call" {
+  with_server(() => {
+    for name in ["ann", "bo"] { sign_in(name) }
+    sign_in_producer()
+    start_call("ann", "a")
+    start_call("bo", "b")
+    expect send("ann", "hangup\n") == "ended\n"
+    close("ann")
+    expect last_words("a") == "ended\n"
+    close("b")
+    expect receive("bo") == "ended\n"
+    expect appeal_row(0).contains(" calls=2 waiting=0 talking=0 finished=2 ")
   })
 }
 

@@ -25,6 +25,7 @@ pub type Notice =
   | dial(CallerId, Phone)
   | heard(Speech)
   | ended
+  | cut_off
   | booked
   | ready
   | paused
@@ -43,6 +44,7 @@ pub fn Notice.line(self) -> Text {
     :dial(id, phone) => "dial {Int(id)} {phone.written()}"
     :heard(speech) => "heard {speech}"
     :ended => "ended"
+    :cut_off => "cut-off"
     :booked => "booked"
     :ready => "ready"
     :paused => "paused"

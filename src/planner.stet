@@ -112,7 +112,7 @@ fn Planner.is_enough(self, outlook: Outlook, extra_reserves: Int) -> Bool {
 
 pub fn Planner.outlook(self, callers: Callers, roster: Roster, now: MonotonicTime) -> Outlook {
   claim result.holds == callers.holds(now)
-  claim result.curve.is_estimate_of(callers.patience, result.holds, fewest: 5)
+  claim result.curve.is_estimate_of(callers.patience, callers.first_holds(now), fewest: 5)
 
   // A second that fewer than five callers have reached has no say in the curve or in the average.
   claim every step in result.curve.steps { step.at_risk >= 5 }

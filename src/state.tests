@@ -27,6 +27,7 @@ type Action =
   | say(Who)
   | hang_up(Who)
   | drop(Who)
+  | come_back(Desk)
   | ring_back(Who, Number)
   | no_answer(Who)
   | appeal
@@ -45,11 +46,13 @@ data Person {
   // For a caller:
   appeal: Int = 0,
   fate: Fate = :waiting,
-  held: Duration? = none,  // This is set when their hold ends.
-  phone: Text? = none,     // This is set when they book, and stays set.
+  held: Duration? = none,             // This is set when their first hold ends.
+  cut_off_at: MonotonicTime? = none,  // The latest time, if there were several.
+  phone: Text? = none,                // This is set when they book, and stays set.
   due_at: MonotonicTime = MonotonicTime.distant_past(),
   missed: Int = 0,
   // For a volunteer:
+  sign_in: Int = 0,  // A tie goes to whoever signed in first.
   duty: Duty = :paused,
   script: Script = :long,
   is_reserve: Bool = false,
@@ -74,12 +77,26 @@ fn Person.is_booked(self) -> Bool { @fate is :waiting and @phone is not none }
 
 fn Person.is_listed(self) -> Bool { @fate is :waiting | :talking and @phone is not none }
 
-fn Person.hung_up(self) -> Bool { @fate is :abandoned and @phone is none }
+fn Person.hung_up(self) -> Bool {
+  @fate is :abandoned and @phone is none and @cut_off_at is none
+}
 
-fn Model.waiting(self) -> List<Person> { @callers().filter(person => person.is_on_hold()) }
+fn Person.end_hold(edit self, now: MonotonicTime) { @held = @held else (now - @since) }
+
+// Those who were cut off come first, and each group is in the order that it rang.
+fn Model.queue(self) -> List<Int> {
+  List
+    .filled_by(@callers().size, n => n + 3)
+    .filter(n => @people[n].is_on_hold())
+    .sorted_by(n => @people[n].cut_off_at is none)
+}
+
+fn Model.waiting(self) -> List<Person> { @queue().map(n => @people[n]) }
 
 fn Model.volunteers_who_are(self, duty: Duty) -> List<Int> {
-  [0, 1, 2].filter(n => @people[n].duty == duty).sorted_by(n => @people[n].since)
+  [0, 1, 2]
+    .filter(n => @people[n].duty == duty)
+    .sorted_by(n => (@people[n].since, @people[n].sign_in))
 }
 
 fn Model.index_of(self, who: Who) -> Size? {
@@ -142,7 +159,7 @@ fn Model.outlook(self) -> Outlook {
   Outlook {
     mean_patience: forecast.mean_patience(curve, @policy.patience),
     curve,
-    holds: @waiting().map(person => @now - person.since),
+    holds: @waiting().map(person => @now - (person.cut_off_at else person.since)),
     free_in: @people[..3].filter_map(volunteer => @free_in(volunteer)),
   }
 }
@@ -168,10 +185,10 @@ fn Model.announce(edit self, volunteer: Int, duty: Duty) {
 }
 
 fn Model.pair_up(edit self) {
-  caller = 3 + (@callers().find_where(person => person.is_on_hold()) else return)
+  caller = @queue().first() else return
   volunteer = @volunteers_who_are(:ready).sorted_by(n => @people[n].is_reserve).first() else return
   script = @next_script(@outlook())
-  @people[caller].held = @now - @people[caller].since
+  @people[caller].end_hold(@now)
   @people[caller].fate = :talking
   @people[caller].partner = volunteer
   @people[caller].told += "answered {Desk.all[volunteer].name}\n"
@@ -183,17 +200,26 @@ fn Model.pair_up(edit self) {
 
 fn Model.ring(edit self, party: Party?) {
   ahead = @waiting().size
-  expect (party is none) == (ahead == capacity)
+  expect (party is none) == (ahead >= capacity)
   @people.push(Person {
     party,
     since: @now,
     appeal: @appeal,
-    fate: if ahead == capacity { :turned_away } else { :waiting },
+    fate: if ahead >= capacity { :turned_away } else { :waiting },
   })
 
   @pair_up()
   edit caller = @people[@people.size - 1]
   if caller.fate is :waiting { caller.told += "holding {ahead + 1}\n" }
+}
+
+fn Model.cut_off(edit self, volunteer: Size) {
+  donor = @people[volunteer].partner.take() else return
+  @begin(volunteer, :paused)
+  @people[donor] = Person { ..@people[donor], partner: none, fate: :waiting, cut_off_at: @now }
+  @people[donor].told += "cut-off\n"
+  @pair_up()
+  if @queue().find(donor) is some(ahead) { @people[donor].told += "holding {ahead + 1}\n" }
 }
 
 fn Model.start_ring_backs(edit self) {
@@ -238,7 +264,7 @@ fn Model.hang_up(edit self, index: Size) {
     @people[index].told += "error not-in-a-call\n"
   } else {
     @people[index].fate = :abandoned
-    @people[index].held = @now - @people[index].since
+    @people[index].end_hold(@now)
     @people[index].told += "ended\n"
   }
 }
@@ -251,7 +277,7 @@ fn Model.book(edit self, index: Size, number: Text) {
   if person.fate is :talking { return person.told.add("error in-a-call\n") }
   if is_taken { return person.told.add("error already-booked\n") }
   person.phone = number
-  person.held = @now - person.since
+  person.end_hold(@now)
   person.told += "booked\n"
 }
 
@@ -292,6 +318,12 @@ fn Model.review_reserves(edit self) {
   }
 }
 
+fn Model.sign_in(self, edit state: State, desk: Desk) -> Person {
+  var tx = Tx.for_test()
+  sign_in = 1 + (@people.map(person => person.sign_in).max() else 0)
+  Person { party: state.sign_in(edit tx, desk.name), told: "paused\n", since: @now, sign_in }
+}
+
 // Takes one action in both the model and the state.
 fn Model.act(edit self, edit state: State, action: Action) {
   var tx = Tx.for_test()
@@ -324,11 +356,17 @@ fn Model.act(edit self, edit state: State, action: Action) {
       for _ in 0..2 { state.disconnect(edit tx, @party(index), @now) }
       if @people[index].duty is :dialing {
         @end_ring_back(index, :waiting)
+      } else if index < 3 {
+        @cut_off(index)
       } else {
         @hang_up(index)
       }
 
       @people[index] = Person { ..@people[index], party: none, duty: :paused }
+    }
+    :come_back(desk) => {
+      if @people[Int(desk)].party is not none { return }
+      @people[Int(desk)] = @sign_in(edit state, desk)
     }
     :ring_back(who, number) => {
       index = @index_of(who) else return
@@ -442,15 +480,8 @@ fn check_against_model(actions: [Action], limit: Losses = 0.5) {
   policy = Policy { limit, patience: 90s, long_call: 1m, short_call: 20s, retry: 20s }
   var state = State { line: Frozen.of(Line(capacity, policy)) }
 
-  var tx = Tx.for_test()
   var model = Model { policy }
-  for desk in Desk.all {
-    model.people.push(Person {
-      party: state.sign_in(edit tx, desk.name),
-      told: "paused\n",
-      since: model.now,
-    })
-  }
+  for desk in Desk.all { model.people.push(model.sign_in(edit state, desk)) }
 
   for action in actions {
     model.act(edit state, action)
@@ -528,6 +559,24 @@ test "the state agrees with the model when donors don't answer" {
       4 => [:wait(u8(rng.below(3) * 10)), :start_ring_backs]
       5 => [:wait(u8(rng.below(3) * 10)), :ready(desk)]
       else => [random_action(edit rng), :no_answer(:caller(0))]
+    })
+  }
+
+  check_against_model(actions)
+}
+
+// In the evenings above, a volunteer seldom drops during a call.
+test "the state agrees with the model when volunteers are cut off" {
+  var rng = random.new(u64(each(0..16))), actions = List<Action>()
+  for _ in 0..150 {
+    desk = Desk.all[rng.below(3)]
+    actions.extend(match rng.below(12) {
+      0..=2 => [:drop(:volunteer(desk)), :come_back(desk)]
+      3 => [:wait(u8(rng.below(4) * 5))]
+      4 => [:ring_back(:caller(rng.below(4)), rng.below(numbers.size))]
+      5 => [:hang_up(:caller(rng.below(4)))]
+      6 => [:ready(desk)]
+      else => [random_action(edit rng)]
     })
   }
 

@@ -1,6 +1,6 @@
 // Runs the built server at its largest sizes, on real sockets: 10,000 callers on hold, 10,000
-// bookings, 1,000 volunteers and 1,000 appeals. It needs the program's path in PROGRAM, and a free
-// port in PORT.
+// bookings, 1,000 volunteers who are all cut off, and 1,000 appeals. It needs the program's path in
+// PROGRAM, and a free port in PORT.
 import exec
 import io
 import net
@@ -73,6 +73,10 @@ fn book(port: net.Port, caller: Int) {
   _ = donor.expect_line("booked")
 }
 
+fn sign_everyone_in(port: net.Port) -> List<Client> {
+  List.filled_by(max_volunteers, _ => greet(port, "volunteer {volunteer_token}", "paused"))
+}
+
 // Every volunteer dials at once, until the list is empty.
 fn ring_everyone_back(edit volunteers: List<Client>) {
   for edit volunteer in volunteers {
@@ -116,10 +120,7 @@ fn run_evening(port: net.Port) {
   }
 
   timed("summon every reserve", () => {
-    for _ in 0..max_volunteers {
-      volunteers.push(greet(port, "volunteer {volunteer_token}", "paused"))
-    }
-
+    volunteers = sign_everyone_in(port)
     for volunteer in volunteers { volunteer.send("reserve") }
     for edit volunteer in volunteers {
       _ = volunteer.expect_line("standing-by")
@@ -129,9 +130,27 @@ fn run_evening(port: net.Port) {
 
   _ = greet(port, "volunteer {volunteer_token}", "error too-many-volunteers")
 
+  timed("give every volunteer a call, and fill the line again", () => {
+    for volunteer in volunteers { volunteer.send("ready") }
+    for edit caller in callers[..max_volunteers] { _ = caller.expect_line("answered ann") }
+    for _ in 0..max_volunteers { callers.push(greet(port, "call", "holding ")) }
+  })
+
+  timed("cut off every call", () => {
+    volunteers.clear()
+    for n, edit caller in callers[..max_volunteers] {
+      _ = caller.expect_line("cut-off")
+      place = caller.expect_line("holding ").to_int() else panic("no place")
+      if place > n + 1 { panic("caller {n + 1} is behind someone who rang later") }
+    }
+  })
+
+  _ = greet(port, "call", "busy")
+  volunteers = sign_everyone_in(port)
+
   timed("report", () => {
     counts = totals(edit producer, ["waiting", "booked"])
-    if counts != [max_waiting + max_bookings, max_bookings] { panic("the counts are {counts}") }
+    if counts != [callers.size + max_bookings, max_bookings] { panic("the counts are {counts}") }
   })
 
   timed("ringbacks", () => {
@@ -172,7 +191,7 @@ fn run_evening(port: net.Port) {
   counts = totals(edit producer, [
     "calls", "waiting", "talking", "finished", "abandoned", "turned-away", "booked", "won-back",
   ])
-  if counts != [20_001, 0, 0, 15_000, 5000, 1, 0, 10_000] { panic("the counts are {counts}") }
+  if counts != [21_002, 0, 0, 15_000, 6000, 2, 0, 10_000] { panic("the counts are {counts}") }
 }
 
 fn main() {

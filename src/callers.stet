@@ -64,20 +64,32 @@ pub type Callers {
   claim every _, call in @talking { call.appeal < @appeals.size }
   claim every _, booking in @bookings { booking.appeal < @appeals.size }
 
-  // The estimate of patience has one hang-up for each caller who abandoned a hold, and no other.
-  // Everyone who was answered or who booked is in it once, as answered.
-  claim @patience.hang_ups() == @appeals.sum(appeal => appeal.abandoned - appeal.unreached)
+  // The estimate of patience has one hang-up for each caller who abandoned their first hold, and no
+  // other. Everyone who was answered or who booked is in it once, as answered.
+  claim @patience.hang_ups()
+    == @appeals.sum(appeal => appeal.abandoned - appeal.unreached - appeal.cut_off)
   claim @patience.answers()
-    == @talking.size + @bookings.size + @appeals.sum(appeal => appeal.finished + appeal.unreached)
+    == @talking.size
+      + @bookings.size
+      + @waiting.count(caller => caller.was_cut_off)
+      + @appeals.sum(appeal => appeal.finished + appeal.unreached + appeal.cut_off)
 
-  // The line is in the order that callers rang, and nobody has been answered ahead of it. So no
-  // caller is in two places.
+  // The line is in the order that callers rang, and nobody has been answered ahead of a caller who
+  // has yet to be.
   claim every j in 0..@waiting.size {
     every i in 0..j { @waiting[i].id < @waiting[j].id }
   }
   claim every caller in @waiting {
-    every id, _ in @talking { id < caller.id }
+    every id, _ in @talking { caller.was_cut_off or id < caller.id }
   }
+
+  // A caller who was cut off is never behind one who has yet to be answered.
+  claim every j in 0..@waiting.size {
+    every i in 0..j { @waiting[i].was_cut_off or not @waiting[j].was_cut_off }
+  }
+
+  // No caller is in two places.
+  claim every caller in @waiting { not @talking.has(caller.id) }
   claim every caller in @waiting { not @bookings.has(caller.id) }
   claim every id, _ in @talking { not @bookings.has(id) }
 
@@ -177,9 +189,25 @@ pub spec fn Callers.keeps_bookings(self, before: Callers) -> Bool {
   }
 }
 
-// This caller has rung, and is no longer on hold or on the list.
+// This caller has rung, and is no longer on hold, in a call or on the list.
 pub spec fn Callers.is_past_booking(self, id: CallerId) -> Bool {
-  Int(id) <= @rung and not @bookings.has(id) and every caller in @waiting { caller.id != id }
+  Int(id) <= @rung
+    and not @bookings.has(id)
+    and not @talking.has(id)
+    and every caller in @waiting { caller.id != id }
+}
+
+// This caller's hold has ended since `before`. It's recorded if it was their first, and otherwise
+// patience is as it was.
+pub spec fn Callers.records_hold(
+  self,
+  before: Callers,
+  caller: Caller,
+  now: MonotonicTime,
+  is_hang_up: Bool,
+) -> Bool {
+  if caller.was_cut_off { return @patience.seconds == before.patience.seconds }
+  @patience.adds_hold(before.patience, now - caller.holding_since, is_hang_up)
 }
 
 // Puts a new caller at the back of the line, or turns them away and returns none if it's full.
@@ -226,8 +254,8 @@ pub fn Callers.answer(
     other == result or @talking.get(other) == (old @talking).get(other)
   }
 
-  // They stay at risk for as long as they held, and aren't a hang-up.
-  claim @patience.adds_hold(old @patience, now - (old @waiting)[0].holding_since, is_hang_up: false)
+  // They stay at risk for as long as they first held, and aren't a hang-up.
+  claim @records_hold(old self, (old @waiting)[0], now, is_hang_up: false)
 
   caller = @waiting.remove(0)
   if not caller.was_cut_off { @patience.record_answer(now - caller.holding_since) }
@@ -235,9 +263,38 @@ pub fn Callers.answer(
   caller.id
 }
 
+// This caller has been cut off since `before`. They've begun to hold now, in their own appeal, or
+// else they have a new call. Everyone else is where they were, and nothing has been counted.
+pub spec fn Callers.is_after_cut_off(
+  self,
+  before: Callers,
+  id: CallerId,
+  now: MonotonicTime,
+) -> Bool {
+  broken = before.talking.get(id) else return false
+  (if @talking.get(id) is some(call) {
+    call.appeal == broken.appeal and call.answered_at == now and @waiting == before.waiting
+  } else {
+    any place in 0..@waiting.size {
+      @waiting[place] == Caller { id, appeal: broken.appeal, holding_since: now, was_cut_off: true }
+        and @waiting.without(place) == before.waiting
+    }
+  })
+    and every other: CallerId {
+      other == id or @talking.get(other) == before.talking.get(other)
+    }
+    and identical(@bookings.value, before.bookings.value)
+    and @rung == before.rung
+    and @appeals == before.appeals
+    and @patience.seconds == before.patience.seconds
+}
+
 // Puts a caller who was in a call back on hold, and returns their place, counting from 1. They go
 // by when they first rang, which puts them ahead of everyone who has yet to be answered.
 pub fn Callers.put_back(edit self, id: CallerId, now: MonotonicTime) -> Size {
+  claim @is_after_cut_off(old self, id, now) and not @talking.has(id)
+  claim @waiting.get(result - 1)?.id == id
+
   call = @talking.swap_remove(id) else panic("a caller who is cut off was in a call")
   ahead = @waiting.find_where(caller => caller.id > id) else @waiting.size
   @waiting.insert(ahead, Caller { id, appeal: call.appeal, holding_since: now, was_cut_off: true })
@@ -245,7 +302,7 @@ pub fn Callers.put_back(edit self, id: CallerId, now: MonotonicTime) -> Size {
 }
 
 // This caller has left since `before`, and everyone else is where they were. They're counted in
-// their own appeal, and they're a hang-up only if they were on hold.
+// their own appeal, and they're a hang-up only if they were on hold for the first time.
 pub spec fn Callers.is_after_leaving(
   self,
   before: Callers,
@@ -272,7 +329,7 @@ pub spec fn Callers.is_after_leaving(
         and appeal.abandoned == was.abandoned + (if held?.appeal == number { 1 } else { 0 })
     }
     and if held is some(caller) {
-      @patience.adds_hold(before.patience, now - caller.holding_since, is_hang_up: true)
+      @records_hold(before, caller, now, is_hang_up: true)
     } else {
       @patience.seconds == before.patience.seconds
     }
@@ -323,7 +380,7 @@ pub spec fn Callers.is_after_booking(
     and @has_same_other_bookings(before, id)
     and identical(@talking, before.talking)
     and @appeals == before.appeals
-    and @patience.adds_hold(before.patience, now - caller.holding_since, is_hang_up: false)
+    and @records_hold(before, caller, now, is_hang_up: false)
 }
 
 spec fn Callers.has_same_other_bookings(self, before: Callers, id: CallerId) -> Bool {

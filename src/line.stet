@@ -38,16 +38,19 @@ pub type Line {
     if volunteer.status is :dialing(donor) { @callers.bookings.get(donor)?.dialer() == id }
   }
 
-  // A call keeps its script and its volunteer until it ends.
+  // A call keeps its script and its volunteer until it ends. Its caller only gets a new one if that
+  // volunteer has gone.
   claim every method {
     every id, call in (old self).callers.talking {
-      if @callers.talking.get(id) is some(same) { same == call }
+      if @callers.talking.get(id) is some(same) {
+        same == call or not @roster.volunteers.has(call.volunteer)
+      }
     }
   }
 
-  // Short of a hang-up or a booking, no caller leaves or is moved, except from the front of the
-  // line to a call.
-  claim every method except [hang_up, disconnect, release, book] {
+  // Short of a hang-up, a cut-off or a booking, no caller leaves or is moved, except from the front
+  // of the line to a call.
+  claim every method except [hang_up, disconnect, release, cut_off, book] {
     @callers.keeps_everyone((old self).callers)
   }
 
@@ -406,8 +409,13 @@ pub fn Line.no_answer(edit self, id: VolunteerId, now: MonotonicTime, edit mail:
   mail.push(Mail { to, notice: :ended })
 }
 
-// The end of a connection is a hang-up, except that a donor who was being dialed stays on the list.
+// The end of a connection is a hang-up, except that a volunteer's donor is kept. One who was in a
+// call is cut off, and one who was being dialed stays on the list.
 pub spec fn Line.is_after_disconnect(self, before: Line, party: Party, now: MonotonicTime) -> Bool {
+  if before.partner_of(party) is some(:caller(id)) {
+    return @callers.is_after_cut_off(before.callers, id, now)
+  }
+
   donor = before.dialed_by(party) else return @is_after_hang_up(before, party, now)
   @callers.is_after_ring_back(before.callers, donor, :dropped(now + before.planner.policy.retry))
 }
@@ -416,7 +424,8 @@ pub spec fn Line.is_after_disconnect(self, before: Line, party: Party, now: Mono
 pub fn Line.disconnect(edit self, party: Party, now: MonotonicTime, edit mail: List<Mail>) {
   claim @is_after_disconnect(old self, party, now)
   claim if party is :volunteer(id) { not @roster.volunteers.has(id) }
-  claim adds_no_call(old mail, mail)
+  claim @adds_only_new_calls(old self, old mail, mail)
+  claim (old self).partner_of(party) is some(:caller(_)) or adds_no_call(old mail, mail)
 
   :volunteer(id) = party else return @hang_up(party, now, edit mail)
   if @roster.caller_of(id) is some(caller) { return @cut_off(id, caller, now, edit mail) }
@@ -435,11 +444,25 @@ fn Line.cut_off(
   now: MonotonicTime,
   edit mail: List<Mail>,
 ) {
+  proved require @roster.caller_of(volunteer) == caller
+  claim @callers.is_after_cut_off(old @callers, caller, now)
+  claim @adds_only_new_calls(old self, old mail, mail)
+
   @roster.sign_out(volunteer)
   place = @callers.put_back(caller, now)
   mail.push(Mail { to: :caller(caller), notice: :cut_off })
   if @roster.next_ready() is some(next) {
+    // A volunteer was ready, so nobody else is on hold.
+    prove (old @callers).waiting.is_empty()
+    prove @callers.waiting.size == 1 and @callers.waiting[0].id == caller
+    prove next != volunteer and (old @roster).volunteers[next].status is :ready(_)
+    prove every id, call in @callers.talking {
+      call.volunteer != next and @roster.caller_of(call.volunteer) == id
+    }
+
     connect(edit @callers, edit @roster, @planner, next, now, edit mail)
+    prove @callers.waiting.is_empty()
+    prove @callers.talking.get(caller)?.volunteer == next
   } else {
     mail.push(Mail { to: :caller(caller), notice: :holding(place) })
   }
@@ -481,11 +504,18 @@ fn connect(
   claim mail.last()
     == Mail { to: :volunteer(volunteer), notice: :call(first, callers.talking[first].script) }
 
-  claim callers.patience.adds_hold(
-    old callers.patience,
-    now - old callers.waiting[0].holding_since,
-    is_hang_up: false,
-  )
+  claim callers.records_hold(old callers, old callers.waiting[0], now, is_hang_up: false)
+
+  // The two are talking to each other, and nobody else has moved.
+  claim callers.waiting == (old callers.waiting)[1..]
+  claim callers.talking[first].volunteer == volunteer and roster.caller_of(volunteer) == first
+  claim every other: CallerId {
+    other == first or callers.talking.get(other) == (old callers.talking).get(other)
+  }
+
+  claim every other: VolunteerId {
+    other == volunteer or roster.volunteers.get(other) == (old roster.volunteers).get(other)
+  }
 
   script = planner.next_script(planner.outlook(callers, roster, now))
   caller = callers.answer(volunteer, script, now)

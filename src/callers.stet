@@ -154,6 +154,12 @@ pub fn Callers.holds(self, now: MonotonicTime) -> List<Duration> {
 
 // The holds that count toward patience, which are of those who have yet to be answered.
 pub fn Callers.first_holds(self, now: MonotonicTime) -> List<Duration> {
+  claim every second: Int {
+    result.count(held => held.seconds() >= second) == @waiting.count(
+      caller => not caller.was_cut_off and (now - caller.holding_since).seconds() >= second
+    )
+  }
+
   @waiting.filter(caller => not caller.was_cut_off).map(caller => now - caller.holding_since)
 }
 

@@ -420,12 +420,39 @@ pub spec fn Line.is_after_disconnect(self, before: Line, party: Party, now: Mono
   @callers.is_after_ring_back(before.callers, donor, :dropped(now + before.planner.policy.retry))
 }
 
+// This is `cut-off` for the caller, and then either their place or the start of their new call.
+// Nobody else on hold is sent anything.
+spec fn Line.is_news_of_cut_off(self, id: CallerId, mail: [Mail]) -> Bool {
+  mail.size >= 2
+    and mail[0] == Mail { to: :caller(id), notice: :cut_off }
+    and mail[1].to == :caller(id)
+    and if @callers.talking.get(id) is some(call) {
+      mail.size == 3
+        and mail[1].notice is :answered(_)
+        and mail[2] == Mail { to: :volunteer(call.volunteer), notice: :call(id, call.script) }
+    } else {
+      mail.size == 2
+        and mail[1].notice is :holding(place)
+        and place >= 1
+        and @callers.waiting.get(place - 1)?.id == id
+    }
+}
+
 // Accounts for a connection that has ended. It's safe to repeat.
 pub fn Line.disconnect(edit self, party: Party, now: MonotonicTime, edit mail: List<Mail>) {
   claim @is_after_disconnect(old self, party, now)
   claim if party is :volunteer(id) { not @roster.volunteers.has(id) }
   claim @adds_only_new_calls(old self, old mail, mail)
-  claim (old self).partner_of(party) is some(:caller(_)) or adds_no_call(old mail, mail)
+  claim if (old self).partner_of(party) is some(:caller(id)) {
+    @is_news_of_cut_off(id, mail[old mail.size..])
+  } else {
+    adds_no_call(old mail, mail)
+  }
+
+  // The end of a volunteer's connection sends nothing that would end another.
+  claim if party is :volunteer(_) {
+    every item in mail[old mail.size..] { item.notice is not :ended | :booked }
+  }
 
   :volunteer(id) = party else return @hang_up(party, now, edit mail)
   if @roster.caller_of(id) is some(caller) { return @cut_off(id, caller, now, edit mail) }
@@ -447,6 +474,7 @@ fn Line.cut_off(
   proved require @roster.caller_of(volunteer) == caller
   claim @callers.is_after_cut_off(old @callers, caller, now)
   claim @adds_only_new_calls(old self, old mail, mail)
+  claim @is_news_of_cut_off(caller, mail[old mail.size..])
 
   @roster.sign_out(volunteer)
   place = @callers.put_back(caller, now)

@@ -2,7 +2,7 @@
 // change runs on a draft, so if it panics, the state stays as it was and the others carry on.
 import shared_state { SharedState, Table, Tx, Visitor }
 import tasks
-import ./ids { Party }
+import ./ids { CallerId, Party }
 import ./line { Line }
 import ./notices { Mail, Speech }
 import ./requests { Command }
@@ -206,6 +206,13 @@ pub fn State.disconnect(edit self, edit tx: Tx, party: Party, now: MonotonicTime
     @outboxes.has(other) == (other != party and (old @outboxes).has(other))
   }
 
+  // A donor never loses their connection because a volunteer lost theirs.
+  claim if party is :volunteer(_) {
+    every id: CallerId {
+      @outboxes.get(:caller(id))?.is_last == (old @outboxes).get(:caller(id))?.is_last
+    }
+  }
+
   if not @outboxes.has(party) { return }
   var mail = List<Mail>()
   @line.edit_value(line => line.disconnect(party, now, edit mail))
@@ -226,11 +233,24 @@ fn State.deliver(edit self, edit tx: Tx, mail: [Mail]) {
   proved require every item in mail { @line.agrees_with(item) }
   claim every party: Party { @outboxes.has(party) == (old @outboxes).has(party) }
 
+  spec ends_nothing = every item in mail { item.notice is not :ended | :booked }
+  claim if ends_nothing { @ends_same_connections(old self) }
+
   // Each item is posted once, in order, and just as it is.
   claim State.post.calls.size == mail.size
   claim before State.post(_, _, item) { item == mail[State.post.calls.size] }
 
-  for item in mail { @post(edit tx, item) }
+  for item in mail {
+    invariant if ends_nothing { @ends_same_connections(old self) }
+
+    @post(edit tx, item)
+  }
+}
+
+spec fn State.ends_same_connections(self, before: State) -> Bool {
+  every party: Party {
+    @outboxes.get(party)?.is_last == before.outboxes.get(party)?.is_last
+  }
 }
 
 fn State.post(edit self, edit tx: Tx, item: Mail) {

@@ -132,6 +132,8 @@ pub fn Line.ring(edit self, now: MonotonicTime, edit mail: List<Mail>) -> Caller
 
   id = try @callers.ring(now)
   if @roster.next_ready() is some(volunteer) {
+    prove @roster.caller_of(volunteer) is none and @roster.dialed_by(volunteer) is none
+
     connect(edit @callers, edit @roster, @planner, volunteer, now, edit mail)
   } else {
     mail.push(Mail { to: :caller(id), notice: :holding(@callers.waiting.size) })

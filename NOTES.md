@@ -43,7 +43,6 @@
 **Cut-offs**
 - Any end of a volunteer's connection during a call is a cut-off, including a timeout.
 - Donors who were cut off hold in the order that they first rang, whichever was cut off first. So one may be told `holding 1` when another already was.
-- Only a donor's first hold counts toward patience. A later one is neither at risk nor a hang-up, however it ends.
 - If a donor gives up just as their volunteer drops, whichever the server reads first decides whether they've finished or abandoned.
 
 **Ring-backs**
@@ -60,7 +59,7 @@
 **The forecast**
 - Holds are measured in whole seconds. Someone who was answered or booked in the same second as a hang-up was at risk for it.
 - The whole curve ends at the longest hold so far, or at an hour.
-- A donor who was cut off can outlast the curve, even one that has fallen to zero. They're then taken to give up at the average rate.
+- A donor who was cut off can outlast a curve that has fallen to zero. They're then taken to give up at the average rate.
 - In the average rate, a longer hold counts as far as the start of the last second that five have reached.
 - A call takes the mean of its script's calls, plus the mean gap before `ready`. Each first guess counts as five calls, and the gap's is 0.
 - A call that's under way is always expected to last at least a quarter of the mean more.

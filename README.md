@@ -1,6 +1,6 @@
 # Telethon Patience Line
 
-A waiting line for a telethon's donors, served over TCP. It pairs donors with volunteers and carries their conversations. It learns how long donors will hold, by the Kaplan-Meier method, and predicts how many of those in line will hang up. When that's over a limit, new calls get the short script, and if that isn't enough, it summons reserve volunteers. A donor who can't wait may leave a number, to be rung back once the line is quiet. Producers see each appeal's estimated losses.
+A waiting line for a telethon's donors, served over TCP. It pairs donors with volunteers and carries their conversations. It learns how long donors will hold, by the Kaplan-Meier method, and predicts how many of those in line will hang up. When that's over a limit, new calls get the short script, and if that isn't enough, it summons reserve volunteers. A donor who can't wait may leave a number, to be rung back once the line is quiet. One whose volunteer is cut off goes back to the front of the line. Producers see each appeal's estimated losses.
 
 ## Running it
 Build it with `stet build`, and start it with a token for each volunteer and producer. Use random tokens of 16 bytes or more. If one has white space in it or is over 1,000 bytes, the server exits with 2 before it listens. Its message names the variable and the token's owner, and never shows the token.
@@ -29,7 +29,7 @@ Then connect from three terminals, with `nc 127.0.0.1 7000` or the like. You typ
 | Option | Default | What it sets |
 |-|-|-|
 | `--limit` | 1 | The number of predicted hang-ups above which the short script is used |
-| `--max-waiting` | 1000 | How many may hold, up to 10,000. Further callers are turned away |
+| `--max-waiting` | 1000 | New callers are turned away while this many or more are on hold. Up to 10,000 |
 | `--patience` | 2m | A first guess at how long donors hold on average |
 | `--long-call`, `--short-call` | 2m, 45s | First guesses at how long each script takes |
 | `--retry` | 5m | How long a booking waits to be dialed again, from 1s to 1h |
@@ -45,6 +45,7 @@ Each message is a line of UTF-8, and a client's may have up to 1,024 bytes. The 
 |-|-|-|
 | A donor | `call`, first | `holding PLACE`, and `answered NAME` when their turn comes, which may be at once. If the line is full, `busy` |
 | | `ringback PHONE`, while on hold | `booked`, and their connection closes |
+| | Nothing, if their volunteer drops | `cut-off`, and then `holding PLACE` or `answered NAME` |
 | A volunteer | `volunteer TOKEN`, first | `paused` |
 | | `ready`, for each call | `ready` if nobody is holding, and then `call NUMBER long` or `call NUMBER short`. For a ring-back, `dial NUMBER PHONE` |
 | | `no-answer`, while dialing | `ended` |
@@ -59,9 +60,16 @@ Each message is a line of UTF-8, and a client's may have up to 1,024 bytes. The 
 | | `curve` | A row for each second of holding in which someone hung up, and `end` |
 | | `ringbacks` | A row for each booking on the list, by caller's number, and `end` |
 
-Dropping the connection is the same as hanging up, except for a volunteer who's dialing. In a report, `predicted` is how many of the appeal's waiting callers are expected to hang up, and `losses` adds those who abandoned or were turned away. In the curve, `holding` is the share of donors who would outlast that second.
+A donor who drops their connection has hung up. **Volunteers: send `hangup`, and wait for `ended`, before you leave.** Otherwise your donor is put back in line, even if their pledge was complete.
+
+In a report, `predicted` is how many of the appeal's waiting callers are expected to hang up, and `losses` adds those who abandoned or were turned away. In the curve, `holding` is the share of donors who would outlast that second.
 
 A refusal is `error` and a word. The connection stays open after `bad-command`, `too-long`, `in-a-call`, `not-in-a-call`, `not-delivered`, `bad-number`, `already-booked`, `too-many-ringbacks`, `not-dialing` and `too-many-appeals`. It closes after `bad-greeting`, `bad-token`, `try-later`, `too-many-volunteers` and `overloaded`. A shutdown sends `closing`.
+
+## Cut-offs
+If a volunteer's connection ends during a call without their `hangup`, the donor is told `cut-off` and stays connected. They're answered at once if a volunteer is ready. Otherwise they hold ahead of everyone who has yet to be answered, even if the line is full, and the others on hold are sent nothing. This can happen any number of times.
+
+They keep their number and their appeal, and are waiting in `report` and `status`. They may book a ring-back, or give up and be counted as abandoned. The next volunteer gets a new call, with its script chosen as usual, and the broken call counts toward neither script's mean length.
 
 ## Ring-backs
 PHONE is an optional `+` and then 7 to 15 digits, and is compared exactly as written. A booking frees the donor's place in line. It's refused with the first of these that applies: `bad-number`, `in-a-call` if they've been answered, `already-booked` if that number is on the list, and `too-many-ringbacks` if 10,000 are.
@@ -77,7 +85,7 @@ A booking is due at once. When nobody is on hold, the due booking whose donor ra
 In `report` and `status`, a booked donor is waiting, or talking while they're dialed. `booked` is how many of the waiting have booked, and a report's `won-back` is how many of the finished were reached by a ring-back. A row of `ringbacks` looks like `ringback 1 appeal=0 missed=0 dialing=no phone=+15550100`.
 
 ## How it predicts
-A hang-up shows how patient one donor was. Someone who was answered, booked a ring-back or is still holding counts as at risk for as long as they held, and never as a hang-up. The forecast plays the line forward through the volunteers on duty, at the call lengths seen so far, and adds up each caller's chance of giving up before their turn. It doesn't count donors who have yet to ring, or who have booked. A volunteer who's dialing counts as in a long call, but ring-backs don't count toward either script's mean length. NOTES.md has the finer rules.
+A hang-up shows how patient one donor was. Someone who was answered, booked a ring-back or is still holding counts as at risk for as long as they held, and never as a hang-up. Only a donor's first hold counts, so one who gives up after a cut-off isn't on the curve. But they add to predicted losses while they hold, as if they'd begun at the cut-off. The forecast plays the line forward through the volunteers on duty, at the call lengths seen so far, and adds up each caller's chance of giving up before their turn. It doesn't count donors who have yet to ring, or who have booked. A volunteer who's dialing counts as in a long call, but ring-backs don't count toward either script's mean length. NOTES.md has the finer rules.
 
 So that one long hold can't speak for a whole surge, the forecast only goes by the curve up to the end of the last second in which five or more holds were at risk. Beyond that, donors are taken to give up at the average rate, even one who has already held for longer. That rate is the hang-ups over the time held in those same seconds, with `--patience` counted as one more donor. With fewer than five holds in all, the forecast goes by `--patience` alone. Scripts, summonses, `status` and `report` all use this forecast. No hold is forgotten: a later second comes into use as soon as five have reached it, and `curve` shows the whole estimate, however few were at risk.
 
@@ -88,20 +96,26 @@ These hold whatever order things happen in.
 
 **Counting callers**
 - Each `call` that's read as a first line counts one caller, who is turned away exactly when the line is full. In each appeal, the waiting, talking, finished, abandoned and turned away add up to those who rang, and no caller is both waiting and talking.
-- A `hangup` or the end of a connection makes just one caller leave, if any: that caller, or the one whom that volunteer was talking to. They're counted in their own appeal, as abandoned if they were on hold and as finished if they'd been answered. Everyone else stays where they were, and nothing else makes a caller leave, apart from the end of a ring-back.
+- A `hangup`, or the end of a donor's connection, makes just one caller leave, if any: that caller, or the one whom that volunteer was talking to. They're counted in their own appeal, as abandoned if they were on hold and as finished if they were in a call. Everyone else stays where they were, and nothing else makes a caller leave, apart from the end of a ring-back.
 - Each command that's understood is carried out, for the connection that sent it. When a connection's task returns or fails, its caller or volunteer is disconnected, and nobody else is. One that's refused, or that's a producer's, disconnects nobody.
 
 **Patience**
-- The record of patience has as many hang-ups as there are callers who abandoned a hold, and the end of a call or a ring-back changes nothing in it.
-- A caller who is answered, books or hangs up is at risk for as long as they held, up to an hour. Only the one who hangs up is a hang-up, in the last second of their hold.
-- The curve that the forecast is given is the Kaplan-Meier estimate from that record and everyone still on hold, with each step rounded up to a billionth. It has exactly the seconds of the first hour that five or more holds have reached, and the average rate that the forecast is given is worked out from that curve and `--patience` alone.
+- The record of patience has as many hang-ups as there are callers who abandoned their first hold. The end of a call, a ring-back or a hold after a cut-off changes nothing in it.
+- A caller who is answered, books or hangs up on their first hold is at risk for as long as they held, up to an hour. Only the one who hangs up is a hang-up, in the last second of their hold.
+- The curve that the forecast is given is the Kaplan-Meier estimate from that record and everyone still on their first hold, with each step rounded up to a billionth. It has exactly the seconds of the first hour that five or more holds have reached, and the average rate that the forecast is given is worked out from that curve and `--patience` alone.
 
 **Scripts and pairing**
-- A new call gets the short script exactly when the forecast's losses are over the limit. A call keeps its script and its volunteer until it ends.
+- A new call gets the short script exactly when the forecast's losses are over the limit. A call keeps its script and its volunteer until it ends, and its donor only gets another if that volunteer has gone.
 - A `call` notice only goes to the volunteer in that call, and has that call's script. None is sent to a volunteer who was in a call already.
-- The caller who is answered is the one who joined the line first, and nobody holds while a volunteer is ready.
+- Of those on hold, the caller who is answered is the one who rang first, and nobody holds while a volunteer is ready.
 - A volunteer who isn't in a call or dialing and sends `ready` gets the first caller in line. If there's none, they get a ring-back or are ready. Their `pause` or `reserve` is granted too.
 - A summons never takes the reserves on their way above the number on hold.
+
+**Cut-offs**
+- When a volunteer's connection ends during a call, their donor begins to hold at that moment or has a new call, with the same number and appeal. Nobody else moves, and nobody is counted as having left.
+- That donor is sent `cut-off`, and then `holding` with their true place, or `answered`. The only other notice is the new volunteer's `call`.
+- The end of a volunteer's connection never marks a donor's connection to be closed. That it then stays open is only tested.
+- A donor who was cut off is never on hold behind someone who has yet to be answered.
 
 **Ring-backs**
 - A donor's `ringback` with a well-formed number is granted exactly when they're on hold, that number isn't on the list, and fewer than 10,000 are. They're then due at once, in their own appeal. Otherwise nothing in the line changes, and only a donor on the list is told `booked`.
@@ -122,10 +136,11 @@ The ranges of the options, each token's size and that it has no white space, and
 ## What's only tested
 - The sum that gives the average rate, and the step from that and the curve to predicted losses. The proof about scripts takes the losses as they come. They're compared with a plain version, and with simulated queues.
 - What else the forecast goes by: the options, the lengths of calls, the gap before `ready`, and who is on duty. Also which volunteer gets a call, how many reserves are summoned and when they're stood down. A plain model checks every notice, `status`, `report` and `ringbacks` over generated evenings.
+- That a broken call isn't timed, and that a shutdown sends a donor in a call nothing but `closing`.
 - Which booking goes to which volunteer, that it goes within a second, that `--retry` sets the retry time, and which refusal is given.
 - Parsing, reading each role's tokens, that every token which is accepted can sign in, the text of notices and reports, that each notice reaches its connection, and that speech and phone numbers aren't logged.
 - Timeouts, the limits on volunteers, appeals and wrong tokens, leaving enough connections to count every donor, running out of them, a connection's task being stopped, and several people acting at once.
 - That a surge of donors joins the line in the order that they rang. The proofs begin once a `call` has been read.
-- The largest sizes together: 10,000 on hold, 10,000 bookings, 1,000 volunteers and 1,000 appeals. A call then takes about a millisecond. That script needs about 19,000 open files, and skips itself on a machine with fewer.
+- The largest sizes together: 10,000 on hold, 10,000 bookings, 1,000 volunteers and 1,000 appeals, and a cut-off of all 1,000 calls, which leaves 11,000 on hold. A call then takes about a millisecond. That script needs about 19,000 open files, and skips itself on a machine with fewer.
 
-Memory is measured by hand. At the largest sizes, it depends on the order in which people arrive and on how much they send. The peak was about 180 MB resident with callers ringing one at a time, and 335 MB when they all rang at once. A full list of bookings adds about 1 MB. It reached 420 MB when every caller sent a line of 60 KB, or a flood of commands. The server budgets 64 KB for each connection, in half of its memory limit. That isn't a cap: a client who floods it and never reads can hold about 180 KB, besides the kernel's buffers. If enough do that to reach the limit, connections are ended and counted as hang-ups. In trials, only those who were flooding were ended.
+Memory is measured by hand. At the largest sizes, it depends on the order in which people arrive and on how much they send. The peak was about 180 MB resident with callers ringing one at a time, and 335 MB when they all rang at once. A full list of bookings adds about 1 MB, and 1,000 cut-offs beside a full line about 30 MB. It reached 420 MB when every caller sent a line of 60 KB, or a flood of commands. The server budgets 64 KB for each connection, in half of its memory limit. That isn't a cap: a client who floods it and never reads can hold about 180 KB, besides the kernel's buffers. If enough do that to reach the limit, connections are ended and counted as hang-ups. In trials, only those who were flooding were ended.

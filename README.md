@@ -92,12 +92,16 @@ So that one long hold can't speak for a whole surge, the forecast only goes by t
 In a simulated evening of 360 donors and ten volunteers, the long script alone lost 230 of them. Switching scripts lost 151, and with twenty reserves as well, 27.
 
 ## What's proved
-These hold whatever order things happen in.
+These hold whatever order things happen in. They have three gaps in common:
+- They begin once the server has read and understood a line, or has noticed that a connection ended. A line that's sent just before a connection closes may never be read, and a dead link can take many minutes to notice.
+- They say which notices the server draws up. That those are then queued and sent is only tested. Speech is proved as far as the listener's queue of unsent lines, which is called their outbox.
+- They take the time that they're given as right, and trust Stet's libraries to check a token and commit a change. They say nothing of how soon things happen, or of a change that panics, which is dropped whole.
 
 **Counting callers**
 - Each `call` that's read as a first line counts one caller, who is turned away exactly when the line is full. In each appeal, the waiting, talking, finished, abandoned and turned away add up to those who rang, and no caller is both waiting and talking.
 - A `hangup`, or the end of a donor's connection, makes just one caller leave, if any: that caller, or the one whom that volunteer was talking to. They're counted in their own appeal, as abandoned if they were on hold and as finished if they were in a call. Everyone else stays where they were, and nothing else makes a caller leave, apart from the end of a ring-back.
-- Each command that's understood is carried out, for the connection that sent it. When a connection's task returns or fails, its caller or volunteer is disconnected, and nobody else is. One that's refused, or that's a producer's, disconnects nobody.
+- Each command from a donor or a volunteer is carried out, for the connection that sent it. That a producer's commands are carried out is only tested.
+- When a connection ends, its caller or volunteer is disconnected, and nobody else is. One that's refused, or that's a producer's, disconnects nobody. If the server has to stop a connection, as after a panic, this is only tested.
 
 **Patience**
 - The record of patience has as many hang-ups as there are callers who abandoned their first hold. The end of a call, a ring-back or a hold after a cut-off changes nothing in it.
@@ -105,15 +109,15 @@ These hold whatever order things happen in.
 - The curve that the forecast is given is the Kaplan-Meier estimate from that record and everyone still on their first hold, with each step rounded up to a billionth. It has exactly the seconds of the first hour that five or more holds have reached, and the average rate that the forecast is given is worked out from that curve and `--patience` alone.
 
 **Scripts and pairing**
-- A new call gets the short script exactly when the forecast's losses are over the limit. A call keeps its script and its volunteer until it ends, and its donor only gets another if that volunteer has gone.
+- A new call gets the short script exactly when the forecast's losses are over the limit. A call keeps its script and its volunteer until it ends. Its donor only gets a new call if that volunteer has gone.
 - A `call` notice only goes to the volunteer in that call, and has that call's script. None is sent to a volunteer who was in a call already.
 - Of those on hold, the caller who is answered is the one who rang first, and nobody holds while a volunteer is ready.
-- A volunteer who isn't in a call or dialing and sends `ready` gets the first caller in line. If there's none, they get a ring-back or are ready. Their `pause` or `reserve` is granted too.
+- A volunteer who isn't in a call or dialing and sends `ready` gets the first caller in line. If there's none, they get a ring-back or are ready. If they send `pause` they're paused, and if they send `reserve` they're standing by.
 - A summons never takes the reserves on their way above the number on hold.
 
 **Cut-offs**
 - When a volunteer's connection ends during a call, their donor begins to hold at that moment or has a new call, with the same number and appeal. Nobody else moves, and nobody is counted as having left.
-- That donor is sent `cut-off`, and then `holding` with their true place, or `answered`. The only other notice is the new volunteer's `call`.
+- That donor's notices are `cut-off`, and then either `holding` with their true place or `answered`. The only other notice is the new volunteer's `call`.
 - The end of a volunteer's connection never marks a donor's connection to be closed. That it then stays open is only tested.
 - A donor who was cut off is never on hold behind someone who has yet to be answered.
 
@@ -121,14 +125,12 @@ These hold whatever order things happen in.
 - A donor's `ringback` with a well-formed number is granted exactly when they're on hold, that number isn't on the list, and fewer than 10,000 are. They're then due at once, in their own appeal. Otherwise nothing in the line changes, and only a donor on the list is told `booked`.
 - A booking stays on the list, with its number, until the volunteer who's dialing it sends `hangup`, or sends `no-answer` for its third miss. The donor is then counted as finished and won back, or as abandoned, and is never on the list or dialed again. After an earlier miss or a dropped connection, it's due again after the retry time, and only the miss is counted.
 - A booking and a volunteer always agree that one is being dialed by the other, so no donor is with two volunteers.
-- A ring-back only starts when nobody is on hold and its booking is due, and never with a reserve. Each time that ring-backs are handed out, none is left due while a volunteer who isn't a reserve is ready.
+- A ring-back only starts when nobody is on hold and its booking is due, and never with a reserve. Each time that ring-backs are handed out, none is left due while a volunteer who isn't a reserve is ready. That a volunteer counts as a reserve from `reserve` until `pause` is only tested.
 - A `dial` notice only goes to the volunteer who has that booking, and has its number. A booked number is only turned back into text for a notice, or for `ringbacks`, which only a producer's connection can ask for.
 
 **Privacy and roles**
-- A caller and a volunteer always agree that they're talking to each other. Speech is added to the partner's outbox, unless they're 16 KB behind or their connection is ending. Which words were said makes no difference to the line or to anyone else's outbox, and a connection only takes its own.
+- A caller and a volunteer always agree that they're talking to each other. Speech is added to the other person's outbox, unless they're 16 KB behind or their connection is ending. The words make no difference to the line or to anyone else's outbox, and a connection only reads its own outbox.
 - A connection only becomes a volunteer or a producer once its token has been accepted against that role's tokens. A caller's `ready`, `pause` or `reserve` changes nothing in the line, and only a producer's connection starts an appeal or asks for figures.
-
-The proofs stop at the parsed command on the way in, and at the outbox on the way out. They take the time that they're given as right, and trust Stet's libraries to check a token and commit a change. They say nothing of timing, or of a change that panics, which is dropped whole.
 
 ## What's checked at run time
 The ranges of the options, each token's size and that it has no white space, and that speech and appeals' names have no control characters. Indexes, sums and lookups that aren't proved safe have guards. If one fails, that ends one connection, or one review of the reserves.

@@ -1,9 +1,7 @@
 # Notes
 
 ## Open questions
-- **Should a hold after a cut-off count toward patience?** It's taken not to. Rule 2 says that a donor who was answered is never a hang-up, so one who gives up after a cut-off has abandoned, but isn't one on the curve. Counting their time at risk without their hang-ups would make donors seem more patient than they are, and would let one donor be all five of rule 8's callers.
-- **Does a donor who was cut off keep their priority if they book?** It's taken to end with their hold, and the booking takes its usual turn. Rule 12 puts everyone on hold ahead of it, even those who have yet to be answered.
-- **Who should hear words that cross with `cut-off`?** A donor's line belongs to the call that they're in when the server reads it. The ticket has them answered at once, and they send nothing to show that they've seen it. So a `say` or a `hangup` that was already on its way applies to the new call. To rule that out, the donor would have to confirm first, as a volunteer does with `ready`.
+None.
 
 ## Rules that must always hold
 1. Every caller is counted exactly once, as waiting, talking, finished, abandoned or turned away.
@@ -44,6 +42,9 @@
 - Any end of a volunteer's connection during a call is a cut-off, including a timeout.
 - Donors who were cut off hold in the order that they first rang, whichever was cut off first. So one may be told `holding 1` when another already was.
 - If a donor gives up just as their volunteer drops, whichever the server reads first decides whether they've finished or abandoned.
+- A hold after a cut-off doesn't count toward patience, either as time at risk or as a hang-up.
+- A donor who was cut off loses their priority if they book. The booking takes its usual turn, behind everyone on hold.
+- A donor's line belongs to the call that they're in when the server reads it. So a `say` or a `hangup` that crosses with `cut-off` applies to the new call.
 
 **Ring-backs**
 - One space comes between `ringback` and its number. A line that's too long or isn't UTF-8 is refused like any other, and not as a bad number.
@@ -79,6 +80,7 @@
 
 **Starting**
 - Nothing survives a restart.
+- One token may have both roles.
 - All of Unicode's white space counts as white space in a token, so a no-break space stops the server.
 - The server exits with 2 if `--max-waiting` is over three quarters of the connections that the machine allows, or leaves no room for a volunteer.
 - A full line, the volunteers and a donor for each have to fit in seven eighths of those connections. If that allows fewer than 1,000 volunteers, the server logs how many, and refuses any more.

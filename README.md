@@ -34,6 +34,8 @@ Then connect from three terminals, with `nc 127.0.0.1 7000` or the like. You typ
 | `--long-call`, `--short-call` | 2m, 45s | First guesses at how long each script takes |
 | `--retry` | 5m | How long a booking waits to be dialed again, from 1s to 1h |
 
+A lone donor never crosses the default limit, so they bring no reserve while a volunteer is on duty. A `--limit` below 1 lets one donor bring a reserve.
+
 Up to 1,000 volunteers may sign in. If the machine's limits on open files and memory can't hold that many calls beside a full line, the server takes fewer volunteers, and logs how many when it starts.
 
 Everything is kept in memory, so a restart begins a new evening. **Save the list from `ringbacks` before you stop the server,** or those donors' numbers are lost. Connections aren't encrypted, and anyone who can reach the port can fill the line or skew the curve. So put it behind a phone gateway or a TLS proxy that you trust.

@@ -9,7 +9,7 @@ import sys
 import time
 from concurrent.futures import ThreadPoolExecutor
 
-from support.real_server import expect, fresh_server
+from support.real_server import Client, expect, fresh_server, token
 
 SO_ATTACH_FILTER, SO_DETACH_FILTER = 26, 27
 DROP_EVERY_PACKET = ctypes.create_string_buffer(struct.pack("HBBI", 0x06, 0, 0, 0))
@@ -26,23 +26,50 @@ def mend_link(client):
     client.socket.setsockopt(socket.SOL_SOCKET, SO_DETACH_FILTER, 0)
 
 
-def expect_handover(donor, bo, died_at):
-    expect(donor.receive(timeout=died_at + 30 - time.monotonic()), "cut-off")
-    donor.expect("answered bo")
-    bo.expect("call 1 long")
+def time_left(died_at):
+    return max(died_at + 30 - time.monotonic(), 0)
 
 
-def dies_in_a_call(donor_speaks_after):
+def fall_behind(_ann, donor):
+    for _ in range(1000):
+        donor.send("say " + "x" * 1000)
+    while donor.receive(timeout=0.5) is not None:
+        pass
+
+
+def flood(ann, _donor):
+    ann.socket.settimeout(0.5)
+    try:
+        while True:
+            ann.socket.sendall(b"?\n" * 1000)
+    except socket.timeout:
+        pass
+
+
+def begin_a_line(ann, _donor):
+    ann.socket.sendall(b"say Thank")
+
+
+def begin_an_overlong_line(ann, _donor):
+    ann.socket.sendall(b"x" * 2000)
+
+
+def dies_in_a_call(donor_speaks_after, prepare=None):
     with fresh_server() as server:
         ann, bo = server.ready_volunteer("ann"), server.ready_volunteer("bo")
         donor = server.greet("call", "answered ann")
         ann.expect("call 1 long")
-        time.sleep(0.5)  # Her kernel acknowledges that.
+        if prepare:
+            prepare(ann, donor)
+        time.sleep(0.5)  # Her kernel acknowledges what it has.
         died_at = cut_link(ann)
-        if donor_speaks_after is not None:
-            time.sleep(donor_speaks_after)
+        told = donor.receive(timeout=donor_speaks_after or time_left(died_at))
+        if told is None and donor_speaks_after:
             donor.send("say hello?")
-        expect_handover(donor, bo, died_at)
+            told = donor.receive(timeout=time_left(died_at))
+        expect(told, "cut-off")
+        donor.expect("answered bo")
+        bo.expect("call 1 long")
 
 
 def dies_while_ready(donor_rings_after):
@@ -51,7 +78,41 @@ def dies_while_ready(donor_rings_after):
         time.sleep(0.5)
         died_at = cut_link(ann)
         time.sleep(donor_rings_after)
-        expect_handover(server.greet("call", "answered ann"), bo, died_at)
+        donor = Client(server.port)
+        donor.send("call")
+        told = donor.receive()
+        if told == "answered ann" or donor_rings_after <= 5:
+            expect((told, donor.receive(timeout=time_left(died_at))), ("answered ann", "cut-off"))
+            told = donor.receive()
+        expect(told, "answered bo")
+        bo.expect("call 1 long")
+
+
+def dies_while_dialing():
+    with fresh_server() as server:
+        server.greet("call\nringback 5550101", "holding 1").expect("booked")
+        ann = server.greet(f"volunteer {token('ann')}\nready", "paused")
+        ann.expect("dial 1 5550101")
+        time.sleep(time_left(cut_link(ann)))
+        server.expect_report("waiting=1 talking=0 finished=0")
+
+
+def breaks_for_five_seconds(after_silence_of, donor_speaks_after):
+    with fresh_server() as server:
+        ann = server.ready_volunteer("ann")
+        donor = server.greet("call", "answered ann")
+        ann.expect("call 1 long")
+        time.sleep(after_silence_of)
+        broke_at = cut_link(ann)
+        if donor_speaks_after is not None:
+            time.sleep(donor_speaks_after)
+            donor.send("say hello?")
+        time.sleep(max(broke_at + 5 - time.monotonic(), 0))
+        mend_link(ann)
+        if donor_speaks_after is not None:
+            ann.expect("heard hello?")
+        expect((donor.receive(timeout=time_left(broke_at)), ann.receive(timeout=0)), (None, None))
+        server.expect_report("talking=1")
 
 
 def main():
@@ -60,7 +121,20 @@ def main():
             reason.write("this needs Linux's socket filters")
         return
 
-    cases = [(dies_in_a_call, after) for after in [None, 1, 9]] + [(dies_while_ready, 0)]
+    # Sending to a dead link starts a new timer, so the worst moment for it is just before the old
+    # one runs out. These try every second, and don't assume when that is.
+    cases = [(dies_in_a_call, after) for after in [None, *range(1, 30)]]
+    cases += [(dies_while_ready, after) for after in range(0, 30, 3)]
+    cases += [
+        (dies_in_a_call, None, prepare)
+        for prepare in [fall_behind, flood, begin_a_line, begin_an_overlong_line]
+    ]
+    cases += [(dies_while_dialing,)]
+    cases += [
+        (breaks_for_five_seconds, silence, after)
+        for silence in [0, 1.9, 3.9, 5.9, 9.9]
+        for after in [None, 0, 4.5]
+    ]
     with ThreadPoolExecutor(len(cases)) as pool:
         errors = list(pool.map(lambda case: attempt(*case), cases))
     if any(errors):

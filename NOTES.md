@@ -19,6 +19,7 @@ None.
 13. A booked number is shown only to the volunteer who's to dial it and to producers, and is never logged.
 14. A donor never loses their connection because a volunteer lost theirs.
 15. A donor who was cut off never waits on hold behind someone who has yet to be answered.
+16. No donor is left for more than 30 s with a volunteer whose link is dead.
 
 ## Other rules
 **Callers**
@@ -27,7 +28,7 @@ None.
 - There's no limit on the connections from one address, since a gateway carries everyone's. When they run out, a newcomer takes the place of one that has sent nothing for 5 s.
 - Callers before the first appeal belong to appeal 0. A caller stays in the appeal that they rang during.
 - A caller who is turned away says nothing about patience.
-- Silence never ends a hold or a call, unless it lasts 60 s partway through a line. Blocking the server's writes for that long ends one too.
+- Silence never ends a hold or a call, unless it lasts 60 s partway through a line. Blocking the server's writes for that long ends one too, and a volunteer's sooner.
 - A client who is partway through an overlong line is sent nothing until that line ends.
 - Speech and appeals' names can't be empty, or have control characters or marks that change the direction of text.
 - If a listener has 16 KB of unsent lines, more speech is refused with `error not-delivered`. The listener stays connected.
@@ -40,6 +41,8 @@ None.
 
 **Cut-offs**
 - Any end of a volunteer's connection during a call is a cut-off, including a timeout.
+- A volunteer's connection ends once their system has left a probe or some data unanswered for 12 s, or has had no room for data for that long. One who is behind and reads only a trickle looks the same, since their system makes room in large steps.
+- Only volunteers' links are watched in this way. A donor's or a producer's dead link can take many minutes to notice.
 - Donors who were cut off hold in the order that they first rang, whichever was cut off first. So one may be told `holding 1` when another already was.
 - If a donor gives up just as their volunteer drops, whichever the server reads first decides whether they've finished or abandoned.
 - A hold after a cut-off doesn't count toward patience, either as time at risk or as a hang-up.

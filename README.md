@@ -71,7 +71,12 @@ A refusal is `error` and a word. The connection stays open after `bad-command`, 
 ## Cut-offs
 If a volunteer's connection ends during a call without their `hangup`, the donor is told `cut-off` and stays connected. They're answered at once if a volunteer is ready. Otherwise they hold ahead of everyone who has yet to be answered, even if the line is full, and the others on hold are sent nothing. This can happen any number of times.
 
-They keep their number and their appeal, and are waiting in `report` and `status`. They may book a ring-back, or give up and be counted as abandoned. The next volunteer gets a new call, with its script chosen as usual, and the broken call counts toward neither script's mean length.
+A volunteer's connection counts as ended within 30 s of their link dying, whatever they were doing. A break of 5 s or less ends nothing, and nor does silence on a live link. Clients send nothing for this, since it's done with TCP's own probes. A volunteer who stops taking what's sent to them may be dropped as early. There are limits:
+- A donor who gives up before the dead link is noticed still shows as finished.
+- The server only sees the link as far as a proxy or a gateway, which has to notice its own dead links and close those connections.
+- It needs Linux's TCP options. If they can't be set, the server logs that when a volunteer signs in.
+
+A donor who is cut off keeps their number and their appeal, and is waiting in `report` and `status`. They may book a ring-back, or give up and be counted as abandoned. The next volunteer gets a new call, with its script chosen as usual, and the broken call counts toward neither script's mean length.
 
 ## Ring-backs
 PHONE is an optional `+` and then 7 to 15 digits, and is compared exactly as written. A booking frees the donor's place in line. It's refused with the first of these that applies: `bad-number`, `in-a-call` if they've been answered, `already-booked` if that number is on the list, and `too-many-ringbacks` if 10,000 are.

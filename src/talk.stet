@@ -6,6 +6,7 @@ import server/auth_throttle
 import server/config
 import server/listener
 import ./ids { Party }
+import ./link
 import ./notices { Notice, Problem }
 import ./reports
 import ./requests { Order }
@@ -49,6 +50,9 @@ pub fn handle_connection(edit connection: listener.Connection, staff: Staff) {
       and identical(tokens, staff.volunteers)
   }
 
+  // No volunteer can be given a donor until their link is watched.
+  claim before sign_in(_) { link.watch called }
+
   claim before serve_producer(_) {
     last check_token(_, _, tokens) returned some(_) and identical(tokens, staff.producers)
   }
@@ -73,6 +77,7 @@ pub fn handle_connection(edit connection: listener.Connection, staff: Staff) {
     }
     :volunteer(token) => {
       name = check_token(edit connection, token, staff.volunteers) else return
+      link.watch(connection.socket)
       party = sign_in(name) else return connection.send("error too-many-volunteers\n")
       serve_party(edit connection, Presence { party })
     }

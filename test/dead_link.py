@@ -11,6 +11,7 @@ from concurrent.futures import ThreadPoolExecutor
 
 from support.real_server import Client, expect, fresh_server, token
 
+SILENT_SECONDS = int(os.environ.get("SILENT_SECONDS", 25))  # After a break.
 SO_ATTACH_FILTER, SO_DETACH_FILTER = 26, 27
 DROP_EVERY_PACKET = ctypes.create_string_buffer(struct.pack("HBBI", 0x06, 0, 0, 0))
 
@@ -111,7 +112,7 @@ def breaks_for_five_seconds(after_silence_of, donor_speaks_after):
         mend_link(ann)
         if donor_speaks_after is not None:
             ann.expect("heard hello?")
-        expect((donor.receive(timeout=time_left(broke_at)), ann.receive(timeout=0)), (None, None))
+        expect((donor.receive(timeout=SILENT_SECONDS), ann.receive(timeout=0)), (None, None))
         server.expect_report("talking=1")
 
 

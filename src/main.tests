@@ -102,6 +102,21 @@ test "a caller who blocks the server's writes for a minute has abandoned" {
   })
 }
 
+test "a client who is dropped for blocking writes has their lines carried out first" {
+  (greeting, line, figure) = each(
+    ("call", "ringback 5550101", " booked=1 "),
+    ("producer {token("pat")}", "appeal Ward", " name=Ward"),
+  )
+  with_server(() => {
+    sign_in_producer()
+    _ = send("a", "{greeting}\n")
+    _ = write_bytes("a", "?\n".repeat(10_000) + "{line}\n", 0s)
+    wait(65s)
+    expect send("pat", "report\n").contains(figure)
+    expect last_words("a") is not none
+  })
+}
+
 test "a line that's left unfinished for a minute ends the hold" {
   with_server(() => {
     _ = send("a", "call\nhang")

@@ -140,6 +140,9 @@ fn serve_party(edit connection: listener.Connection, presence: Presence) {
       and parsed == command
   }
 
+  // The connection only counts as ended once it has no more lines to give.
+  claim if fails { next_line failed _ }
+
   claim before State.take_outbox(_, party) { party == presence.party }
   claim never uses disconnect
 

@@ -1,15 +1,13 @@
 #!/usr/bin/env python3
 """A volunteer's link dies, or breaks for a moment. It's the kernel that notices, so this takes real
-sockets and real time. The cases run side by side, each on its own server."""
+sockets and real time."""
 import ctypes
 import os
 import socket
 import struct
-import sys
 import time
-from concurrent.futures import ThreadPoolExecutor
 
-from support.real_server import Client, expect, fresh_server, token
+from support.real_server import Client, expect, fresh_server, run_cases, token
 
 SILENT_SECONDS = int(os.environ.get("SILENT_SECONDS", 25))  # After a break.
 SO_ATTACH_FILTER, SO_DETACH_FILTER = 26, 27
@@ -116,37 +114,18 @@ def breaks_for_five_seconds(after_silence_of, donor_speaks_after):
         server.expect_report("talking=1")
 
 
-def main():
-    if sys.platform != "linux":
-        with open(os.environ["SKIP_FILE"], "w") as reason:
-            reason.write("this needs Linux's socket filters")
-        return
-
-    # Sending to a dead link starts a new timer, so the worst moment for it is just before the old
-    # one runs out. These try every second, and don't assume when that is.
-    cases = [(dies_in_a_call, after) for after in [None, *range(1, 30)]]
-    cases += [(dies_while_ready, after) for after in range(0, 30, 3)]
-    cases += [
-        (dies_in_a_call, None, prepare)
-        for prepare in [fall_behind, flood, begin_a_line, begin_an_overlong_line]
-    ]
-    cases += [(dies_while_dialing,)]
-    cases += [
-        (breaks_for_five_seconds, silence, after)
-        for silence in [0, 1.9, 3.9, 5.9, 9.9]
-        for after in [None, 0, 4.5]
-    ]
-    with ThreadPoolExecutor(len(cases)) as pool:
-        errors = list(pool.map(lambda case: attempt(*case), cases))
-    if any(errors):
-        sys.exit("\n".join(filter(None, errors)))
-
-
-def attempt(case, *arguments):
-    try:
-        case(*arguments)
-    except (AssertionError, OSError) as error:
-        return f"{case.__name__}{arguments}: {error!r}"
-
-
-main()
+# Sending to a dead link starts a new timer, so the worst moment for it is just before the old
+# one runs out. These try every second, and don't assume when that is.
+cases = [(dies_in_a_call, after) for after in [None, *range(1, 30)]]
+cases += [(dies_while_ready, after) for after in range(0, 30, 3)]
+cases += [
+    (dies_in_a_call, None, prepare)
+    for prepare in [fall_behind, flood, begin_a_line, begin_an_overlong_line]
+]
+cases += [(dies_while_dialing,)]
+cases += [
+    (breaks_for_five_seconds, silence, after)
+    for silence in [0, 1.9, 3.9, 5.9, 9.9]
+    for after in [None, 0, 4.5]
+]
+run_cases(*cases)

@@ -3,7 +3,7 @@
 system keeps what arrived before a reset, and a scene's network doesn't."""
 import time
 
-from support.real_server import expect, fresh_server
+from support.real_server import expect, fresh_server, run_cases, token
 
 
 def start_call(server, ann, number):
@@ -44,5 +44,53 @@ def donor_pledges_and_leaves():
             expect(ann.receive() if told == "error not-in-a-call" else told, "ready")
 
 
-volunteer_hangs_up_and_leaves()
-donor_pledges_and_leaves()
+def leave_with(client, *lines):
+    """The server is still trying to write when these lines arrive, so no race is needed."""
+    client.send(*["?"] * 40_000)
+    time.sleep(0.5)
+    client.send(*lines)
+    client.wait_until_delivered()
+    client.close()
+
+
+def either_side_speaks_and_leaves(leaver, last_lines, told):
+    with fresh_server() as server:
+        ann = server.ready_volunteer("ann")
+        donor = start_call(server, ann, 1)
+        going, staying = (ann, donor) if leaver == "ann" else (donor, ann)
+        leave_with(going, "say One", "x" * 2000, "say Two", *last_lines)
+        staying.expect("heard One", "heard Two", told)
+
+
+def donor_books_and_leaves():
+    with fresh_server() as server:
+        leave_with(server.greet("call", "holding 1"), "ringback 5550101")
+        server.await_report("booked=1")
+
+
+def volunteer_reaches_a_donor_and_leaves():
+    with fresh_server() as server:
+        server.greet("call\nringback 5550101", "holding 1").expect("booked")
+        ann = server.greet(f"volunteer {token('ann')}\nready", "paused")
+        ann.expect("dial 1 5550101")
+        leave_with(ann, "hangup")
+        server.await_report("won-back=1")
+
+
+def producer_starts_an_appeal_and_leaves():
+    with fresh_server() as server:
+        leave_with(server.producer(), "appeal Ward")
+        server.await_report("name=Ward")
+
+
+run_cases(
+    (volunteer_hangs_up_and_leaves,),
+    (donor_pledges_and_leaves,),
+    (either_side_speaks_and_leaves, "ann", ["hangup"], "ended"),
+    (either_side_speaks_and_leaves, "ann", [], "cut-off"),
+    (either_side_speaks_and_leaves, "donor", ["hangup"], "ended"),
+    (either_side_speaks_and_leaves, "donor", [], "ended"),
+    (donor_books_and_leaves,),
+    (volunteer_reaches_a_donor_and_leaves,),
+    (producer_starts_an_appeal_and_leaves,),
+)

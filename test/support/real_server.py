@@ -1,9 +1,14 @@
 """Runs the built server on real sockets, for what a scene's network can't show. It needs the
 program's path in PROGRAM."""
 import contextlib
+import fcntl
 import os
 import socket
 import subprocess
+import sys
+import termios
+import time
+from concurrent.futures import ThreadPoolExecutor
 
 # How long to wait for something that should happen at once, on however slow a machine.
 PROMPTLY = 20
@@ -44,6 +49,13 @@ class Client:
         for line in lines:
             expect(self.receive(), line)
 
+    def wait_until_delivered(self):
+        """Waits until the server's system has acknowledged all that was sent."""
+        deadline = time.monotonic() + PROMPTLY
+        while any(fcntl.ioctl(self.socket, termios.TIOCOUTQ, bytes(4))):
+            assert time.monotonic() < deadline, "the server's system has no room"
+            time.sleep(0.01)
+
     def close(self):
         self.socket.close()
 
@@ -71,9 +83,17 @@ class Server:
     def expect_report(self, figures):
         producer = self.producer()
         producer.send("report")
-        row = producer.receive()
-        assert f" {figures} " in row, f"expected {figures!r} in {row!r}"
+        rows = " ".join(iter(producer.receive, "end")) + " "
         producer.close()
+        assert f" {figures} " in rows, f"expected {figures!r} in {rows!r}"
+
+    def await_report(self, figures):
+        deadline = time.monotonic() + PROMPTLY
+        while time.monotonic() < deadline:
+            with contextlib.suppress(AssertionError):
+                return self.expect_report(figures)
+            time.sleep(0.1)
+        self.expect_report(figures)
 
 
 @contextlib.contextmanager
@@ -92,3 +112,23 @@ def fresh_server():
             yield Server(process)
         finally:
             process.kill()
+
+
+def attempt(case, *arguments):
+    try:
+        case(*arguments)
+    except (AssertionError, OSError) as error:
+        return f"{case.__name__}{arguments}: {error!r}"
+
+
+def run_cases(*cases):
+    """Runs these side by side, and reports each that fails. A case is a function and its arguments."""
+    if sys.platform != "linux":
+        with open(os.environ["SKIP_FILE"], "w") as reason:
+            reason.write("this needs Linux's sockets")
+        return
+
+    with ThreadPoolExecutor(len(cases)) as pool:
+        errors = [error for error in pool.map(lambda case: attempt(*case), cases) if error]
+    if errors:
+        sys.exit("\n".join(errors))

@@ -29,6 +29,7 @@ None.
 - Callers before the first appeal belong to appeal 0. A caller stays in the appeal that they rang during.
 - A caller who is turned away says nothing about patience.
 - Silence never ends a hold or a call, unless it lasts 60 s partway through a line. Blocking the server's writes for that long ends one too, and a volunteer's sooner.
+- A client who is dropped for blocking writes first has the lines that have arrived carried out, for up to 2 s. One whose task is stopped, as for using too much memory, doesn't.
 - A client who is partway through an overlong line is sent nothing until that line ends.
 - Speech and appeals' names can't be empty, or have control characters or marks that change the direction of text.
 - If a listener has 16 KB of unsent lines, more speech is refused with `error not-delivered`. The listener stays connected.

@@ -62,7 +62,7 @@ Each message is a line of UTF-8, and a client's may have up to 1,024 bytes. The 
 | | `curve` | A row for each second of holding in which someone hung up, and `end` |
 | | `ringbacks` | A row for each booking on the list, by caller's number, and `end` |
 
-A donor who drops their connection has hung up. **Volunteers: send `hangup`, and wait for `ended`, before you leave.** Otherwise your donor is put back in line, even if their pledge was complete.
+A donor who drops their connection has hung up. **Volunteers: send `hangup` before you leave.** Otherwise your donor is put back in line, even if their pledge was complete. Whole lines that have reached the server are carried out, in order, before their sender's connection counts as ended. Only `ended` shows that a `hangup` did reach it.
 
 In a report, `predicted` is how many of the appeal's waiting callers are expected to hang up, and `losses` adds those who abandoned or were turned away. In the curve, `holding` is the share of donors who would outlast that second.
 
@@ -100,7 +100,7 @@ In a simulated evening of 360 donors and ten volunteers, the long script alone l
 
 ## What's proved
 These hold whatever order things happen in. They have three gaps in common:
-- They begin once the server has read and understood a line, or has noticed that a connection ended. A line that's sent just before a connection closes may never be read, and a dead link can take many minutes to notice.
+- They begin once the server has read and understood a line, or has noticed that a connection ended. That it reads every line which has reached it, and how soon it notices a dead link, are only tested.
 - They say which notices the server draws up. That those are then queued and sent is only tested. Speech is proved as far as the listener's queue of unsent lines, which is called their outbox.
 - They take the time that they're given as right, and trust Stet's libraries to check a token and commit a change. They say nothing of how soon things happen, or of a change that panics, which is dropped whole.
 

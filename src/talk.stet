@@ -6,7 +6,7 @@ import server/auth_throttle
 import server/config
 import server/listener
 import ./ids { Party }
-import ./link
+import ./link { Link }
 import ./notices { Notice, Problem }
 import ./reports
 import ./requests { Order }
@@ -147,14 +147,15 @@ fn serve_party(edit connection: listener.Connection, presence: Presence) {
   claim never uses disconnect
 
   party = presence.party
+  var client = Link(connection.socket)
   connection.idle_timeout = forever  // They may wait in silence. TCP keepalive drops a dead one.
   loop {
     outbox = shared_state.change(Shared, (state, _) => state.take_outbox(party))
-    connection.send(outbox.text)
+    client.send(outbox.text)
     if outbox.is_last { return }
 
     connection.mark_idle()
-    line = next_line(edit connection, party) else continue
+    line = next_line(edit connection, edit client, party) else continue
 
     // A typo doesn't cost a donor their place.
     if requests.parse_command(line) is some(command) {
@@ -163,41 +164,45 @@ fn serve_party(edit connection: listener.Connection, presence: Presence) {
         (state, tx) => state.obey(edit tx, party, command, Clock.monotonic()),
       )
     } else {
-      refuse(edit connection, :bad_command)
+      refuse(edit client, :bad_command)
     }
   }
 }
 
 // Returns none if mail comes first, or if the line is refused for its length.
-fn next_line(edit connection: listener.Connection, party: Party) -> List<u8>? {
+fn next_line(edit connection: listener.Connection, edit client: Link, party: Party) -> List<u8>? {
+  client.end_if_spent(edit connection, max_line_size)
   connection.read_line_or(
     max_line_size,
     doorbell(party),
     () => shared_state.read(Shared, state => state.has_mail(party)),
   ) catch :too_long {
     connection.skip_line()
-    refuse(edit connection, :too_long)
+    refuse(edit client, :too_long)
     none
   }
 }
 
 fn serve_producer(edit connection: listener.Connection) {
+  claim never uses listener.Connection.send
   claim never uses disconnect
 
-  connection.send("ok\n")
+  var client = Link(connection.socket)
+  client.send("ok\n")
   connection.idle_timeout = forever
   loop {
     connection.mark_idle()
+    client.end_if_spent(edit connection, max_line_size)
     line = connection.read_line(max_line_size) catch :too_long {
       connection.skip_line()
-      refuse(edit connection, :too_long)
+      refuse(edit client, :too_long)
       continue
     }
 
     if requests.parse_order(line) is some(order) {
-      connection.send(carry_out(order))
+      client.send(carry_out(order))
     } else {
-      refuse(edit connection, :bad_command)
+      refuse(edit client, :bad_command)
     }
   }
 }
@@ -216,9 +221,7 @@ fn carry_out(order: Order) -> Text {
   }
 }
 
-fn refuse(edit connection: listener.Connection, problem: Problem) {
-  connection.send("{Notice.refused(problem).line()}\n")
-}
+fn refuse(edit client: Link, problem: Problem) { client.send("{Notice.refused(problem).line()}\n") }
 
 // The listener calls this whenever a connection ends, unless handle_connection returned normally.
 pub fn send_goodbye(socket: net.Conn, reason: listener.EndReason) {

@@ -356,6 +356,52 @@ test "a caller who floods a slow volunteer is refused, and the volunteer stays" 
   })
 }
 
+// ## Falling behind
+
+// Opens a connection that's only read when a test asks, unlike a named one, which each write reads.
+fn connect_slow_reader(text: Str) -> net.Conn {
+  socket = net.connect("127.0.0.1", 8090)
+  socket.add(text.bytes)
+  wait(100ms)
+  socket
+}
+
+// Reads until the server closes the connection, or is quiet for a second.
+fn catch_up(socket: net.Conn) -> Text {
+  var bytes = List<u8>()
+  while tasks.limit_waits(1s, () => Net.read(socket, edit bytes, 64 << 10)) is :ok(_) {}
+  bytes.utf8_lossy()
+}
+
+// Says this many long lines, a hundred at a time. Returns what the listener is to hear of them.
+fn flood(speaker: Str, count: Size) -> Text {
+  words = "x".repeat(1000)
+  var refused = 0
+  for done in 0..count by 100 {
+    refused += send(speaker, "say {words}\n".repeat(min(count - done, 100))).count("not-delivered")
+  }
+
+  "heard {words}\n".repeat(count - refused)
+}
+
+test "a volunteer who is behind with their reading hangs up at once, and then reads it all" {
+  with_server(() => {
+    sign_in_producer()
+    ann = connect_slow_reader("volunteer {token("ann")}\nready\n")
+    expect send("a", "call\n") == "answered ann\n"
+    expect first_call_of("bo") == "ready\n"
+    heard = flood("a", 3000)
+    expect heard.lines().size < 1500
+
+    ann.add("hangup\n")
+    wait(800ms)
+    expect last_words("a") == "ended\n"
+    expect receive("bo") == ""
+    expect appeal_row(0).contains(" talking=0 finished=1 ")
+    expect catch_up(ann) == "paused\nready\ncall 1 long\n{heard}ended\n"
+  })
+}
+
 // ## Appeals
 
 fn sign_in_producer() { expect send("pat", "producer {token("pat")}\n") == "ok\n" }

@@ -1,0 +1,35 @@
+#!/usr/bin/env python3
+"""Someone hangs up while they're behind with their reading, with a real system's buffers full."""
+import time
+
+from support.real_server import expect, fresh_server, run_cases
+
+WORDS = "x" * 1000
+
+
+def flood(speaker):
+    """Speaks every millisecond for 3 s, and returns how many lines weren't refused."""
+    began = time.monotonic()
+    for n in range(3000):
+        speaker.send(f"say {WORDS}")
+        time.sleep(max(began + n / 1000 - time.monotonic(), 0))
+    speaker.send("?")
+    refusals = list(iter(speaker.receive, "error bad-command"))
+    expect(set(refusals), {"error not-delivered"})
+    return 3000 - len(refusals)
+
+
+def volunteer_hangs_up():
+    with fresh_server() as server:
+        ann, bo = server.ready_volunteer("ann"), server.ready_volunteer("bo")
+        donor = server.greet("call", "answered ann")
+        ann.expect("call 1 long")
+        accepted = flood(donor)
+        ann.send("hangup")
+        expect(donor.receive(timeout=1), "ended")
+        server.expect_report("talking=0 finished=1")
+        ann.expect(*[f"heard {WORDS}"] * accepted, "ended")
+        expect(bo.receive(timeout=0), None)
+
+
+run_cases((volunteer_hangs_up,))

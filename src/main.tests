@@ -402,6 +402,80 @@ test "a volunteer who is behind with their reading hangs up at once, and then re
   })
 }
 
+// Lines that may come before a hangup, each with its reply and what the other person is told.
+const lines_in_a_call: List<(Text, Text, Text)> = [
+  ("say Thank you\n", "", "heard Thank you\n"),
+  ("oops\r\n", "error bad-command\n", ""),
+  ("{"y".repeat(1025)}\n", "error too-long\n", ""),
+  ("say {"y".repeat(1020)}\r\n", "", "heard {"y".repeat(1020)}\n"),
+  ("{"y".repeat(3000)}\n", "error too-long\n", ""),
+]
+
+test "however far behind either side is, their lines take effect in a second and they miss nothing" {
+  is_volunteer = each(true, false)
+  backlog = each(0, 60, 70, 90, 200)  // The network holds 65 lines.
+  var rng = random.new(u64(backlog + each(0..4)))
+  with_server(() => {
+    greetings = ["volunteer {token("ann")}\nready\n", "call\n"]
+    slow = connect_slow_reader(greetings[if is_volunteer { 0 } else { 1 }])
+    _ = send("other", greetings[if is_volunteer { 1 } else { 0 }])
+    _ = catch_up(slow)
+    var for_slow = flood("other", backlog), for_other = "", input = ""
+    for _ in 0..rng.below(8) {
+      (line, reply, passed_on) = lines_in_a_call[rng.below(lines_in_a_call.size)]
+      input += line
+      for_slow += reply
+      for_other += passed_on
+    }
+
+    input += "hangup\n"
+    pause_at = rng.below(input.size)
+    slow.add(input[..pause_at])
+    wait(rng.below(3000) * 1ms)
+    slow.add(input[pause_at..])
+    if rng.below(2) == 0 { Net.shutdown(slow) }
+    wait(800ms)
+    expect receive("other") == "{for_other}ended\n"
+    expect catch_up(slow) == "{for_slow}ended\n"
+  })
+}
+
+test "a client who floods without reading is made to wait, and then gets every reply" {
+  with_server(() => {
+    sign_in_producer()
+    slow = connect_slow_reader("call\n" + "?\n".repeat(20_000) + "hangup\n")
+    wait(10s)
+    expect appeal_row(0).contains(" waiting=1 ")
+    expect catch_up(slow) == "holding 1\n" + "error bad-command\n".repeat(20_000) + "ended\n"
+  })
+}
+
+test "a client who is partway through an overlong line is sent nothing until it ends" {
+  with_server(() => {
+    _ = send("a", "call\n{"x".repeat(2000)}")
+    expect first_call_of("ann") == "call 1 long\n"
+    expect receive("a") == ""
+    expect send("a", "\n") == "error too-long\nanswered ann\n"
+  })
+}
+
+test "a shutdown lets a client who is behind catch up before it tells them" {
+  with_server(() => {
+    ann = connect_slow_reader("volunteer {token("ann")}\nready\n")
+    _ = send("a", "call\n")
+    heard = flood("a", 200)
+    (_, told) = tasks.all(
+      () => send_sigterm(),
+      () => {
+        wait(1s)
+        catch_up(ann)
+      },
+    )
+
+    expect told == "paused\nready\ncall 1 long\n{heard}closing\n"
+  })
+}
+
 // ## Appeals
 
 fn sign_in_producer() { expect send("pat", "producer {token("pat")}\n") == "ok\n" }

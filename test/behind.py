@@ -32,4 +32,16 @@ def volunteer_hangs_up():
         expect(bo.receive(timeout=0), None)
 
 
-run_cases((volunteer_hangs_up,))
+def donor_hangs_up():
+    with fresh_server() as server:
+        ann = server.ready_volunteer("ann")
+        donor = server.greet("call", "answered ann")
+        ann.expect("call 1 long")
+        accepted = flood(ann)
+        donor.send("hangup")
+        expect(ann.receive(timeout=1), "ended")
+        donor.expect(*[f"heard {WORDS}"] * accepted, "ended")
+        expect(donor.socket.recv(1), b"")
+
+
+run_cases((volunteer_hangs_up,), (donor_hangs_up,))

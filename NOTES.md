@@ -20,6 +20,7 @@ None.
 14. A donor never loses their connection because a volunteer lost theirs.
 15. A donor who was cut off never waits on hold behind someone who has yet to be answered.
 16. No donor is left for more than 30 s with a volunteer whose link is dead.
+17. Once a volunteer's `hangup` has reached the server, that call is never cut off, unless the volunteer was flooding the server.
 
 ## Other rules
 **Callers**
@@ -33,6 +34,7 @@ None.
 - A client who is partway through an overlong line is sent nothing until that line ends.
 - Speech and appeals' names can't be empty, or have control characters or marks that change the direction of text.
 - If a listener has 16 KB of unsent lines, more speech is refused with `error not-delivered`. The listener stays connected.
+- A donor or a volunteer is flooding the server once the replies to their own lines take their outbox to 32 KB, which takes some 700 refusals beyond what the network holds. Their lines then wait until they read, or until their connection ends. A producer's lines wait whenever they're behind.
 
 **Volunteers**
 - A volunteer has to send `ready` after each call, so that late words for one donor can't reach the next.

@@ -62,7 +62,7 @@ Each message is a line of UTF-8, and a client's may have up to 1,024 bytes. The 
 | | `curve` | A row for each second of holding in which someone hung up, and `end` |
 | | `ringbacks` | A row for each booking on the list, by caller's number, and `end` |
 
-A donor who drops their connection has hung up. **Volunteers: send `hangup` before you leave.** Otherwise your donor is put back in line, even if their pledge was complete. Whole lines that have reached the server are carried out, in order, before their sender's connection counts as ended. Only `ended` shows that a `hangup` did reach it.
+A donor who drops their connection has hung up. **Volunteers: send `hangup` before you leave.** Otherwise your donor is put back in line, even if their pledge was complete. Whole lines that have reached the server are carried out, in order, before their sender's connection counts as ended. Only `ended` shows that a `hangup` did reach it. A `hangup` takes effect within a second, however much its sender has yet to read, though a client who floods the server without reading is made to wait.
 
 In a report, `predicted` is how many of the appeal's waiting callers are expected to hang up, and `losses` adds those who abandoned or were turned away. In the curve, `holding` is the share of donors who would outlast that second.
 

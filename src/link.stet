@@ -1,7 +1,13 @@
 // The link to one client, which may die without a word, or stop taking what's sent.
 import net
 import sockets { OptionValue, SocketOption, Sockets }
+import tasks
 import server/listener
+
+const batch_size = 4 << 10
+
+// A `hangup` has to take effect within a second, so no wait for room may keep it unread for long.
+const max_wait = 100ms
 
 // A client who takes nothing for this long is dropped.
 const write_timeout = 60s
@@ -32,36 +38,77 @@ pub fn watch(socket: net.Conn) {
 
 type Health = open | broken | stalled(since: MonotonicTime)
 
-// Writes to a client in place of `listener.Connection.send`. When that fails, it ends the
-// connection's reads too, and loses the lines that had already arrived.
-pub type Link { socket: net.ConnId, health: Health = :open }
+// Writes to a client in place of `listener.Connection.send`, which lets nothing be read while it
+// waits, and loses the lines that had already arrived when it fails.
+pub type Link {
+  socket: net.ConnId,
+  health: Health = :open,
+  unsent: List<u8> = [],
+  // This is set while they've had no room for some of that. It's when they last took anything.
+  blocked_since: MonotonicTime? = none,
+}
 
 pub fn Link.new(socket: net.ConnId) -> Link { Link { socket } }
 
-// Whether the client can no longer be written to. Whatever is sent to them is then dropped.
-pub fn Link.is_lost(self) -> Bool { @health is not :open }
+// Whether the client has had no room for something that has yet to be sent.
+pub fn Link.is_behind(self) -> Bool { @blocked_since is not none }
 
-pub fn Link.send(edit self, text: Str) {
-  if @is_lost() or text.is_empty() { return }
-  match net.write_counted(@socket, text.bytes, write_timeout).0 {
-    :sent => {}
-    :timed_out => {
-      Log.line("dropping a client who has taken nothing for {write_timeout}")
-      @health = :stalled(Clock.monotonic())
-    }
-    :closed | :canceled | :malformed => @health = :broken
+// The text is dropped if the client can no longer be written to.
+pub fn Link.add(edit self, text: Str) {
+  if @health is :open { @unsent.extend(text) }
+}
+
+// Sends what the client has room for, and doesn't wait. If their next line can be read at once, a
+// little is held back, so that a burst of commands doesn't cost a write for each.
+pub fn Link.send_what_fits(edit self, connection: listener.Connection) {
+  if @unsent.is_empty() or (@unsent.size < batch_size and connection.buffered().has('\n')) {
+    return
+  }
+
+  :sent(count) = Net.write_some(@socket, @unsent) else return @lose(:broken)
+  @record_sent(count)
+}
+
+// Sends what the client has room for, and waits for room for a moment at most.
+pub fn Link.wait_for_room(edit self) {
+  (outcome, count) = tasks.limit_waits(max_wait, () => net.write_counted(@socket, @unsent, forever))
+  if outcome is :closed | :malformed or tasks.is_canceled() { return @lose(:broken) }
+  @record_sent(count)
+}
+
+// Waits until the client has taken everything, or can no longer be written to.
+pub fn Link.flush(edit self) {
+  while not @unsent.is_empty() { @wait_for_room() }
+}
+
+fn Link.record_sent(edit self, count: Size) {
+  if count > 0 {
+    @unsent = copy @unsent[count..]  // This frees the space that a long reply took.
+    @blocked_since = none
+  }
+
+  if @unsent.is_empty() { return }
+  now = Clock.monotonic()
+  since = @blocked_since else now
+  @blocked_since = since
+  if now - since >= write_timeout {
+    Log.line("dropping a client who has taken nothing for {write_timeout}")
+    @lose(:stalled(now))
   }
 }
 
-// Call this before each read. It ends a lost link's connection once no more lines have arrived.
+fn Link.lose(edit self, health: Health) { self = Link { socket: @socket, health } }
+
+// Call this before each read. If the client can no longer be written to, it ends their connection
+// once no more lines have arrived.
 pub fn Link.end_if_spent(self, edit connection: listener.Connection, max_line_size: Size) {
-  if not @is_lost() { return }
+  if @health is :open { return }
   is_overdue = @health is :stalled(since) and Clock.monotonic() - since >= last_lines_timeout
   if is_overdue or not has_line(edit connection, max_line_size) { fail listener.EndReason.aborted }
 }
 
 // Whether a whole line has arrived, or enough of one to be too long. This doesn't wait.
-fn has_line(edit connection: listener.Connection, max_line_size: Size) -> Bool {
+pub fn has_line(edit connection: listener.Connection, max_line_size: Size) -> Bool {
   while not connection.buffered().has('\n') and connection.buffered_size() <= max_line_size + 1 {
     if Net.peek(connection.socket) is :quiet { return false }
     connection.fill_buffer() catch _ { return false }  // There will be no more.

@@ -4,10 +4,11 @@ import shared_state { SharedState, Table, Tx, Visitor }
 import tasks
 import ./ids { CallerId, Party }
 import ./line { Line }
-import ./notices { Mail, Speech }
+import ./notices { Mail, Problem, Speech }
 import ./requests { Command }
 
 const max_unread_size = 16 << 10
+const flooded_size = 2 * max_unread_size
 const caller_has_mail = tasks.Notify.new()
 const volunteer_has_mail = tasks.Notify.new()
 
@@ -108,6 +109,11 @@ pub fn State.obey(edit self, edit tx: Tx, party: Party, command: Command, now: M
   }
 
   @deliver(edit tx, mail)
+}
+
+// Refuses a line that isn't a command.
+pub fn State.refuse(edit self, edit tx: Tx, party: Party, problem: Problem) {
+  @deliver(edit tx, [Mail { to: party, notice: :refused(problem) }])
 }
 
 pub fn State.review_reserves(edit self, edit tx: Tx, now: MonotonicTime) {
@@ -221,6 +227,11 @@ pub fn State.disconnect(edit self, edit tx: Tx, party: Party, now: MonotonicTime
 }
 
 pub fn State.has_mail(self, party: Party) -> Bool { @outboxes.at(party).text != "" }
+
+// Speech stops well short of this size, so only replies to a party's own lines can take them to it.
+pub fn State.is_flooding(self, party: Party) -> Bool {
+  @outboxes.at(party).text.size >= flooded_size
+}
 
 pub fn State.take_outbox(edit self, party: Party) -> Outbox {
   claim (old @outboxes).get(party) == result

@@ -150,9 +150,14 @@ fn serve_party(edit connection: listener.Connection, presence: Presence) {
   var client = Link(connection.socket)
   connection.idle_timeout = forever  // They may wait in silence. TCP keepalive drops a dead one.
   loop {
-    outbox = shared_state.change(Shared, (state, _) => state.take_outbox(party))
-    client.send(outbox.text)
-    if outbox.is_last { return }
+    // While they're behind, their mail stays in the outbox, where there's a limit on it.
+    if client.is_behind() { client.send_what_fits(connection) }
+    if not client.is_behind() {
+      outbox = shared_state.change(Shared, (state, _) => state.take_outbox(party))
+      client.add(outbox.text)
+      if outbox.is_last { return client.flush() }
+      client.send_what_fits(connection)
+    }
 
     connection.mark_idle()
     line = next_line(edit connection, edit client, party) else continue
@@ -164,23 +169,38 @@ fn serve_party(edit connection: listener.Connection, presence: Presence) {
         (state, tx) => state.obey(edit tx, party, command, Clock.monotonic()),
       )
     } else {
-      refuse(edit client, :bad_command)
+      refuse_party(party, :bad_command)
     }
   }
 }
 
-// Returns none if mail comes first, or if the line is refused for its length.
+// Returns none if there may be more to send first, or if the line is refused for its length.
 fn next_line(edit connection: listener.Connection, edit client: Link, party: Party) -> List<u8>? {
   client.end_if_spent(edit connection, max_line_size)
+  is_behind = client.is_behind()
+  if is_behind and (is_flooding(party) or not link.has_line(edit connection, max_line_size)) {
+    client.wait_for_room()
+    return none
+  }
+
   connection.read_line_or(
     max_line_size,
     doorbell(party),
-    () => shared_state.read(Shared, state => state.has_mail(party)),
+    () => not is_behind and shared_state.read(Shared, state => state.has_mail(party)),
   ) catch :too_long {
+    refuse_party(party, :too_long)
     connection.skip_line()
-    refuse(edit client, :too_long)
     none
   }
+}
+
+fn is_flooding(party: Party) -> Bool {
+  shared_state.read(Shared, state => state.is_flooding(party))
+}
+
+// This goes through their outbox, so that it follows any replies that are waiting there.
+fn refuse_party(party: Party, problem: Problem) {
+  shared_state.change(Shared, (state, tx) => state.refuse(edit tx, party, problem))
 }
 
 fn serve_producer(edit connection: listener.Connection) {
@@ -188,21 +208,23 @@ fn serve_producer(edit connection: listener.Connection) {
   claim never uses disconnect
 
   var client = Link(connection.socket)
-  client.send("ok\n")
+  client.add("ok\n")
   connection.idle_timeout = forever
   loop {
+    client.send_what_fits(connection)
+    if client.is_behind() { client.flush() }
     connection.mark_idle()
     client.end_if_spent(edit connection, max_line_size)
     line = connection.read_line(max_line_size) catch :too_long {
       connection.skip_line()
-      refuse(edit client, :too_long)
+      refuse_producer(edit client, :too_long)
       continue
     }
 
     if requests.parse_order(line) is some(order) {
-      client.send(carry_out(order))
+      client.add(carry_out(order))
     } else {
-      refuse(edit client, :bad_command)
+      refuse_producer(edit client, :bad_command)
     }
   }
 }
@@ -221,7 +243,9 @@ fn carry_out(order: Order) -> Text {
   }
 }
 
-fn refuse(edit client: Link, problem: Problem) { client.send("{Notice.refused(problem).line()}\n") }
+fn refuse_producer(edit client: Link, problem: Problem) {
+  client.add("{Notice.refused(problem).line()}\n")
+}
 
 // The listener calls this whenever a connection ends, unless handle_connection returned normally.
 pub fn send_goodbye(socket: net.Conn, reason: listener.EndReason) {

@@ -860,6 +860,47 @@ test "with fewer than five holds, the guess is all that counts, however long a d
   })
 }
 
+// ## Very short calls
+
+// Has ann, who is signed in, take a call that lasts exactly this long.
+fn take_call(caller: Str, length: Duration) {
+  _ = write_bytes(caller, "call\n", 0s)
+  _ = write_bytes("ann", "ready\n", 0s)
+  wait(length)
+  _ = write_bytes("ann", "hangup\n", 0s)
+}
+
+test "test calls that end at once don't hide a surge" {
+  with_server(() => {
+    sign_in("ann")
+    sign_in_producer()
+    for n in 0..20 { take_call("tester-{n}", 1ms) }
+    _ = write_bytes("ann", "ready\n", 0s)
+    _ = send_at_once("bo", 1, "volunteer {token("bo")}\nready\n")
+    reserves = send_at_once("reserve", 5, "volunteer {token("cy")}\nreserve\n")
+    _ = send_at_once("caller", 5, "call\n")
+    expect send("pat", "status\n")
+      == "line waiting=3 talking=2 on-duty=2 summoned=0 standing-by=5 script=short limit=1.00 long-losses=2.00 long-seconds=120 short-losses=1.94 short-seconds=45 booked=0\nend\n"
+    expect appeal_row(0).contains(" calls=25 waiting=3 talking=2 finished=20 ")
+    wait(1500ms)
+    expect receive(reserves[0]) == "standing-by\nsummoned\n"
+  })
+}
+
+test "a long call of 11 s isn't timed and one of 12 s is, and both have finished" {
+  with_server(() => {
+    sign_in("ann")
+    sign_in_producer()
+    take_call("a", 11s)
+    _ = write_bytes("ann", "ready\n", 0s)
+    expect status_of("long-seconds") == "120"
+    take_call("b", 12s)
+    wait(1ms)
+    expect status_of("long-seconds") == "102"
+    expect appeal_row(0).contains(" finished=2 ")
+  })
+}
+
 // ## Reserves
 
 fn stand_by(name: Str) {

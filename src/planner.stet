@@ -39,9 +39,17 @@ fn Average.add(edit self, length: Duration) {
   @count += 1
 }
 
+spec fn Average.is_after(self, before: Average, length: Duration, is_counted: Bool) -> Bool {
+  if not is_counted { return self == before }
+  @total == before.total + length and @count == before.count + 1
+}
+
 fn Average.mean(self) -> Duration { @total / @count }
 
 pub type Planner { pub readonly policy: Policy, long: Average, short: Average, wrap_up: Average }
+  // However many calls end at once, neither script seems to take under a tenth of its first guess.
+  claim @long.total >= @policy.long_call / 10 * @long.count
+  claim @short.total >= @policy.short_call / 10 * @short.count
 
 pub fn Planner.new(policy: Policy) -> Planner {
   Planner {
@@ -53,6 +61,14 @@ pub fn Planner.new(policy: Policy) -> Planner {
 }
 
 pub fn Planner.record_talk(edit self, script: Script, length: Duration) {
+  // A call counts toward its own script, unless it's shorter than a tenth of that script's guess.
+  spec counts_as_long = script is :long and 10 * length.micros() >= (old @policy).long_call.micros()
+  spec counts_as_short =
+    script is :short and 10 * length.micros() >= (old @policy).short_call.micros()
+  claim @long.is_after(old @long, length, counts_as_long)
+  claim @short.is_after(old @short, length, counts_as_short)
+  claim @wrap_up == old @wrap_up
+
   match script {
     :long => @long.add(length)
     :short => @short.add(length)

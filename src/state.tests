@@ -134,7 +134,7 @@ fn mean(guess: Duration, lengths: [Duration]) -> Duration {
 
 fn Model.mean_talk(self, script: Script) -> Duration {
   guess = if script is :long { @policy.long_call } else { @policy.short_call }
-  mean(guess, @talks.filter(talk => talk.0 == script).map(talk => talk.1))
+  mean(guess, @talks.filter(talk => talk.0 == script and talk.1 >= guess / 10).map(talk => talk.1))
 }
 
 fn Model.call_length(self, script: Script) -> Duration { @mean_talk(script) + mean(0s, @gaps) }
@@ -589,6 +589,13 @@ test "the state agrees with the model on each side of a deadline" {
   check_against_model([:reserve(:ann), :ready(:ann), wait, :ring])
   check_against_model([:reserve(:ann), :ring, :wait(0), wait])
   check_against_model([:ready(:ann), :ring, :hang_up(:volunteer(:ann)), wait, :ready(:ann)])
+}
+
+// The first guesses are 60 s and 20 s, and the second caller makes a limit of 0 choose the short.
+test "the state agrees with the model on each side of a tenth of a first guess" {
+  call: List<Action> = [:ring, :ring, :ready(:ann), :wait(u8(each(0..8)))]
+  end: Action = each(:hang_up(:volunteer(:ann)), :hang_up(:caller(1)), :drop(:caller(1)))
+  check_against_model(call + [end, :wait(3), :ready(:ann)], each(0, 9))
 }
 
 test "speech is refused once the listener has 16 KB unsent, until they catch up" {

@@ -69,6 +69,7 @@ None.
 - A donor who was cut off can outlast a curve that has fallen to zero. They're then taken to give up at the average rate.
 - In the average rate, a longer hold counts as far as the start of the last second that five have reached.
 - A call takes the mean of its script's calls, plus the mean gap before `ready`. Each first guess counts as five calls, and the gap's is 0.
+- A call that's shorter than a tenth of its script's first guess doesn't count toward that mean. It has still finished, and its hold and the gap after it count.
 - A call that's under way is always expected to last at least a quarter of the mean more.
 - On duty means ready, talking, dialing, summoned, or within 30 s of the end of a call or a ring-back. With nobody on duty, everyone on hold is predicted lost.
 - The limit is a number of predicted hang-ups: how many of those now on hold would hang up if every call got the long script. It's crossed when they're strictly over it.

@@ -92,7 +92,7 @@ A booking is due at once. When nobody is on hold, the due booking whose donor ra
 In `report` and `status`, a booked donor is waiting, or talking while they're dialed. `booked` is how many of the waiting have booked, and a report's `won-back` is how many of the finished were reached by a ring-back. A row of `ringbacks` looks like `ringback 1 appeal=0 missed=0 dialing=no phone=+15550100`.
 
 ## How it predicts
-A hang-up shows how patient one donor was. Someone who was answered, booked a ring-back or is still holding counts as at risk for as long as they held, and never as a hang-up. Only a donor's first hold counts, so one who gives up after a cut-off isn't on the curve. But they add to predicted losses while they hold, as if they'd begun at the cut-off. The forecast plays the line forward through the volunteers on duty, at the call lengths seen so far, and adds up each caller's chance of giving up before their turn. It doesn't count donors who have yet to ring, or who have booked. A volunteer who's dialing counts as in a long call, but ring-backs don't count toward either script's mean length. NOTES.md has the finer rules.
+A hang-up shows how patient one donor was. Someone who was answered, booked a ring-back or is still holding counts as at risk for as long as they held, and never as a hang-up. Only a donor's first hold counts, so one who gives up after a cut-off isn't on the curve. But they add to predicted losses while they hold, as if they'd begun at the cut-off. The forecast plays the line forward through the volunteers on duty, at the call lengths seen so far, and adds up each caller's chance of giving up before their turn. It doesn't count donors who have yet to ring, or who have booked. A volunteer who's dialing counts as in a long call, but ring-backs don't count toward either script's mean length. Nor does a call that's shorter than a tenth of its script's first guess, such as a test call or a wrong number. NOTES.md has the finer rules.
 
 So that one long hold can't speak for a whole surge, the forecast only goes by the curve up to the end of the last second in which five or more holds were at risk. Beyond that, donors are taken to give up at the average rate, even one who has already held for longer. That rate is the hang-ups over the time held in those same seconds, with `--patience` counted as one more donor. With fewer than five holds in all, the forecast goes by `--patience` alone. Scripts, summonses, `status` and `report` all use this forecast. No hold is forgotten: a later second comes into use as soon as five have reached it, and `curve` shows the whole estimate, however few were at risk.
 

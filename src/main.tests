@@ -498,11 +498,11 @@ test "each caller is counted once, in the appeal that they rang during" {
     _ = send("ann", "hangup\nready\n")
     _ = send("e", "call\n")
 
-    // With only four holds, patience is the guess of 120 s. The last caller has 99.8 s to wait.
+    // With only four holds, patience is the guess of 120 s. The last caller has 119.8 s to wait.
     expect send("pat", "report\n").lines() == [
       "appeal 0 calls=0 waiting=0 talking=0 finished=0 abandoned=0 turned-away=0 predicted=0.00 losses=0.00 booked=0 won-back=0 name=Before the first appeal",
       "appeal 1 calls=4 waiting=0 talking=1 finished=1 abandoned=1 turned-away=1 predicted=0.00 losses=2.00 booked=0 won-back=0 name=The new ward",
-      "appeal 2 calls=1 waiting=1 talking=0 finished=0 abandoned=0 turned-away=0 predicted=0.56 losses=0.56 booked=0 won-back=0 name=Last hour",
+      "appeal 2 calls=1 waiting=1 talking=0 finished=0 abandoned=0 turned-away=0 predicted=0.63 losses=0.63 booked=0 won-back=0 name=Last hour",
       "end",
     ]
   })
@@ -759,13 +759,13 @@ test "a call's length is learned for its own script, unless its volunteer drops"
 }
 
 test "the gap before ready is learned for both scripts, unless it was a break" {
-  (gap, lengths) = each((12s, "52 32"), (29s, "54 34"), (31s, "50 30"))
+  (gap, lengths) = each((12s, "62 32"), (29s, "64 34"), (31s, "60 30"))
   with_server(["--long-call", "60s", "--short-call", "30s"], () => {
     sign_in("ann")
     sign_in_producer()
     start_call("ann", "a")
     _ = send("ann", "hangup\n")
-    expect call_lengths() == "50 30"
+    expect call_lengths() == "60 30"
     wait(gap)
     expect send("ann", "ready\n") == "ready\n"
     expect call_lengths() == lengths
@@ -883,7 +883,7 @@ test "test calls that end at once don't hide a surge" {
       == "line waiting=3 talking=2 on-duty=2 summoned=0 standing-by=5 script=short limit=1.00 long-losses=2.00 long-seconds=120 short-losses=1.94 short-seconds=45 booked=0\nend\n"
     expect appeal_row(0).contains(" calls=25 waiting=3 talking=2 finished=20 ")
     wait(1500ms)
-    expect receive(reserves[0]) == "standing-by\nsummoned\n"
+    expect receive(reserves[0]) == "paused\nstanding-by\nsummoned\n"
   })
 }
 

@@ -70,10 +70,13 @@ pub fn Planner.record_talk(edit self, script: Script, length: Duration) {
   claim @wrap_up == old @wrap_up
 
   match script {
-    :long => @long.add(length)
-    :short => @short.add(length)
+    :long => if is_telling(length, @policy.long_call) { @long.add(length) }
+    :short => if is_telling(length, @policy.short_call) { @short.add(length) }
   }
 }
+
+// A test call or a wrong number says nothing about how long a script takes.
+fn is_telling(length: Duration, guess: Guess) -> Bool { length * 10 >= guess }
 
 fn Planner.talk_length(self, script: Script) -> Duration {
   match script {

@@ -1551,6 +1551,42 @@ test "a shutdown tells a donor who is in a call that it's closing" {
   })
 }
 
+// ## Bookings at a shutdown
+
+// Sends SIGTERM, and does this a little later. Returns once the server has exited with 0.
+fn stop_during(delay: Duration, meanwhile: fn()) {
+  since = checkpoint()
+  _ = tasks.all(
+    () => {
+      wait(delay)
+      meanwhile()
+    },
+    () => send_sigterm(),
+  )
+  expect since.exit_codes() == [0]
+}
+
+test "a shutdown grants no booking, and sends producers the list" {
+  with_server(() => {
+    since = checkpoint()
+    sign_in_producer()
+    book("5550101")
+    expect send("b", "call\nringback 555") == "holding 1\n"
+    stop_during(300ms, () => { expect last_words("b", "0102\n") == "closing\n" })
+    expect last_words("pat")
+      == "ringback 1 appeal=0 missed=0 dialing=no phone=5550101\nend\nclosing\n"
+    expect since.was_logged("1 booking left") and not since.was_logged("55501")
+  })
+}
+
+test "with nobody on the list, a producer is only told that it's closing" {
+  with_server(() => {
+    sign_in_producer()
+    send_sigterm()
+    expect last_words("pat") == "closing\n"
+  })
+}
+
 // ## Limits
 
 test "by default, a thousand may hold and the limit is 1" {

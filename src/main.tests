@@ -1579,6 +1579,65 @@ test "a shutdown grants no booking, and sends producers the list" {
   })
 }
 
+test "whenever donors book around a shutdown, each producer's last list has just the booked" {
+  // What the producer has sent beforehand, and the reply.
+  (input, reply) = each(("", ""), ("ringbacks\n", "end\n"), ("ringb", ""), ("x".repeat(2000), ""))
+  delay = each(0ms, 1ms, 300ms, 3s)
+  with_server(() => {
+    since = checkpoint()
+    sign_in_producer()
+    expect send("other", "producer {token("pat")}\n{input}") == "ok\n{reply}"
+    donors = List.filled_by(4, n => connect_slow_reader("call\nringback 555010{n}"))
+    book("5550199")
+    donors[0].add("\n")
+    simulate(only: [], () => {
+      _ = tasks.all(
+        () => donors[1].add("\n"),
+        () => stop_during(delay, () => {
+          donors[2].add(each("\n", "\nhangup\n")) catch _ {}  // The server may have gone.
+        }),
+      )
+    })
+
+    var list = ""
+    for n, donor in donors {
+      told = catch_up(donor).trim_prefix("holding {n + 1}\n")
+      expect told is "booked\n" | "closing\n"
+      expect told == "closing\n" or n < 2 or (n == 2 and delay < 300ms)
+      if told == "booked\n" {
+        list += "ringback {n + 1} appeal=0 missed=0 dialing=no phone=555010{n}\n"
+      }
+    }
+
+    list += "ringback 5 appeal=0 missed=0 dialing=no phone=5550199\n"
+    for name in ["pat", "other"] { expect last_words(name) == "{list}end\nclosing\n" }
+    expect since.was_logged("{list.lines().size} booking") and not since.was_logged("55501")
+  })
+}
+
+test "a producer who is slow to read a long list still gets all of it at a shutdown" {
+  with_server(() => {
+    sign_in_producer()
+    for n in 0..20 { book("{5_550_000 + n}") }
+    list = send("pat", "ringbacks\n")
+    fake_net.Network.set_faults(fake_net.Faults { ..fake_net.no_faults, buffer_bytes: 256 })
+    pat = connect_slow_reader("producer {token("pat")}\n")
+    if each(false, true) { _ = send("slow", "call\nhang") }  // The shutdown waits for this one.
+    stop_during(4s, () => { expect catch_up(pat) == "ok\n{list}closing\n" })
+  })
+}
+
+test "a ringback from a call is refused as usual at a shutdown" {
+  with_server(() => {
+    sign_in("ann")
+    start_call("ann", "a")
+    _ = send("a", "ringback 555")
+    stop_during(300ms, () => {
+      expect last_words("a", "0101\n") == "error in-a-call\nclosing\n"
+    })
+  })
+}
+
 test "with nobody on the list, a producer is only told that it's closing" {
   with_server(() => {
     sign_in_producer()

@@ -21,6 +21,7 @@ None.
 15. A donor who was cut off never waits on hold behind someone who has yet to be answered.
 16. No donor is left for more than 30 s with a volunteer whose link is dead.
 17. Once a volunteer's `hangup` has reached the server, that call is never cut off, unless the volunteer was flooding the server.
+18. Every donor who was told `booked`, and is still on the list at a shutdown, is in the last list that producers are sent.
 
 ## Other rules
 **Callers**
@@ -62,6 +63,12 @@ None.
 - The gap before `ready` counts after a ring-back, as after any call. So `long-seconds` and `short-seconds` can move then, though the ring-back's own length counts toward neither.
 - `error already-booked` goes to anyone on hold who gives a number that's on the list, even if they guessed it.
 - Nothing limits one client's bookings, or checks whose number they give. Stopping false bookings is the gateway's job.
+
+**Stopping**
+- During a shutdown, a donor on hold who sends `ringback` with a well-formed number gets `closing`, even if it would have been refused. A bad number, or a donor in a call, is refused as usual.
+- A producer's last list comes as their connection ends, which may be over 3 s after the signal if a client is partway through a line or behind with their reading. They then have 5 s more to take it. One who is still behind with an earlier reply by then doesn't get it.
+- A ring-back that's under way is in that list, with `dialing=no` if its volunteer's connection ended first.
+- The log gives the number of bookings left even if it's 0.
 
 **The forecast**
 - Holds are measured in whole seconds. Someone who was answered or booked in the same second as a hang-up was at risk for it.

@@ -38,7 +38,9 @@ A lone donor never crosses the default limit, so they bring no reserve while a v
 
 Up to 1,000 volunteers may sign in. If the machine's limits on open files and memory can't hold that many calls beside a full line, the server takes fewer volunteers, and logs how many when it starts.
 
-Everything is kept in memory, so a restart begins a new evening. **Save the list from `ringbacks` before you stop the server,** or those donors' numbers are lost. Connections aren't encrypted, and anyone who can reach the port can fill the line or skew the curve. So put it behind a phone gateway or a TLS proxy that you trust.
+Everything is kept in memory, so a restart begins a new evening. **Keep a producer connected while you stop the server,** and save what they're sent, or the booked donors' numbers are lost. Once a shutdown has begun, no booking is granted, and that donor gets `closing`. If the list isn't empty, each producer is sent it, as `ringbacks` gives it, just before `closing`. The log says how many bookings were left, and never their numbers.
+
+Connections aren't encrypted, and anyone who can reach the port can fill the line or skew the curve. So put it behind a phone gateway or a TLS proxy that you trust.
 
 ## The protocol
 Each message is a line of UTF-8, and a client's may have up to 1,024 bytes. The first says who is there.

@@ -453,7 +453,7 @@ pub fn Line.disconnect(edit self, party: Party, now: MonotonicTime, edit mail: L
 
   // The end of a volunteer's connection sends nothing that would end another.
   claim if party is :volunteer(_) {
-    every item in mail[old mail.size..] { item.notice is not :ended | :booked }
+    every item in mail[old mail.size..] { item.notice is not :ended | :booked | :closing }
   }
 
   :volunteer(id) = party else return @hang_up(party, now, edit mail)

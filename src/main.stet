@@ -110,6 +110,10 @@ fn serve(listening: listener.Options) {
       },
     )
     if not has_listened { tasks.quit(1) }
+    match talk.bookings_left() {
+      1 => Log.line("stopped with 1 booking left")
+      count => Log.line("stopped with {count} bookings left")
+    }
   }
 }
 

@@ -27,6 +27,7 @@ pub type Notice =
   | ended
   | cut_off
   | booked
+  | closing
   | ready
   | paused
   | standing_by
@@ -46,6 +47,7 @@ pub fn Notice.line(self) -> Text {
     :ended => "ended"
     :cut_off => "cut-off"
     :booked => "booked"
+    :closing => "closing"
     :ready => "ready"
     :paused => "paused"
     :standing_by => "standing-by"

@@ -66,7 +66,14 @@ pub fn State.sign_in(edit self, edit tx: Tx, name: Str) -> Party? {
   party
 }
 
-pub fn State.obey(edit self, edit tx: Tx, party: Party, command: Command, now: MonotonicTime) {
+pub fn State.obey(
+  edit self,
+  edit tx: Tx,
+  party: Party,
+  command: Command,
+  now: MonotonicTime,
+  is_stopping: Bool = false,
+) {
   claim if command is :hang_up { @line.is_after_hang_up(old @line, party, now) }
   claim if command is :say(_) { identical(@line.value, old @line.value) }
   claim if command is :say(speech) { @has_passed_on(old self, party, speech) }
@@ -77,11 +84,16 @@ pub fn State.obey(edit self, edit tx: Tx, party: Party, command: Command, now: M
   claim if command is :set(_) { @line.callers.appeals == old @line.callers.appeals }
   claim if command is :set(_) and party is :caller(_) { identical(@line.value, old @line.value) }
   claim if command is :ring_back(number) {
-    if party is :caller(id) and number is some(phone) {
+    if party is :caller(id) and number is some(phone) and not is_stopping {
       @line.is_after_asking_to_book(old @line, id, phone, now)
     } else {
       identical(@line.value, old @line.value)
     }
+  }
+
+  // Once a shutdown has begun, the list may have been sent already, so nothing adds to it.
+  claim every id, _ in @line.callers.bookings {
+    not is_stopping or (old @line).callers.bookings.has(id)
   }
 
   claim if command is :no_answer {
@@ -97,6 +109,9 @@ pub fn State.obey(edit self, edit tx: Tx, party: Party, command: Command, now: M
     (_, :hang_up) => @line.edit_value(line => line.hang_up(party, now, edit mail))
     (:volunteer(id), :set(availability)) => {
       @line.edit_value(line => line.set_availability(id, availability, now, edit mail))
+    }
+    (:caller(id), :ring_back(some(_))) if is_stopping and not @line.callers.talking.has(id) => {
+      mail.push(Mail { to: party, notice: :closing })
     }
     (:caller(id), :ring_back(some(phone))) => {
       @line.edit_value(line => line.book(id, phone, now, edit mail))
@@ -244,7 +259,7 @@ fn State.deliver(edit self, edit tx: Tx, mail: [Mail]) {
   proved require every item in mail { @line.agrees_with(item) }
   claim every party: Party { @outboxes.has(party) == (old @outboxes).has(party) }
 
-  spec ends_nothing = every item in mail { item.notice is not :ended | :booked }
+  spec ends_nothing = every item in mail { item.notice is not :ended | :booked | :closing }
   claim if ends_nothing { @ends_same_connections(old self) }
 
   // Each item is posted once, in order, and just as it is.
@@ -273,6 +288,6 @@ fn State.post(edit self, edit tx: Tx, item: Mail) {
   edit outbox = @outboxes.at_to_edit(to)
   if outbox.is_last { return }
   outbox.text.add("{notice.line()}\n")
-  outbox.is_last = to is :caller(_) and notice is :ended | :booked
+  outbox.is_last = to is :caller(_) and notice is :ended | :booked | :closing
   tx.wake_all(doorbell(to))
 }

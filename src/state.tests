@@ -33,6 +33,7 @@ type Action =
   | appeal
   | wait(u8)
   | start_ring_backs
+  | begin_stopping
 
 type Fate = waiting | talking | finished | abandoned | turned_away
 type Duty = paused | ready | talking | dialing | wrapping_up | standing_by | summoned
@@ -66,6 +67,7 @@ data Model {
   talks: List<(Script, Duration)> = [],
   gaps: List<Duration> = [],
   appeal: Int = 0,
+  is_stopping: Bool = false,
   now: MonotonicTime = MonotonicTime.distant_past(),
 }
 
@@ -275,6 +277,12 @@ fn Model.book(edit self, index: Size, number: Text) {
   if index < 3 { return person.told.add("error bad-command\n") }
   if number == numbers[0] { return person.told.add("error bad-number\n") }
   if person.fate is :talking { return person.told.add("error in-a-call\n") }
+  if @is_stopping {
+    person.fate = :abandoned
+    person.end_hold(@now)
+    return person.told.add("closing\n")
+  }
+
   if is_taken { return person.told.add("error already-booked\n") }
   person.phone = number
   person.end_hold(@now)
@@ -370,7 +378,13 @@ fn Model.act(edit self, edit state: State, action: Action) {
     }
     :ring_back(who, number) => {
       index = @index_of(who) else return
-      state.obey(edit tx, @party(index), :ring_back(phone.parse(numbers[number])), @now)
+      state.obey(
+        edit tx,
+        @party(index),
+        :ring_back(phone.parse(numbers[number])),
+        @now,
+        @is_stopping,
+      )
       @book(index, numbers[number])
     }
     :no_answer(who) => {
@@ -391,6 +405,7 @@ fn Model.act(edit self, edit state: State, action: Action) {
       state.start_ring_backs(edit tx, @now)
       @start_ring_backs()
     }
+    :begin_stopping => @is_stopping = true
   }
 }
 
@@ -543,6 +558,17 @@ test "the state agrees with the model when donors book ring-backs" {
       5 => :start_ring_backs
       else => random_action(edit rng)
     })
+  }
+
+  check_against_model(actions)
+}
+
+// Of the evenings above, only the short generated ones have a shutdown.
+test "the state agrees with the model when donors book during a shutdown" {
+  var rng = random.new(u64(each(0..8))), actions = List<Action>()
+  for n in 0..60 {
+    if n == 20 { actions.push(:begin_stopping) }
+    actions.extend([random_action(edit rng), :ring_back(:caller(0), rng.below(numbers.size))])
   }
 
   check_against_model(actions)

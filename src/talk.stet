@@ -140,6 +140,10 @@ fn serve_party(edit connection: listener.Connection, presence: Presence) {
       and parsed == command
   }
 
+  claim before State.obey(_, _, _, _, _, is_stopping) {
+    last listener.is_stopping returned answer and answer == is_stopping
+  }
+
   // The connection only counts as ended once it has no more lines to give.
   claim if fails { next_line failed _ }
 
@@ -164,9 +168,10 @@ fn serve_party(edit connection: listener.Connection, presence: Presence) {
 
     // A typo doesn't cost a donor their place.
     if requests.parse_command(line) is some(command) {
+      is_stopping = listener.is_stopping()
       shared_state.change(
         Shared,
-        (state, tx) => state.obey(edit tx, party, command, Clock.monotonic()),
+        (state, tx) => state.obey(edit tx, party, command, Clock.monotonic(), is_stopping),
       )
     } else {
       refuse_party(party, :bad_command)
@@ -210,6 +215,23 @@ fn serve_producer(edit connection: listener.Connection) {
   var client = Link(connection.socket)
   client.add("ok\n")
   connection.idle_timeout = forever
+  take_orders(edit connection, edit client) catch :draining {
+    // No booking is granted by now. The shutdown may have canceled this task.
+    as_cleanup(() => send_last_list(edit client))
+    fail listener.EndReason.draining
+  }
+}
+
+fn send_last_list(edit client: Link) {
+  if bookings_left() > 0 { client.add(carry_out(:ringbacks)) }
+  client.flush()
+}
+
+pub fn bookings_left() -> Size {
+  shared_state.read(Shared, state => state.line.callers.bookings.size)
+}
+
+fn take_orders(edit connection: listener.Connection, edit client: Link) {
   loop {
     client.send_what_fits(connection)
     if client.is_behind() { client.flush() }

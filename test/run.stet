@@ -6,6 +6,7 @@ import io
 import net
 import settings
 import system
+import tasks
 import unix
 import server/listener
 
@@ -194,6 +195,15 @@ fn run_evening(port: net.Port) {
   if counts != [21_002, 0, 0, 15_000, 6000, 2, 0, 10_000] { panic("the counts are {counts}") }
 }
 
+fn expect_last_list(edit producer: Client) {
+  _ = tasks.sleep(1s)  // The list is more than the network holds, so the server has to wait.
+  for n in 1..=max_bookings {
+    if not producer.expect_line("ringback ").ends_with(phone_of(n)) { panic("the wrong number") }
+  }
+
+  for line in ["end", "closing"] { _ = producer.expect_line(line) }
+}
+
 fn main() {
   if listener.Options { files_per_connection: 0 }.effective_max_connections() < 14_000 {
     skip_file = Env.get("SKIP_FILE") else panic("this needs about 19,000 open files")
@@ -222,8 +232,13 @@ fn main() {
   run_evening(port)
 
   // On Windows, :term is a kill.
-  stopped = exec.stop(server, :term, 10s)
-  if stopped is not :exited(0) and Process.system() is not :windows {
-    panic("the server didn't stop cleanly")
-  }
+  if Process.system() is :windows { return }
+
+  for caller in 1..=max_bookings { book(port, caller) }
+  var producer = greet(port, "producer {producer_token}", "ok")
+  timed("stop with a full list", () => {
+    (_, stopped) =
+      tasks.all(() => expect_last_list(edit producer), () => exec.stop(server, :term, 10s))
+    if stopped is not :exited(0) { panic("the server didn't stop cleanly") }
+  })
 }

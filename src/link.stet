@@ -4,6 +4,7 @@ import sockets { OptionValue, SocketOption, Sockets }
 import tasks
 import server/listener
 
+// Replies to a burst of commands are sent together, up to about this size.
 const batch_size = 4 << 10
 
 // A `hangup` has to take effect within a second, so no wait for room may keep it unread for long.
@@ -78,7 +79,12 @@ pub fn Link.wait_for_room(edit self) {
 
 // Waits until the client has taken everything, or can no longer be written to.
 pub fn Link.flush(edit self) {
-  while not @unsent.is_empty() { @wait_for_room() }
+  if @unsent.is_empty() { return }
+  match net.write_counted(@socket, @unsent, write_timeout).0 {
+    :sent => @record_sent(@unsent.size)
+    :timed_out if not tasks.is_canceled() => @give_up()
+    else => @lose(:broken)
+  }
 }
 
 fn Link.record_sent(edit self, count: Size) {
@@ -91,10 +97,12 @@ fn Link.record_sent(edit self, count: Size) {
   now = Clock.monotonic()
   since = @blocked_since else now
   @blocked_since = since
-  if now - since >= write_timeout {
-    Log.line("dropping a client who has taken nothing for {write_timeout}")
-    @lose(:stalled(now))
-  }
+  if now - since >= write_timeout { @give_up() }
+}
+
+fn Link.give_up(edit self) {
+  Log.line("dropping a client who has taken nothing for {write_timeout}")
+  @lose(:stalled(Clock.monotonic()))
 }
 
 fn Link.lose(edit self, health: Health) { self = Link { socket: @socket, health } }

@@ -440,6 +440,20 @@ test "however far behind either side is, their lines take effect in a second and
   })
 }
 
+test "a donor who is behind, and takes nothing for a minute, is dropped" {
+  with_server(() => {
+    expect first_call_of("ann") == "ready\n"
+    donor = connect_slow_reader("call\n")
+    _ = flood("ann", 200)
+    wait(55s)
+    donor.add("say Still here\n")
+    wait(1s)
+    expect receive("ann") == "heard Still here\n"
+    wait(5s)
+    expect receive("ann") == "ended\n"
+  })
+}
+
 test "a client who floods without reading is made to wait, and then gets every reply" {
   with_server(() => {
     sign_in_producer()

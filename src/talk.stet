@@ -183,7 +183,12 @@ fn serve_party(edit connection: listener.Connection, presence: Presence) {
 fn next_line(edit connection: listener.Connection, edit client: Link, party: Party) -> List<u8>? {
   client.end_if_spent(edit connection, max_line_size)
   is_behind = client.is_behind()
-  if is_behind and (is_flooding(party) or not link.has_line(edit connection, max_line_size)) {
+  if is_behind and shared_state.read(Shared, state => state.is_flooding(party)) {
+    client.flush()
+    return none
+  }
+
+  if is_behind and not link.has_line(edit connection, max_line_size) {
     client.wait_for_room()
     return none
   }
@@ -199,17 +204,13 @@ fn next_line(edit connection: listener.Connection, edit client: Link, party: Par
   }
 }
 
-fn is_flooding(party: Party) -> Bool {
-  shared_state.read(Shared, state => state.is_flooding(party))
-}
-
 // This goes through their outbox, so that it follows any replies that are waiting there.
 fn refuse_party(party: Party, problem: Problem) {
   shared_state.change(Shared, (state, tx) => state.refuse(edit tx, party, problem))
 }
 
 fn serve_producer(edit connection: listener.Connection) {
-  claim never uses listener.Connection.send
+  claim never uses listener.Connection.send  // It would lose their last lines if it failed.
   claim never uses disconnect
 
   var client = Link(connection.socket)

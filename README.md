@@ -38,7 +38,7 @@ A lone donor never crosses the default limit, so they bring no reserve while a v
 
 Up to 1,000 volunteers may sign in. If the machine's limits on open files and memory can't hold that many calls beside a full line, the server takes fewer volunteers, and logs how many when it starts.
 
-Everything is kept in memory, so a restart begins a new evening. **Keep a producer connected while you stop the server,** and save what they're sent, or the booked donors' numbers are lost. Once a shutdown has begun, no booking is granted, and that donor gets `closing`. If the list isn't empty, each producer is sent it, as `ringbacks` gives it, just before `closing`. The log says how many bookings were left, and never their numbers.
+Everything is kept in memory, so a restart begins a new evening. **Keep a producer connected while you stop the server,** and save what they're sent, or the booked donors' numbers are lost. Once a shutdown has begun, no booking is granted, and that donor gets `closing`. If the list isn't empty, each producer is sent it, as `ringbacks` gives it, just before `closing`. The log says how many bookings were left, and never their numbers. Stopping can take up to 9 s if a producer is slow to read.
 
 Connections aren't encrypted, and anyone who can reach the port can fill the line or skew the curve. So put it behind a phone gateway or a TLS proxy that you trust.
 
@@ -110,6 +110,7 @@ These hold whatever order things happen in. They have three gaps in common:
 - Each `call` that's read as a first line counts one caller, who is turned away exactly when the line is full. In each appeal, the waiting, talking, finished, abandoned and turned away add up to those who rang, and no caller is both waiting and talking.
 - A `hangup`, or the end of a donor's connection, makes just one caller leave, if any: that caller, or the one whom that volunteer was talking to. They're counted in their own appeal, as abandoned if they were on hold and as finished if they were in a call. Everyone else stays where they were, and nothing else makes a caller leave, apart from the end of a ring-back.
 - Each command from a donor or a volunteer is carried out, for the connection that sent it. That a producer's commands are carried out is only tested.
+- A failed write never ends a donor's or a volunteer's connection by itself. Short of their last notice, only a failed attempt to get their next line does.
 - When a connection ends, its caller or volunteer is disconnected, and nobody else is. One that's refused, or that's a producer's, disconnects nobody. If the server has to stop a connection, as after a panic, this is only tested.
 
 **Patience**
@@ -123,6 +124,7 @@ These hold whatever order things happen in. They have three gaps in common:
 - Of those on hold, the caller who is answered is the one who rang first, and nobody holds while a volunteer is ready.
 - A volunteer who isn't in a call or dialing and sends `ready` gets the first caller in line. If there's none, they get a ring-back or are ready. If they send `pause` they're paused, and if they send `reserve` they're standing by.
 - A summons never takes the reserves on their way above the number on hold.
+- A call that's timed counts toward its own script's mean length exactly when it lasted at least a tenth of that script's first guess. So neither mean ever falls below that tenth. Which calls are timed, and how long they lasted, is only tested.
 
 **Cut-offs**
 - When a volunteer's connection ends during a call, their donor begins to hold at that moment or has a new call, with the same number and appeal. Nobody else moves, and nobody is counted as having left.
@@ -131,7 +133,8 @@ These hold whatever order things happen in. They have three gaps in common:
 - A donor who was cut off is never on hold behind someone who has yet to be answered.
 
 **Ring-backs**
-- A donor's `ringback` with a well-formed number is granted exactly when they're on hold, that number isn't on the list, and fewer than 10,000 are. They're then due at once, in their own appeal. Otherwise nothing in the line changes, and only a donor on the list is told `booked`.
+- Before a shutdown, a donor's `ringback` with a well-formed number is granted exactly when they're on hold, that number isn't on the list, and fewer than 10,000 are. They're then due at once, in their own appeal. Otherwise nothing in the line changes, and only a donor on the list is told `booked`.
+- No command adds to the list if the listener has just said that a shutdown has begun. That the donor then gets `closing`, and that producers are sent the list, is only tested.
 - A booking stays on the list, with its number, until the volunteer who's dialing it sends `hangup`, or sends `no-answer` for its third miss. The donor is then counted as finished and won back, or as abandoned, and is never on the list or dialed again. After an earlier miss or a dropped connection, it's due again after the retry time, and only the miss is counted.
 - A booking and a volunteer always agree that one is being dialed by the other, so no donor is with two volunteers.
 - A ring-back only starts when nobody is on hold and its booking is due, and never with a reserve. Each time that ring-backs are handed out, none is left due while a volunteer who isn't a reserve is ready. That a volunteer counts as a reserve from `reserve` until `pause` is only tested.
@@ -151,7 +154,8 @@ The ranges of the options, each token's size and that it has no white space, and
 - Which booking goes to which volunteer, that it goes within a second, that `--retry` sets the retry time, and which refusal is given.
 - Parsing, reading each role's tokens, that every token which is accepted can sign in, the text of notices and reports, that each notice reaches its connection, and that speech and phone numbers aren't logged.
 - Timeouts, the limits on volunteers, appeals and wrong tokens, leaving enough connections to count every donor, running out of them, a connection's task being stopped, and several people acting at once.
+- That a dead link is noticed within 30 s and a break of 5 s ends nothing, that lines sent just before leaving are carried out, and that someone who is behind with their reading can hang up. Scripts try these on real sockets, and need Linux and Python. slow/long_silence.sh adds five minutes of silence.
 - That a surge of donors joins the line in the order that they rang. The proofs begin once a `call` has been read.
-- The largest sizes together: 10,000 on hold, 10,000 bookings, 1,000 volunteers and 1,000 appeals, and a cut-off of all 1,000 calls, which leaves 11,000 on hold. A call then takes about a millisecond. That script needs about 19,000 open files, and skips itself on a machine with fewer.
+- The largest sizes together: 10,000 on hold, 10,000 bookings, 1,000 volunteers and 1,000 appeals, and a cut-off of all 1,000 calls, which leaves 11,000 on hold. The server is then stopped with a full list. A call then takes about a millisecond. That script needs about 19,000 open files, and skips itself on a machine with fewer.
 
 Memory is measured by hand. At the largest sizes, it depends on the order in which people arrive and on how much they send. The peak was about 180 MB resident with callers ringing one at a time, and 335 MB when they all rang at once. A full list of bookings adds about 1 MB, and 1,000 cut-offs beside a full line about 30 MB. It reached 420 MB when every caller sent a line of 60 KB, or a flood of commands. The server budgets 64 KB for each connection, in half of its memory limit. That isn't a cap: a client who floods it and never reads can hold about 180 KB, besides the kernel's buffers. If enough do that to reach the limit, connections are ended and counted as hang-ups. In trials, only those who were flooding were ended.

@@ -1,7 +1,7 @@
 # Notes
 
 ## Open questions
-None.
+- **Has a volunteer who reads slowly under a long flood "stopped taking what's sent"?** They're taken to have, once their system has had no room for 12 s. It makes room in large steps, so the server can't tell them from one who reads nothing. Over loopback, one who read 10 KB a second was dropped, and one who read 20 KB wasn't. Their `hangup` works until then.
 
 ## Rules that must always hold
 1. Every caller is counted exactly once, as waiting, talking, finished, abandoned or turned away.
@@ -45,7 +45,7 @@ None.
 
 **Cut-offs**
 - Any end of a volunteer's connection during a call is a cut-off, including a timeout.
-- A volunteer's connection ends once their system has left a probe or some data unanswered for 12 s, or has had no room for data for that long. One who is behind and reads only a trickle looks the same, since their system makes room in large steps.
+- A volunteer's connection ends once their system has left a probe or some data unanswered for 12 s, or has had no room for data for that long.
 - Only volunteers' links are watched in this way. A donor's or a producer's dead link can take many minutes to notice.
 - Donors who were cut off hold in the order that they first rang, whichever was cut off first. So one may be told `holding 1` when another already was.
 - If a donor gives up just as their volunteer drops, whichever the server reads first decides whether they've finished or abandoned.

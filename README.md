@@ -110,7 +110,6 @@ These hold whatever order things happen in. They have three gaps in common:
 - Each `call` that's read as a first line counts one caller, who is turned away exactly when the line is full. In each appeal, the waiting, talking, finished, abandoned and turned away add up to those who rang, and no caller is both waiting and talking.
 - A `hangup`, or the end of a donor's connection, makes just one caller leave, if any: that caller, or the one whom that volunteer was talking to. They're counted in their own appeal, as abandoned if they were on hold and as finished if they were in a call. Everyone else stays where they were, and nothing else makes a caller leave, apart from the end of a ring-back.
 - Each command from a donor or a volunteer is carried out, for the connection that sent it. That a producer's commands are carried out is only tested.
-- A failed write never ends a donor's or a volunteer's connection by itself. Short of their last notice, only a failed attempt to get their next line does.
 - When a connection ends, its caller or volunteer is disconnected, and nobody else is. One that's refused, or that's a producer's, disconnects nobody. If the server has to stop a connection, as after a panic, this is only tested.
 
 **Patience**

@@ -110,6 +110,8 @@ fn Link.lose(edit self, health: Health) { self = Link { socket: @socket, health 
 // Call this before each read. If the client can no longer be written to, it ends their connection
 // once no more lines have arrived.
 pub fn Link.end_if_spent(self, edit connection: listener.Connection, max_line_size: Size) {
+  claim if fails { @health is :stalled(_) or last has_line returned false }
+
   if @health is :open { return }
   is_overdue = @health is :stalled(since) and Clock.monotonic() - since >= last_lines_timeout
   if is_overdue or not has_line(edit connection, max_line_size) { fail listener.EndReason.aborted }

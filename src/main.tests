@@ -7,10 +7,13 @@ import random
 import sim
 import tasks
 import server/scenarios { checkpoint, close, send_sigterm, start, wait, write_bytes }
+import ./scenes/helpers {
+  appeal_row, book, call_lengths, catch_up, connect_slow_reader, first_call_of, flood, last_words,
+  receive, send, send_at_once, sign_in, sign_in_producer, stand_by, start_call, status_of, surge,
+  token,
+}
 
 with scenarios
-
-fn token(name: Str) -> Text { "{name}-0123456789abcdef" }
 
 fn with_server(flags: [Str] = [], scenario: fn()) { with_program(main, flags, scenario) }
 
@@ -31,22 +34,6 @@ fn with_program(program: concurrent fn() -> u8, flags: [Str], scenario: fn()) {
   settings.extend(flags)
   scenarios.run(program, settings: settings, scenario)
 }
-
-// Sends text on the named connection, which stays open, and returns what arrives promptly.
-fn send(connection: Str, text: Str) -> Text {
-  write_bytes(connection, text, 100ms).bytes().utf8_lossy()
-}
-
-fn receive(connection: Str) -> Text { send(connection, "") }
-
-// Sends text, and returns the server's last words. It's none if the connection stays open.
-fn last_words(connection: Str, text: Str = "") -> Text? {
-  reply = write_bytes(connection, text, 100ms)
-  if reply.is_closed() { reply.bytes().utf8_lossy() } else { none }
-}
-
-// Signs a volunteer in, on a connection that has their name.
-fn sign_in(name: Str) { expect send(name, "volunteer {token(name)}\n") == "paused\n" }
 
 // ## Holding
 
@@ -248,13 +235,6 @@ test "volunteers who ask at once don't get the same caller" {
 
 // ## Conversations
 
-// Has a volunteer who is signed in take a call from a new caller.
-fn start_call(volunteer: Str, caller: Str) {
-  expect send(volunteer, "ready\n") == "ready\n"
-  expect send(caller, "call\n") == "answered {volunteer}\n"
-  expect receive(volunteer).starts_with("call ")
-}
-
 test "words reach the other person in the call, and nobody else" {
   with_server(() => {
     for name in ["ann", "bo"] { sign_in(name) }
@@ -357,32 +337,6 @@ test "a caller who floods a slow volunteer is refused, and the volunteer stays" 
 }
 
 // ## Falling behind
-
-// Opens a connection that's only read when a test asks, unlike a named one, which each write reads.
-fn connect_slow_reader(text: Str) -> net.Conn {
-  socket = net.connect("127.0.0.1", 8090)
-  socket.add(text.bytes)
-  wait(100ms)
-  socket
-}
-
-// Reads until the server closes the connection, or is quiet for a second.
-fn catch_up(socket: net.Conn) -> Text {
-  var bytes = List<u8>()
-  while tasks.limit_waits(1s, () => Net.read(socket, edit bytes, 64 << 10)) is :ok(_) {}
-  bytes.utf8_lossy()
-}
-
-// Says this many long lines, a hundred at a time. Returns what the listener is to hear of them.
-fn flood(speaker: Str, count: Size) -> Text {
-  words = "x".repeat(1000)
-  var refused = 0
-  for done in 0..count by 100 {
-    refused += send(speaker, "say {words}\n".repeat(min(count - done, 100))).count("not-delivered")
-  }
-
-  "heard {words}\n".repeat(count - refused)
-}
 
 test "a volunteer who is behind with their reading hangs up at once, and then reads it all" {
   with_server(() => {
@@ -491,13 +445,6 @@ test "a shutdown lets a client who is behind catch up before it tells them" {
 }
 
 // ## Appeals
-
-fn sign_in_producer() { expect send("pat", "producer {token("pat")}\n") == "ok\n" }
-
-fn appeal_row(number: Int) -> Text {
-  send("pat", "report\n").lines().first_where(row => row.starts_with("appeal {number} "))
-    else panic("there's no such appeal")
-}
 
 test "each caller is counted once, in the appeal that they rang during" {
   with_server(["--max-waiting", "2"], () => {
@@ -647,11 +594,6 @@ test "each appeal's losses include its own callers who are predicted to hang up"
 
 // ## Scripts
 
-// Has this many new callers join the line, on connections named caller-0 and so on.
-fn surge(count: Size) {
-  for n in 0..count { expect send("caller-{n}", "call\n").starts_with("holding ") }
-}
-
 test "a surge brings the short script, and the long one returns when it's over" {
   with_server(() => {
     sign_in("ann")
@@ -733,13 +675,6 @@ test "a report predicts losses under the script that the next call would get" {
 
 // ## What the forecast goes by
 
-fn status_of(field: Str) -> Text {
-  send("pat", "status\n").words().filter_map(word => word.strip_prefix("{field}=")).join("")
-}
-
-// How many seconds a call is expected to take, under the long script and under the short.
-fn call_lengths() -> Text { "{status_of("long-seconds")} {status_of("short-seconds")}" }
-
 test "the first guess at patience comes from its option" {
   // The wait is 120 s, which loses 1 - 1/e^(120 s / guess) of a caller.
   (guess, losses) = each(("1m", "0.86"), ("2m", "0.63"), ("8m", "0.22"))
@@ -787,14 +722,6 @@ test "the gap before ready is learned for both scripts, unless it was a break" {
 }
 
 // ## Holds that few have reached
-
-// Sends a line from each of this many connections at one instant, and returns their names.
-fn send_at_once(prefix: Str, count: Size, line: Str) -> List<Text> {
-  names = List.filled_by(count, n => "{prefix}-{n}")
-  for name in names { _ = write_bytes(name, line, 0s) }
-  wait(1ms)
-  names
-}
 
 // Ten donors ring at once, with two volunteers ready and five reserves standing by. Returns the
 // forecast at that instant, and how many reserves are then summoned.
@@ -917,11 +844,6 @@ test "a long call of 11 s isn't timed and one of 12 s is, and both have finished
 
 // ## Reserves
 
-fn stand_by(name: Str) {
-  sign_in(name)
-  expect send(name, "reserve\n") == "standing-by\n"
-}
-
 test "no reserve is summoned while the short script is enough" {
   with_server(["--limit", "1.5", "--short-call", "10s"], () => {
     sign_in("ann")
@@ -1010,14 +932,6 @@ test "a reserve only gets a call when no other volunteer is ready, and isn't sto
 
 // ## Booking a ring-back
 
-// Has a new donor ring and book this number.
-fn book(number: Str) {
-  expect last_words("donor-{number}", "call\nringback {number}\n") is some(words)
-    and words.starts_with("holding ")
-    and words.ends_with("\nbooked\n")
-  close("donor-{number}")
-}
-
 test "a booking closes the connection and frees the place, and the donor is still waiting" {
   with_server(["--max-waiting", "1"], () => {
     sign_in_producer()
@@ -1080,12 +994,6 @@ test "of donors who book the same number at once, one is booked" {
 }
 
 // ## Ringing back
-
-// Has a volunteer sign in and ask for a call, and returns what they get.
-fn first_call_of(name: Str) -> Text {
-  sign_in(name)
-  send(name, "ready\n")
-}
 
 test "a donor who books is dialed, and is won back when they're reached" {
   with_server(() => {

@@ -1,16 +1,11 @@
 // These tests run the real main on a simulated network and clock, so a wait takes no time and a
 // race can be repeated.
-import fake_net
-import json
-import net
-import random
 import sim
 import tasks
-import server/scenarios { checkpoint, close, send_sigterm, start, wait, write_bytes }
+import server/scenarios { checkpoint, close, send_sigterm, wait, write_bytes }
 import ./scenes/helpers {
-  appeal_row, book, call_lengths, catch_up, connect_slow_reader, first_call_of, flood, last_words,
-  receive, send, send_at_once, sign_in, sign_in_producer, stand_by, start_call, status_of, surge,
-  token,
+  appeal_row, book, call_lengths, first_call_of, last_words, receive, send, send_at_once, sign_in,
+  sign_in_producer, stand_by, start_call, status_of, surge, token,
 }
 
 with scenarios
@@ -77,71 +72,10 @@ test "hours of silence end no hold, no call and no sign-in" {
   })
 }
 
-test "a caller who blocks the server's writes for a minute has abandoned" {
-  with_server(() => {
-    sign_in_producer()
-    _ = send("a", "call\n")
-    _ = write_bytes("a", "?\n".repeat(10_000), 0s)  // The refusals go unread.
-    wait(55s)
-    expect appeal_row(0).contains(" waiting=1 talking=0 finished=0 abandoned=0 ")
-    wait(10s)
-    expect appeal_row(0).contains(" waiting=0 talking=0 finished=0 abandoned=1 ")
-  })
-}
-
-test "a client who is dropped for blocking writes has their lines carried out first" {
-  (greeting, line, figure) = each(
-    ("call", "ringback 5550101", " booked=1 "),
-    ("producer {token("pat")}", "appeal Ward", " name=Ward"),
-  )
-  with_server(() => {
-    sign_in_producer()
-    _ = send("a", "{greeting}\n")
-    _ = write_bytes("a", "?\n".repeat(10_000) + "{line}\n", 0s)
-    wait(65s)
-    expect send("pat", "report\n").contains(figure)
-    expect last_words("a") is not none
-  })
-}
-
-test "a line that's left unfinished for a minute ends the hold" {
-  with_server(() => {
-    _ = send("a", "call\nhang")
-    wait(58s)
-    expect last_words("a") is none
-    wait(3s)
-    expect last_words("a") == ""
-    expect send("b", "call\n") == "holding 1\n"
-  })
-}
-
 test "callers who ring at once don't overfill the line" {
   with_server(["--max-waiting", "2"], () => {
     replies = simulate(only: [], () => tasks.map_index(3, i => send("caller-{i}", "call\n")))
     expect replies.sorted() == ["busy\n", "holding 1\n", "holding 2\n"]
-  })
-}
-
-test "a bad first line closes the connection" {
-  with_server(() => {
-    expect last_words("a", "hello\ncall\n") == "error bad-greeting\n"
-  })
-}
-
-test "a first line that's too long is refused like any other" {
-  with_server(() => {
-    expect last_words("a", "volunteer {"x".repeat(2000)}\n") == "error bad-greeting\n"
-  })
-}
-
-test "a line that can't be obeyed gets one refusal, whoever sends it and however long it is" {
-  greeting = each("", "call\n", "volunteer {token("ann")}\n", "producer {token("pat")}\n")
-  line = each("", "hello ", "volunteer ", "producer ", "say ")
-    .pad_end(each(0, 1024, 1025, 20_000), fill: '?')
-  with_server(() => {
-    _ = send("a", greeting)
-    reply = send("a", line + each("\n", "\r\n"))
-    expect reply.lines().size == 1 and reply.starts_with("error ")
   })
 }
 
@@ -202,12 +136,6 @@ test "commands that don't fit are refused" {
     expect send("ann", "hangup\n") == "error not-in-a-call\n"
     expect send("a", "call\nready\n") == "holding 1\nerror bad-command\n"
     expect send("ann", "ready\nready\npause\n") == "call 1 long\nerror in-a-call\nerror in-a-call\n"
-  })
-}
-
-test "a wrong token closes the connection" {
-  with_server(() => {
-    expect last_words("x", "volunteer guess\nready\n") == "error bad-token\n"
   })
 }
 
@@ -314,108 +242,6 @@ test "control characters and overlong lines are refused, and the call goes on" {
   })
 }
 
-test "a caller who floods a slow volunteer is refused, and the volunteer stays" {
-  with_server(() => {
-    sign_in("ann")
-    start_call("ann", "a")
-    refused = send("a", "say {"x".repeat(1000)}\n".repeat(200)).count("error not-delivered\n")
-    expect refused > 0
-    expect receive("ann").count("heard ") == 200 - refused
-    expect send("ann", "hangup\n") == "ended\n"
-  })
-}
-
-// ## Falling behind
-
-test "a volunteer who is behind with their reading hangs up at once, and then reads it all" {
-  with_server(() => {
-    sign_in_producer()
-    ann = connect_slow_reader("volunteer {token("ann")}\nready\n")
-    expect send("a", "call\n") == "answered ann\n"
-    expect first_call_of("bo") == "ready\n"
-    heard = flood("a", 3000)
-    expect heard.lines().size < 1500
-
-    ann.add("hangup\n")
-    wait(800ms)
-    expect last_words("a") == "ended\n"
-    expect receive("bo") == ""
-    expect appeal_row(0).contains(" talking=0 finished=1 ")
-    expect catch_up(ann) == "paused\nready\ncall 1 long\n{heard}ended\n"
-  })
-}
-
-// Lines that may come before a hangup, each with its reply and what the other person is told.
-const lines_in_a_call: List<(Text, Text, Text)> = [
-  ("say Thank you\n", "", "heard Thank you\n"),
-  ("oops\r\n", "error bad-command\n", ""),
-  ("{"y".repeat(1025)}\n", "error too-long\n", ""),
-  ("say {"y".repeat(1020)}\r\n", "", "heard {"y".repeat(1020)}\n"),
-  ("{"y".repeat(3000)}\n", "error too-long\n", ""),
-]
-
-test "however far behind either side is, their lines take effect in a second and they miss nothing" {
-  is_volunteer = each(true, false)
-  backlog = each(0, 60, 70, 90, 200)  // The network holds 65 lines.
-  var rng = random.new(u64(backlog + each(0..4)))
-  with_server(() => {
-    greetings = ["volunteer {token("ann")}\nready\n", "call\n"]
-    slow = connect_slow_reader(greetings[if is_volunteer { 0 } else { 1 }])
-    _ = send("other", greetings[if is_volunteer { 1 } else { 0 }])
-    _ = catch_up(slow)
-    var for_slow = flood("other", backlog), for_other = "", input = ""
-    for _ in 0..rng.below(8) {
-      (line, reply, passed_on) = lines_in_a_call[rng.below(lines_in_a_call.size)]
-      input += line
-      for_slow += reply
-      for_other += passed_on
-    }
-
-    input += "hangup\n"
-    pause_at = rng.below(input.size)
-    slow.add(input[..pause_at])
-    wait(rng.below(3000) * 1ms)
-    slow.add(input[pause_at..])
-    if rng.below(2) == 0 { Net.shutdown(slow) }
-    wait(800ms)
-    expect receive("other") == "{for_other}ended\n"
-    expect catch_up(slow) == "{for_slow}ended\n"
-  })
-}
-
-test "a donor who is behind, and takes nothing for a minute, is dropped" {
-  with_server(() => {
-    expect first_call_of("ann") == "ready\n"
-    donor = connect_slow_reader("call\n")
-    _ = flood("ann", 200)
-    wait(55s)
-    donor.add("say Still here\n")
-    wait(1s)
-    expect receive("ann") == "heard Still here\n"
-    wait(5s)
-    expect receive("ann") == "ended\n"
-  })
-}
-
-test "a client who floods without reading is made to wait, and then gets every reply" {
-  with_server(() => {
-    sign_in_producer()
-    slow = connect_slow_reader("call\n" + "?\n".repeat(20_000) + "hangup\n")
-    wait(10s)
-    expect appeal_row(0).contains(" waiting=1 ")
-    expect catch_up(slow) == "holding 1\n" + "error bad-command\n".repeat(20_000) + "ended\n"
-  })
-}
-
-test "a client who is partway through an overlong line is sent nothing until it ends" {
-  with_server(() => {
-    _ = send("a", "call\n{"x".repeat(2000)}")
-    expect first_call_of("ann") == "call 1 long\n"
-    expect receive("a") == ""
-    expect send("a", "\n") == "error too-long\nanswered ann\n"
-  })
-}
-
 // ## Appeals
 
 test "each caller is counted once, in the appeal that they rang during" {
@@ -463,24 +289,6 @@ test "a donor who hangs up just as their volunteer drops is counted once" {
     outcome = if told == "ended\n" { "finished=1 abandoned=0" } else { "finished=0 abandoned=1" }
     expect appeal_row(0).contains(" calls=1 waiting=0 talking=0 {outcome} ")
     expect send("pat", "curve\n") == "end\n"
-  })
-}
-
-test "each role has its own tokens and its own commands" {
-  with_server(() => {
-    expect last_words("x", "producer {token("ann")}\nreport\n") == "error bad-token\n"
-    expect last_words("y", "volunteer {token("pat")}\nready\n") == "error bad-token\n"
-    expect last_words("z", "report\n") == "error bad-greeting\n"
-
-    sign_in("ann")
-    sign_in_producer()
-    _ = send("a", "call\n")
-    for name in ["ann", "a"] {
-      expect send(name, "report\nappeal Mine\n") == "error bad-command\n".repeat(2)
-    }
-
-    expect send("pat", "ready\nappeal\n") == "error bad-command\n".repeat(2)
-    expect send("pat", "appeal {"x".repeat(2000)}\nappeal Ward\n") == "error too-long\non-air 1\n"
   })
 }
 
@@ -1149,15 +957,6 @@ test "a ring-back counts toward neither script's length, but the gap after it is
   })
 }
 
-test "--retry is from a second to an hour" {
-  with_server(() => {
-    send_sigterm()
-    since = checkpoint()
-    start(["--retry", each("999ms", "3601s")])
-    expect since.exit_codes() == [2]
-  })
-}
-
 test "volunteers who ask at once don't get the same booking" {
   with_server(() => {
     names = ["ann", "bo", "cy"]
@@ -1435,26 +1234,6 @@ test "when volunteers drop as another asks for a call, every donor is kept and o
 
 // ## Limits
 
-test "by default, a thousand may hold and the limit is 1" {
-  with_server(() => {
-    sign_in_producer()
-    expect status_of("limit") == "1.00"
-    surge(1000)
-    expect last_words("a", "call\n") == "busy\n"
-  })
-}
-
-test "a thousand volunteers may sign in, and another when one leaves" {
-  with_server(() => {
-    greeting = "volunteer {token("ann")}\n"
-    for n in 0..1000 { expect send("desk-{n}", greeting) == "paused\n" }
-    expect last_words("x", greeting) == "error too-many-volunteers\n"
-    close("desk-0")
-    wait(100ms)
-    expect send("y", greeting) == "paused\n"
-  })
-}
-
 test "after the thousandth appeal, another is refused and the last stays on air" {
   with_server(() => {
     sign_in_producer()
@@ -1462,249 +1241,5 @@ test "after the thousandth appeal, another is refused and the last stays on air"
       .ends_with("on-air 1000\nerror too-many-appeals\n")
     _ = send("a", "call\n")
     expect appeal_row(1000).contains(" calls=1 waiting=1 ")
-  })
-}
-
-// ## Tokens
-
-// Restarts the server with these tokens for a role. If it then exits with 2 and hasn't listened,
-// returns what it said.
-fn refusal_of(role: Str, tokens: Str) -> Text? {
-  if scenarios.program_is_running() { send_sigterm() }
-  since = checkpoint()
-  start(["{role.upper_ascii()}_TOKENS={tokens}"])
-  if since.exit_codes().is_empty() { return none }
-  expect since.exit_codes() == [2] and since.output() == ""
-  since.log_lines().join("\n")
-}
-
-test "a token with a space stops the server, which says whose it is and doesn't show it" {
-  with_server(() => {
-    expect refusal_of("volunteer", "ann:correct horse battery staple") is some(message)
-      and message.contains("VOLUNTEER_TOKENS")
-      and message.contains("ann")
-      and not message.contains("horse")
-  })
-}
-
-test "a token may have 1,000 bytes, and no more" {
-  with_server(() => {
-    expect refusal_of("producer", "pat:{"x".repeat(1001)}") is not none
-    expect refusal_of("producer", "pat:{"x".repeat(1000)}") is none
-    expect send("pat", "producer {"x".repeat(1000)}\n") == "ok\n"
-  })
-}
-
-// Gives a role this token between two plain ones, in one of the setting's two forms. Returns true
-// if the server starts and the token signs in, and false if it's refused as it should be.
-fn is_taken(role: Str, as_json: Bool, secret: Str) -> Bool {
-  entries = [("ann", token("ann")), ("Dee Dee", "{secret}"), ("bo", token("bo"))]
-  tokens = if as_json {
-    " " + json.encode(Map.of(entries, ((owner, token)) => (token, owner)))
-  } else {
-    entries.map(((owner, token)) => "{owner}:{token}").join(",")
-  }
-
-  if refusal_of(role, tokens) is some(message) {
-    expect message.contains("{role.upper_ascii()}_TOKENS") and message.contains("Dee Dee")
-    expect not message.contains("horse") and not message.contains(token(""))
-    return false
-  }
-
-  expect send("dee", "{role} {secret}\r\n") == if role == "producer" { "ok\n" } else { "paused\n" }
-  true
-}
-
-test "a token signs in unless it has white space anywhere, which stops the server" {
-  spaces = " \t\n\r\x0b\x0c\u{85}\u{a0}\u{2028}\u{3000}"
-  odd = each((spaces + "x:\\'}\{é€\u{1f600}").char_list())
-  secret = each("{odd}horse", "horse{odd}horse", "horse{odd}")
-  with_server(() => {
-    expect is_taken(each("volunteer", "producer"), each(false, true), secret)
-      == not spaces.contains("{odd}")
-  })
-}
-
-test "a token signs in unless it has over 1,000 bytes, which stops the server" {
-  size = each(7, 999, 1000, 1001, 1014, 1015, 2000, 20_000)
-  filler = each("x", "é")
-  secret = "horse" + filler.repeat((size - 5) / filler.size) + "x".repeat((size - 5) % filler.size)
-  with_server(() => {
-    expect is_taken(each("volunteer", "producer"), each(false, true), secret) == (size <= 1000)
-  })
-}
-
-test "a token in JSON is judged as it's sent, and not as it's escaped" {
-  with_server(() => {
-    expect is_taken("volunteer", as_json: true, `,"`.repeat(500))
-    expect refusal_of("volunteer", `{"correct\u0020horse":"ann"}`) is not none
-  })
-}
-
-// ## Connections
-
-const public_address = "93.184.216.34"
-
-// Clients who all connect from one address, as they do through a gateway.
-type Gateway { address: Text, sockets: List<net.Conn> = [] }
-
-// Opens a connection that stays open, and returns the first reply to this text.
-fn Gateway.greet(edit self, text: Str) -> Text {
-  fake_net.at(@address)
-  socket = net.connect("127.0.0.1", 8090)
-  socket.add(text.bytes)
-  wait(10ms)
-  reply = (socket.next() else []).utf8_lossy()
-  @sockets.push(socket)
-  reply
-}
-
-test "an address that keeps guessing tokens has to wait, but a long token still signs in" {
-  with_server(() => {
-    var gateway = Gateway { address: public_address }
-    for _ in 0..30 {
-      expect gateway.greet("volunteer guess\n") == "error bad-token\n"
-    }
-
-    expect gateway.greet("{each("volunteer", "producer")} guess\n") == "error try-later\n"
-    expect gateway.greet("volunteer {token("ann")}\n") == "paused\n"
-    expect gateway.greet("call\n") == "holding 1\n"
-  })
-}
-
-test "connections that are refused or close leave a call and a hold alone" {
-  with_server(["--max-waiting", "1"], () => {
-    sign_in("ann")
-    start_call("ann", "a")
-    expect send("b", "call\n") == "holding 1\n"
-    for n, (line, refusal) in [
-      ("volunteer wrong", "error bad-token"),
-      ("producer wrong", "error bad-token"),
-      ("hello", "error bad-greeting"),
-      ("x".repeat(2000), "error bad-greeting"),
-      ("call", "busy"),
-    ] {
-      expect last_words("stranger-{n}", "{line}\n") == "{refusal}\n"
-    }
-
-    sign_in_producer()
-    close("pat")
-    expect receive("silent") == ""
-    close("silent")
-
-    for name in ["a", "b", "ann"] { expect receive(name) == "" }
-    sign_in_producer()
-    expect appeal_row(0)
-      .contains(" calls=3 waiting=1 talking=1 finished=0 abandoned=0 turned-away=1 ")
-  })
-}
-
-test "however a connection that was let in ends, it leaves other calls and holds alone" {
-  (lines, is_dropped) = each(
-    ("call\nhangup\n", false),
-    ("call\n", true),
-    ("call\nhang", false),  // This one times out.
-    ("volunteer {token("bo")}\nhangup\n", true),
-    ("volunteer {token("bo")}\nrea", false),
-    ("producer {token("pat")}\nsta", false),
-  )
-  with_server(() => {
-    sign_in("ann")
-    start_call("ann", "a")
-    expect send("b", "call\n") == "holding 1\n"
-    _ = send("other", lines)
-    if is_dropped { close("other") } else if not lines.ends_with("\n") { wait(61s) }
-
-    for name in ["a", "b", "ann"] { expect receive(name) == "" }
-    sign_in_producer()
-    expect appeal_row(0).contains(" waiting=1 talking=1 finished=0 ")
-  })
-}
-
-test "a volunteer who is refused for want of room leaves a call and a hold alone" {
-  listening = listener.Options { ..talk.options, max_connections: 16 }
-  with_listener(listening, ["--max-waiting", "12"], () => {
-    sign_in("ann")
-    start_call("ann", "a")
-    expect send("b", "call\n") == "holding 1\n"
-    expect last_words("bo", "volunteer {token("bo")}\n") == "error too-many-volunteers\n"
-    for name in ["a", "b", "ann"] { expect receive(name) == "" }
-  })
-}
-
-test "a caller whose task is stopped is counted once, and the others carry on" {
-  sim.allow_panics(2)
-  limits = tasks.Limits { memory: 48 << 10 }  // A flood of commands goes over this.
-  with_listener(listener.Options { ..talk.options, limits }, [], () => {
-    sign_in("ann")
-    sign_in_producer()
-    start_call("ann", "a")
-    for caller in ["b", "c"] { _ = send(caller, "call\n") }
-    for caller in ["a", "b"] { _ = write_bytes(caller, "ready\n".repeat(10_000), 0s) }
-    wait(1s)
-    expect sim.panic_count() == 2
-    expect appeal_row(0).contains(" calls=3 waiting=1 talking=0 finished=1 abandoned=1 ")
-    expect send("ann", "ready\n") == "ended\ncall 3 long\n"
-  })
-}
-
-test "on a small machine, a donor who rings while the volunteers are busy is still counted" {
-  listening = listener.Options { ..talk.options, max_connections: 16 }
-  with_listener(listening, ["--max-waiting", "12"], () => {
-    sign_in_producer()
-    for n in 0..3 { _ = send("desk-{n}", "volunteer {token("ann")}\nready\n") }
-    for n in 0..16 { _ = send("caller-{n}", "call\n") }
-    expect appeal_row(0).contains(" calls=16 waiting=12 ")
-  })
-}
-
-test "however donors and volunteers arrive, each donor is counted and the line can fill" {
-  connections = each(16, 23, 40)
-  max_waiting = each(1, connections / 2, connections * 3 / 4)
-  volunteer_percent = each(10, 50, 90)
-  address = each("127.0.0.1", "10.1.2.3", public_address)
-  listening = listener.Options { ..talk.options, max_connections: connections }
-  with_listener(listening, ["--max-waiting", "{max_waiting}"], () => {
-    sign_in_producer()
-    var gateway = Gateway { address }, rng = random.new(1)
-    var rung = 0, volunteers = 0
-    while rung < connections or volunteers == 0 {
-      if rng.below(100) < volunteer_percent {
-        reply = gateway.greet("volunteer {token("ann")}\nready\n")
-        if reply.starts_with("paused\n") {
-          volunteers += 1
-        } else {
-          expect reply == "error too-many-volunteers\n" and volunteers > 0
-        }
-      } else {
-        _ = gateway.greet("call\n")
-        rung += 1
-      }
-    }
-
-    for _ in 0..connections { _ = gateway.greet("call\n") }
-    expect appeal_row(0)
-      .contains(" calls={rung + connections} waiting={max_waiting} talking={volunteers} ")
-  })
-}
-
-test "a volunteer can sign in through a public gateway whose donors have filled the line" {
-  listening = listener.Options { ..talk.options, max_connections: 16 }
-  with_listener(listening, ["--max-waiting", "12"], () => {
-    var gateway = Gateway { address: public_address }
-    for place in 1..=12 { expect gateway.greet("call\n") == "holding {place}\n" }
-    expect gateway.greet("volunteer {token("ann")}\n") == "paused\n"
-    expect gateway.greet("call\n") == "busy\n"
-  })
-}
-
-test "an address that takes every connection and says nothing doesn't keep a donor out" {
-  listening = listener.Options { ..talk.options, max_connections: 16 }
-  with_listener(listening, ["--max-waiting", "12"], () => {
-    fake_net.at(public_address)
-    silent = List.filled_by(16, _ => net.connect("127.0.0.1", 8090))
-    wait(6s)
-    expect send("a", "call\n") == "holding 1\n"
-    expect silent.count(socket => Net.peek(socket) is :quiet) == 15
   })
 }

@@ -1,4 +1,5 @@
 // The steps that scenes share. A connection goes by a name, and the producer's is always pat.
+import fake_net
 import net
 import tasks
 import server/scenarios { close, wait, write_bytes }
@@ -41,6 +42,22 @@ pub fn catch_up(socket: net.Conn) -> Text {
   var bytes = List<u8>()
   while tasks.limit_waits(1s, () => Net.read(socket, edit bytes, 64 << 10)) is :ok(_) {}
   bytes.utf8_lossy()
+}
+
+pub const public_address = "93.184.216.34"
+
+// Clients who all connect from one address, as they do through a gateway.
+pub data Gateway { address: Text, sockets: List<net.Conn> = [] }
+
+// Opens a connection that stays open, and returns the first reply to this text.
+pub fn Gateway.greet(edit self, text: Str) -> Text {
+  fake_net.at(@address)
+  socket = net.connect("127.0.0.1", 8090)
+  socket.add(text.bytes)
+  wait(10ms)
+  reply = (socket.next() else []).utf8_lossy()
+  @sockets.push(socket)
+  reply
 }
 
 // ## Donors

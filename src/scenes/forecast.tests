@@ -75,12 +75,18 @@ test "the first guess at patience comes from its option" {
 
 // ## Holds that few have reached
 
-// Ten donors ring at once, with two volunteers ready and five reserves standing by. Returns the
-// forecast at that instant, and how many reserves are then summoned.
-fn first_surge() -> Text {
+// Has this many donors ring at once, with two volunteers ready and five reserves standing by.
+// Returns the reserves' connections.
+fn ring_with_reserves(donors: Size) -> List<Text> {
   _ = send_at_once("desk", 2, "volunteer {token("bo")}\nready\n")
   reserves = send_at_once("reserve", 5, "volunteer {token("cy")}\nreserve\n")
-  _ = send_at_once("caller", 10, "call\n")
+  _ = send_at_once("caller", donors, "call\n")
+  reserves
+}
+
+// Returns the forecast as ten donors ring, and how many reserves are then summoned.
+fn first_surge() -> Text {
+  reserves = ring_with_reserves(10)
   figures = send("pat", "status\n")
     .words()
     .filter(word => word.starts_with("script=") or word.contains("-losses="))
@@ -202,10 +208,8 @@ test "test calls that end at once don't hide a surge" {
     sign_in("ann")
     sign_in_producer()
     for n in 0..20 { take_call("tester-{n}", 1ms) }
-    _ = write_bytes("ann", "ready\n", 0s)
-    _ = send_at_once("bo", 1, "volunteer {token("bo")}\nready\n")
-    reserves = send_at_once("reserve", 5, "volunteer {token("cy")}\nreserve\n")
-    _ = send_at_once("caller", 5, "call\n")
+    _ = write_bytes("ann", "pause\n", 0s)
+    reserves = ring_with_reserves(5)
     expect send("pat", "status\n")
       == "line waiting=3 talking=2 on-duty=2 summoned=0 standing-by=5 script=short limit=1.00 long-losses=2.00 long-seconds=120 short-losses=1.94 short-seconds=45 booked=0\nend\n"
     expect appeal_row(0).contains(" calls=25 waiting=3 talking=2 finished=20 ")

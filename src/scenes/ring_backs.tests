@@ -39,26 +39,30 @@ test "a booking ends a hold as an answer would, and adds nothing to predicted lo
 }
 
 test "a booking is refused for the first reason that applies, and the hold or the call goes on" {
+  is_being_dialed = each(false, true)
   with_server(() => {
     sign_in("ann")
     sign_in_producer()
     book("5550101")
+    if is_being_dialed { expect first_call_of("bo") == "dial 1 5550101\n" }
     expect send("a", "call\n") == "holding 1\n"
-    for line in ["ringback", "ringback ", "ringback  5550102", "ringback +", "ringback 555-0102"] {
-      expect send("a", "{line}\n") == "error bad-number\n"
+    for rest in [
+      "", " ", "  5550102", " +", " 555-0102", " 555010", " 555 0102", " 1234567890123456",
+    ] {
+      expect send("a", "ringback{rest}\n") == "error bad-number\n"
     }
 
-    expect send("a", "ringback 5550101\r\n") == "error already-booked\n"
+    expect send("a", "ringback 5550101\nringback 5550101\r\n") == "error already-booked\n".repeat(2)
     expect send("ann", "ready\n") == "call 2 long\n"
-    expect send("a", "ringback 555\nringback 5550101\nsay Hello\n")
-      == "answered ann\nerror bad-number\nerror in-a-call\n"
+    expect send("a", "ringback 555\nringback 5550101\nringback 5550102\nsay Hello\n")
+      == "answered ann\nerror bad-number\nerror in-a-call\nerror in-a-call\n"
     expect receive("ann") == "heard Hello\n"
     for name in ["ann", "pat"] {
       expect send(name, "ringback\nringback 5550102\n") == "error bad-command\n".repeat(2)
     }
 
     book("+5550101")
-    expect status_of("booked") == "2"
+    expect status_of("booked") == if is_being_dialed { "1" } else { "2" }
   })
 }
 
@@ -137,19 +141,24 @@ test "a donor who is missed three times has abandoned, in their own appeal and o
   })
 }
 
-test "a ring-back whose volunteer drops is no miss, and goes to another after five minutes" {
-  with_server(() => {
+test "a ring-back whose volunteer drops is no miss, and goes to another within a second of --retry" {
+  (flag, retry) = each(("", 5m), ("1s", 1s), ("90s", 90s), ("1h", 1h))
+  flags: List<Str> = if flag == "" { [] } else { ["--retry", flag] }
+  with_server(flags, () => {
     sign_in_producer()
     book("5550101")
     expect [first_call_of("ann"), first_call_of("bo")] == ["dial 1 5550101\n", "ready\n"]
+    wait(each(0..4) * 250ms)
     close("ann")
+    due_at = Clock.monotonic() + retry
     wait(1ms)
     expect send("pat", "ringbacks\n")
       == "ringback 1 appeal=0 missed=0 dialing=no phone=5550101\nend\n"
     expect appeal_row(0).contains(" waiting=1 talking=0 finished=0 ")
-    wait(299s)
+
+    wait(due_at - 200ms - Clock.monotonic())
     expect receive("bo") == ""
-    wait(1500ms)
+    wait(900ms)
     expect receive("bo") == "dial 1 5550101\n"
   })
 }
@@ -224,36 +233,17 @@ test "a volunteer who is dialing is on duty, as if in a long call" {
   })
 }
 
-test "a ring-back whose volunteer drops is dialed again within a second of --retry" {
-  (flag, retry) = each(("1s", 1s), ("90s", 90s), ("1h", 1h))
-  with_server(["--retry", flag], () => {
-    book("5550101")
-    expect [first_call_of("ann"), first_call_of("bo")] == ["dial 1 5550101\n", "ready\n"]
-    wait(each(0..4) * 250ms)
-    close("ann")
-    wait(retry - 200ms)
-    expect receive("bo") == ""
-    wait(900ms)
-    expect receive("bo") == "dial 1 5550101\n"
-  })
-}
-
-test "each command about a ring-back is refused when it doesn't fit, and changes nothing" {
+test "only a volunteer who is dialing may send no-answer, and no volunteer may ask for the list" {
   with_server(() => {
     sign_in_producer()
     book("5550101")
     expect first_call_of("ann") == "dial 1 5550101\n"
     wait(60s)
     expect send("b", "call\n") == "holding 1\n"
-    for rest in ["", " 555010", " 555 0102", " 1234567890123456"] {
-      expect send("b", "ringback{rest}\n") == "error bad-number\n"
-    }
-
-    expect send("b", "ringback 5550101\n") == "error already-booked\n"
     for name in ["b", "pat"] { expect send(name, "no-answer\n") == "error bad-command\n" }
     expect send("ann", "hangup\nready\n") == "ended\ncall 2 long\n"
     expect send("ann", "no-answer\nringbacks\n") == "error not-dialing\nerror bad-command\n"
-    expect send("b", "ringback 5550102\nsay Hello\n") == "answered ann\nerror in-a-call\n"
+    expect send("b", "say Hello\n") == "answered ann\n"
     expect receive("ann") == "heard Hello\n"
   })
 }

@@ -7,7 +7,7 @@ from support.real_server import expect, fresh_server, run_cases
 WORDS = "x" * 1000
 
 
-def flood(speaker):
+def talk_nonstop(speaker):
     """Speaks every millisecond for 3 s, and returns how many lines weren't refused."""
     began = time.monotonic()
     for n in range(3000):
@@ -21,10 +21,9 @@ def flood(speaker):
 
 def volunteer_hangs_up():
     with fresh_server() as server:
-        ann, bo = server.ready_volunteer("ann"), server.ready_volunteer("bo")
-        donor = server.greet("call", "answered ann")
-        ann.expect("call 1 long")
-        accepted = flood(donor)
+        ann, donor = server.start_call()
+        bo = server.ready_volunteer("bo")
+        accepted = talk_nonstop(donor)
         ann.send("hangup")
         expect(donor.receive(timeout=1), "ended")
         server.expect_report("talking=0 finished=1")
@@ -34,10 +33,8 @@ def volunteer_hangs_up():
 
 def donor_hangs_up():
     with fresh_server() as server:
-        ann = server.ready_volunteer("ann")
-        donor = server.greet("call", "answered ann")
-        ann.expect("call 1 long")
-        accepted = flood(ann)
+        ann, donor = server.start_call()
+        accepted = talk_nonstop(ann)
         donor.send("hangup")
         expect(ann.receive(timeout=1), "ended")
         donor.expect(*[f"heard {WORDS}"] * accepted, "ended")

@@ -7,7 +7,7 @@ import socket
 import struct
 import time
 
-from support.real_server import Client, expect, fresh_server, run_cases, token
+from support.real_server import Client, expect, fresh_server, run_cases
 
 SILENT_SECONDS = int(os.environ.get("SILENT_SECONDS", 25))  # After a break.
 SO_ATTACH_FILTER, SO_DETACH_FILTER = 26, 27
@@ -36,7 +36,8 @@ def fall_behind(_ann, donor):
         pass
 
 
-def flood(ann, _donor):
+def flood_server(ann, _donor):
+    """Sends bad commands, and reads no refusal, until the server makes her wait."""
     ann.socket.settimeout(0.5)
     try:
         while True:
@@ -55,9 +56,8 @@ def begin_an_overlong_line(ann, _donor):
 
 def dies_in_a_call(donor_speaks_after, prepare=None):
     with fresh_server() as server:
-        ann, bo = server.ready_volunteer("ann"), server.ready_volunteer("bo")
-        donor = server.greet("call", "answered ann")
-        ann.expect("call 1 long")
+        ann, donor = server.start_call()
+        bo = server.ready_volunteer("bo")
         if prepare:
             prepare(ann, donor)
         time.sleep(0.5)  # Her kernel acknowledges what it has.
@@ -89,18 +89,14 @@ def dies_while_ready(donor_rings_after):
 
 def dies_while_dialing():
     with fresh_server() as server:
-        server.greet("call\nringback 5550101", "holding 1").expect("booked")
-        ann = server.greet(f"volunteer {token('ann')}\nready", "paused")
-        ann.expect("dial 1 5550101")
+        ann = server.start_ring_back()
         time.sleep(time_left(cut_link(ann)))
         server.expect_report("waiting=1 talking=0 finished=0")
 
 
 def breaks_for_five_seconds(after_silence_of, donor_speaks_after):
     with fresh_server() as server:
-        ann = server.ready_volunteer("ann")
-        donor = server.greet("call", "answered ann")
-        ann.expect("call 1 long")
+        ann, donor = server.start_call()
         time.sleep(after_silence_of)
         broke_at = cut_link(ann)
         if donor_speaks_after is not None:
@@ -120,7 +116,7 @@ cases = [(dies_in_a_call, after) for after in [None, *range(1, 30)]]
 cases += [(dies_while_ready, after) for after in range(0, 30, 3)]
 cases += [
     (dies_in_a_call, None, prepare)
-    for prepare in [fall_behind, flood, begin_a_line, begin_an_overlong_line]
+    for prepare in [fall_behind, flood_server, begin_a_line, begin_an_overlong_line]
 ]
 cases += [(dies_while_dialing,)]
 cases += [

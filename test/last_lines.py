@@ -3,20 +3,14 @@
 system keeps what arrived before a reset, and a scene's network doesn't."""
 import time
 
-from support.real_server import expect, fresh_server, run_cases, token
-
-
-def start_call(server, ann, number):
-    donor = server.greet("call", "answered ann")
-    ann.expect(f"call {number} long")
-    return donor
+from support.real_server import expect, fresh_server, run_cases
 
 
 def volunteer_hangs_up_and_leaves():
     with fresh_server() as server:
         for number in range(1, 1001):
             ann = server.ready_volunteer("ann")
-            donor = start_call(server, ann, number)
+            donor = server.ring(ann, number)
             donor.send("say Twenty dollars")
             time.sleep(0.002)
             donor.send("say Goodbye")
@@ -31,7 +25,7 @@ def donor_pledges_and_leaves():
     with fresh_server() as server:
         ann = server.ready_volunteer("ann")
         for number in range(1, 1001):
-            donor = start_call(server, ann, number)
+            donor = server.ring(ann, number)
             ann.send("say How much")
             time.sleep(0.002)
             ann.send("say Hello")
@@ -55,8 +49,7 @@ def leave_with(client, *lines):
 
 def either_side_speaks_and_leaves(leaver, last_lines, told):
     with fresh_server() as server:
-        ann = server.ready_volunteer("ann")
-        donor = start_call(server, ann, 1)
+        ann, donor = server.start_call()
         going, staying = (ann, donor) if leaver == "ann" else (donor, ann)
         leave_with(going, "say One", "x" * 2000, "say Two", *last_lines)
         staying.expect("heard One", "heard Two", told)
@@ -70,9 +63,7 @@ def donor_books_and_leaves():
 
 def volunteer_reaches_a_donor_and_leaves():
     with fresh_server() as server:
-        server.greet("call\nringback 5550101", "holding 1").expect("booked")
-        ann = server.greet(f"volunteer {token('ann')}\nready", "paused")
-        ann.expect("dial 1 5550101")
+        ann = server.start_ring_back()
         leave_with(ann, "hangup")
         server.await_report("won-back=1")
 

@@ -3,7 +3,7 @@ import random
 import server/scenarios { wait, write_bytes }
 import ../main { with_server }
 import ./helpers {
-  appeal_row, catch_up, connect_slow_reader, first_call_of, flood, last_words, receive, send,
+  appeal_row, catch_up, connect_slow_reader, first_call_of, talk_nonstop, last_words, receive, send,
   sign_in, sign_in_producer, start_call, token,
 }
 
@@ -28,7 +28,7 @@ test "a volunteer who is behind with their reading hangs up at once, and then re
     ann = connect_slow_reader("volunteer {token("ann")}\nready\n")
     expect send("a", "call\n") == "answered ann\n"
     expect first_call_of("bo") == "ready\n"
-    heard = flood("a", 3000)
+    heard = talk_nonstop("a", 3000)
     expect heard.lines().size < 1500
 
     ann.add("hangup\n")
@@ -58,7 +58,7 @@ test "however far behind either side is, their lines take effect in a second and
     slow = connect_slow_reader(greetings[if is_volunteer { 0 } else { 1 }])
     _ = send("other", greetings[if is_volunteer { 1 } else { 0 }])
     _ = catch_up(slow)
-    var for_slow = flood("other", backlog), for_other = "", input = ""
+    var for_slow = talk_nonstop("other", backlog), for_other = "", input = ""
     for _ in 0..rng.below(8) {
       (line, reply, passed_on) = lines_in_a_call[rng.below(lines_in_a_call.size)]
       input += line
@@ -106,7 +106,7 @@ test "a donor who is behind, and takes nothing for a minute, is dropped" {
   with_server(() => {
     expect first_call_of("ann") == "ready\n"
     donor = connect_slow_reader("call\n")
-    _ = flood("ann", 200)
+    _ = talk_nonstop("ann", 200)
     wait(55s)
     donor.add("say Still here\n")
     wait(1s)

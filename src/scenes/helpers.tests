@@ -99,7 +99,7 @@ pub fn start_call(volunteer: Str, caller: Str) {
 }
 
 // Says this many long lines, a hundred at a time. Returns what the listener is to hear of them.
-pub fn flood(speaker: Str, count: Size) -> Text {
+pub fn talk_nonstop(speaker: Str, count: Size) -> Text {
   words = "x".repeat(1000)
   var refused = 0
   for done in 0..count by 100 {

@@ -4,7 +4,7 @@ import tasks
 import server/scenarios { checkpoint, send_sigterm, wait }
 import ../main { with_server }
 import ./helpers {
-  book, catch_up, connect_slow_reader, first_call_of, flood, last_words, send, sign_in,
+  book, catch_up, connect_slow_reader, first_call_of, talk_nonstop, last_words, send, sign_in,
   sign_in_producer, start_call, token,
 }
 
@@ -52,7 +52,7 @@ test "a shutdown lets a client who is behind catch up before it tells them" {
   with_server(() => {
     ann = connect_slow_reader("volunteer {token("ann")}\nready\n")
     _ = send("a", "call\n")
-    heard = flood("a", 200)
+    heard = talk_nonstop("a", 200)
     (_, told) = tasks.all(
       () => send_sigterm(),
       () => {

@@ -77,6 +77,24 @@ class Server:
         volunteer.expect("ready")
         return volunteer
 
+    def ring(self, ann, number):
+        """Returns a new donor with this number, whom ann answers at once."""
+        donor = self.greet("call", "answered ann")
+        ann.expect(f"call {number} long")
+        return donor
+
+    def start_call(self):
+        """Returns ann, and the first donor, who is in a call with her."""
+        ann = self.ready_volunteer("ann")
+        return ann, self.ring(ann, 1)
+
+    def start_ring_back(self):
+        """Returns ann, who is dialing the first donor."""
+        self.greet("call\nringback 5550101", "holding 1").expect("booked")
+        ann = self.greet(f"volunteer {token('ann')}\nready", "paused")
+        ann.expect("dial 1 5550101")
+        return ann
+
     def producer(self):
         return self.greet(f"producer {token('pat')}", "ok")
 

@@ -7,7 +7,7 @@ import socket
 import struct
 import time
 
-from support.real_server import Client, expect, fresh_server, run_cases
+from support.real_server import expect, fresh_server, run_cases
 
 SILENT_SECONDS = int(os.environ.get("SILENT_SECONDS", 25))  # After a break.
 SO_ATTACH_FILTER, SO_DETACH_FILTER = 26, 27
@@ -77,8 +77,7 @@ def dies_while_ready(donor_rings_after):
         time.sleep(0.5)
         died_at = cut_link(ann)
         time.sleep(donor_rings_after)
-        donor = Client(server.port)
-        donor.send("call")
+        donor = server.connect("call")
         told = donor.receive()
         if told == "answered ann" or donor_rings_after <= 5:
             expect((told, donor.receive(timeout=time_left(died_at))), ("answered ann", "cut-off"))

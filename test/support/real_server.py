@@ -63,11 +63,18 @@ class Client:
 class Server:
     def __init__(self, process):
         self.process = process
+        self.clients = []
         self.port = int(process.stdout.readline().rsplit(":", 1)[1])
 
-    def greet(self, greeting, reply):
+    def connect(self, greeting):
+        """The connection stays open until it's closed, even if the caller doesn't keep it."""
         client = Client(self.port)
+        self.clients.append(client)
         client.send(greeting)
+        return client
+
+    def greet(self, greeting, reply):
+        client = self.connect(greeting)
         client.expect(reply)
         return client
 
@@ -113,18 +120,25 @@ class Server:
             time.sleep(0.1)
         self.expect_report(figures)
 
+    def stop(self):
+        self.process.terminate()
+        expect(self.process.wait(PROMPTLY), 0)
+
+
+TOKENS = {
+    "VOLUNTEER_TOKENS": f"ann:{token('ann')},bo:{token('bo')}",
+    "PRODUCER_TOKENS": f"pat:{token('pat')}",
+}
+NO_TOKENS = {variable: "{}" for variable in TOKENS}
+
 
 @contextlib.contextmanager
-def fresh_server():
-    settings = {
-        "VOLUNTEER_TOKENS": f"ann:{token('ann')},bo:{token('bo')}",
-        "PRODUCER_TOKENS": f"pat:{token('pat')}",
-    }
+def fresh_server(*flags, tokens=TOKENS, max_files=None):
+    command = [os.environ["PROGRAM"], "--listen", "127.0.0.1:0", *flags]
+    if max_files:
+        command = ["sh", "-c", f'ulimit -n {max_files} && exec "$@"', "sh", *command]
     with subprocess.Popen(
-        [os.environ["PROGRAM"], "--listen", "127.0.0.1:0"],
-        env={**os.environ, **settings},
-        stdout=subprocess.PIPE,
-        text=True,
+        command, env={**os.environ, **tokens}, stdout=subprocess.PIPE, text=True
     ) as process:
         try:
             yield Server(process)

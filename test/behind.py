@@ -1,5 +1,5 @@
 #!/usr/bin/env python3
-"""Someone hangs up while they're behind with their reading, with a real system's buffers full."""
+"""Someone is behind with their reading, with a real system's buffers full."""
 import time
 
 from support.real_server import expect, fresh_server, run_cases
@@ -41,4 +41,17 @@ def donor_hangs_up():
         expect(donor.socket.recv(1), b"")
 
 
-run_cases((volunteer_hangs_up,), (donor_hangs_up,))
+def volunteer_never_reads_again():
+    with fresh_server() as server:
+        _ann, donor = server.start_call()
+        bo = server.ready_volunteer("bo")
+        deadline = time.monotonic() + 30
+        talk_nonstop(donor)
+        expect(donor.receive(timeout=max(deadline - time.monotonic(), 0)), "cut-off")
+        donor.expect("answered bo")
+        bo.expect("call 1 long")
+        expect(bo.receive(timeout=1), None)
+        server.expect_report("calls=1 waiting=0 talking=1 finished=0")
+
+
+run_cases((volunteer_hangs_up,), (donor_hangs_up,), (volunteer_never_reads_again,))

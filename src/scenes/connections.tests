@@ -49,6 +49,17 @@ test "a client who is partway through an overlong line is sent nothing until it 
   })
 }
 
+test "a producer's overlong line is refused when it ends, and their next lines follow in order" {
+  with_server(() => {
+    sign_in_producer()
+    expect send("pat", "x".repeat(2000)) == ""
+    wait(1s)
+    expect receive("pat") == ""
+    expect send("pat", "\nhello\nringbacks\nappeal Ward\n")
+      == "error too-long\nerror bad-command\nend\non-air 1\n"
+  })
+}
+
 test "a line that's left unfinished for a minute ends the hold" {
   with_server(() => {
     _ = send("a", "call\nhang")

@@ -230,6 +230,23 @@ test "a volunteer who sends hangup and leaves at once has finished the call" {
   })
 }
 
+test "a last line with no ending isn't carried out, so it neither ends a call nor books" {
+  with_server(() => {
+    sign_in("ann")
+    sign_in_producer()
+    start_call("ann", "a")
+    _ = write_bytes("ann", "say Thank you\nhangup", 0s)
+    close("ann")
+    expect receive("a") == "heard Thank you\ncut-off\nholding 1\n"
+
+    _ = write_bytes("a", "ringback 5550101", 0s)
+    close("a")
+    wait(1ms)
+    expect appeal_row(0).contains(" calls=1 waiting=0 talking=0 finished=0 abandoned=1 ")
+    expect send("pat", "ringbacks\ncurve\n") == "end\nend\n"
+  })
+}
+
 test "the next volunteer hears nothing that was left unsent in the broken call" {
   with_server(() => {
     sign_in("ann")

@@ -202,6 +202,18 @@ test "donors on hold come first, and then bookings in the order that their donor
   })
 }
 
+test "a donor whose number is on the list may ring again, and is both answered and dialed" {
+  with_server(() => {
+    sign_in("ann")
+    sign_in_producer()
+    book("5550101")
+    expect send("b", "call\nringback 5550101\n") == "holding 1\nerror already-booked\n"
+    expect send("ann", "ready\nhangup\n".repeat(2)) == "call 2 long\nended\ndial 1 5550101\nended\n"
+    expect appeal_row(0).contains(" calls=2 waiting=0 talking=0 finished=2 abandoned=0 ")
+    expect appeal_row(0).contains(" booked=0 won-back=1 ")
+  })
+}
+
 test "a booking summons no reserve, and isn't given to one who is ready" {
   with_server(["--max-waiting", "1"], () => {
     sign_in_producer()

@@ -88,6 +88,24 @@ test "a shutdown grants no booking, and sends producers the list" {
   })
 }
 
+test "at a shutdown, a bad number is still refused, and one that's on the list gets closing" {
+  with_server(() => {
+    since = checkpoint()
+    sign_in_producer()
+    book("5550101")
+    expect send("b", "call\nringback 555") == "holding 1\n"
+    expect send("c", "call\nringback 555") == "holding 2\n"
+    stop_during(300ms, () => {
+      expect last_words("b", "0101\n") == "closing\n"
+      expect last_words("c", "\n") == "error bad-number\nclosing\n"
+    })
+
+    expect last_words("pat")
+      == "ringback 1 appeal=0 missed=0 dialing=no phone=5550101\nend\nclosing\n"
+    expect since.was_logged("stopped with 1 booking left")
+  })
+}
+
 test "whenever donors book around a shutdown, each producer's last list has just the booked" {
   // What the producer has sent beforehand, and the reply.
   (input, reply) = each(("", ""), ("ringbacks\n", "end\n"), ("ringb", ""), ("x".repeat(2000), ""))

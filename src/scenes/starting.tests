@@ -19,12 +19,31 @@ test "by default, a thousand may hold and the limit is 1" {
   })
 }
 
-test "--retry is from a second to an hour" {
+test "an option that's out of range is named, and the server exits with 2 before it listens" {
+  (option, value) = each(
+    ("--max-waiting", "0"),
+    ("--max-waiting", "10001"),
+    ("--limit", "-1"),
+    ("--patience", "0s"),
+    ("--long-call", "2h"),
+    ("--short-call", "999ms"),
+    ("--retry", "999ms"),
+    ("--retry", "3601s"),
+  )
   with_server(() => {
     send_sigterm()
-    since = checkpoint()
-    start(["--retry", each("999ms", "3601s")])
-    expect since.exit_codes() == [2]
+    ended = scenarios.run_command("--listen 127.0.0.1:8090 {option} {value}")
+    expect ended.exit_code == 2 and ended.stdout == ""
+    expect ended.stderr.lines()[0].contains(option)
+  })
+}
+
+test "a second server on the same port exits with 1, and the first goes on answering" {
+  with_server(() => {
+    expect send("a", "call\n") == "holding 1\n"
+    ended = scenarios.run_command("--listen 127.0.0.1:8090")
+    expect ended.exit_code == 1 and ended.stdout == ""
+    expect send("b", "call\n") == "holding 2\n"
   })
 }
 
@@ -127,6 +146,17 @@ test "each role has its own tokens and its own commands" {
 
     expect send("pat", "ready\nappeal\n") == "error bad-command\n".repeat(2)
     expect send("pat", "appeal {"x".repeat(2000)}\nappeal Ward\n") == "error too-long\non-air 1\n"
+  })
+}
+
+test "one token may have both roles, but each connection only has the one that it signed in to" {
+  with_server(() => {
+    start(["PRODUCER_TOKENS=pat:{token("ann")}"])
+    expect send("ann", "volunteer {token("ann")}\nreport\n") == "paused\nerror bad-command\n"
+    expect send("pat", "producer {token("ann")}\nready\n") == "ok\nerror bad-command\n"
+    since = checkpoint()
+    send_sigterm()
+    expect since.was_logged("stopped with 0 bookings left") and since.exit_codes() == [0]
   })
 }
 

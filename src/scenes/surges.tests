@@ -130,6 +130,19 @@ test "a lone caller isn't left with nobody on duty, whatever the limit" {
   })
 }
 
+test "with a volunteer on duty, a lone caller only brings a reserve if the limit is below 1" {
+  is_limit_low = each(true, false)
+  flags: List<Str> = if is_limit_low { ["--limit", "0.5"] } else { [] }
+  with_server(flags, () => {
+    sign_in("ann")
+    start_call("ann", "a")
+    stand_by("bo")
+    surge(1)
+    wait(if is_limit_low { 1700ms } else { 10s })
+    expect receive("bo") == if is_limit_low { "summoned\n" } else { "" }
+  })
+}
+
 test "no more reserves are on their way than there are callers on hold" {
   // No number of reserves could meet this limit.
   with_server(["--limit", "0"], () => {

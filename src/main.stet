@@ -50,7 +50,7 @@ claim never uses Line.set_availability except [State.obey]
 
 // A booked number is only written out in a `dial` for an outbox, or in the producers' list.
 claim never uses Phone.written except [Notice.line, reports.ringbacks]
-claim never uses Notice.line except [State.post, talk.refuse_producer]
+claim never uses Notice.line except [State.post]
 
 // Only a donor's own command books, and only a volunteer's says how a ring-back went.
 claim never uses Callers.book except [Line.book]

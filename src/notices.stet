@@ -1,4 +1,4 @@
-// What the server tells callers and volunteers.
+// What the server tells callers and volunteers, and the refusals that any client may get.
 import ./ids { CallerId, Party }
 import ./phone { Phone }
 import ./script { Script }
@@ -13,6 +13,16 @@ pub type Problem =
   | already_booked
   | too_many_ringbacks
   | not_dialing
+  | too_many_appeals
+  // The connection is closed after these.
+  | bad_greeting
+  | bad_token
+  | try_later
+  | too_many_volunteers
+  | overloaded
+
+// Returns the line to send, without its ending.
+pub fn Problem.line(self) -> Text { "error {@name.replace("_", "-")}" }
 
 // Text that one client writes and another reads. With a control character, it could pass for a
 // line from the server, or take over the reader's terminal.
@@ -52,6 +62,6 @@ pub fn Notice.line(self) -> Text {
     :paused => "paused"
     :standing_by => "standing-by"
     :summoned => "summoned"
-    :refused(problem) => "error {problem.name.replace("_", "-")}"
+    :refused(problem) => problem.line()
   }
 }

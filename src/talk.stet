@@ -66,10 +66,11 @@ pub fn handle_connection(edit connection: listener.Connection, staff: Staff) {
 
   // A bad first line closes the connection, since the client may be speaking some other protocol.
   line = connection.read_line(max_line_size) catch :too_long {
-    return connection.send("error bad-greeting\n")
+    return refuse_newcomer(edit connection, :bad_greeting)
   }
 
-  greeting = requests.parse_greeting(line) else return connection.send("error bad-greeting\n")
+  greeting =
+    requests.parse_greeting(line) else return refuse_newcomer(edit connection, :bad_greeting)
   match greeting {
     :call => {
       party = ring() else return connection.send("busy\n")
@@ -78,7 +79,7 @@ pub fn handle_connection(edit connection: listener.Connection, staff: Staff) {
     :volunteer(token) => {
       name = check_token(edit connection, token, staff.volunteers) else return
       link.watch(connection.socket)
-      party = sign_in(name) else return connection.send("error too-many-volunteers\n")
+      party = sign_in(name) else return refuse_newcomer(edit connection, :too_many_volunteers)
       serve_party(edit connection, Presence { party })
     }
     :producer(token) => {
@@ -111,11 +112,15 @@ fn check_token(edit connection: listener.Connection, token: Str, tokens: config.
 
   match auth_throttle.verify_token_text(connection.socket, token, tokens) {
     :valid(name) => return name
-    :invalid => connection.send("error bad-token\n")
-    :try_later => connection.send("error try-later\n")
+    :invalid => refuse_newcomer(edit connection, :bad_token)
+    :try_later => refuse_newcomer(edit connection, :try_later)
   }
 
   none
+}
+
+fn refuse_newcomer(edit connection: listener.Connection, problem: Problem) {
+  connection.send("{problem.line()}\n")
 }
 
 // However a connection ends, even in a panic, this is dropped and its party is accounted for.
@@ -240,14 +245,14 @@ fn take_orders(edit connection: listener.Connection, edit client: Link) {
     client.end_if_spent(edit connection, max_line_size)
     line = connection.read_line(max_line_size) catch :too_long {
       connection.skip_line()
-      refuse_producer(edit client, :too_long)
+      client.add(refusal(:too_long))
       continue
     }
 
     if requests.parse_order(line) is some(order) {
       client.add(carry_out(order))
     } else {
-      refuse_producer(edit client, :bad_command)
+      client.add(refusal(:bad_command))
     }
   }
 }
@@ -256,7 +261,7 @@ fn carry_out(order: Order) -> Text {
   match order {
     :appeal(name) => {
       number = shared_state.change(Shared, (state, _) => state.start_appeal(name))
-        else return "error too-many-appeals\n"
+        else return refusal(:too_many_appeals)
       "on-air {number}\n"
     }
     :status => shared_state.read(Shared, state => reports.status(state.line, Clock.monotonic()))
@@ -266,15 +271,17 @@ fn carry_out(order: Order) -> Text {
   }
 }
 
-fn refuse_producer(edit client: Link, problem: Problem) {
-  client.add("{Notice.refused(problem).line()}\n")
-}
+fn refusal(problem: Problem) -> Text { "{problem.line()}\n" }
+
+// These are worked out at build time, since a server that's full may have no memory to spare.
+const overloaded_line = "{Problem.overloaded.line()}\n"
+const closing_line = "{Notice.closing.line()}\n"
 
 // The listener calls this whenever a connection ends, unless handle_connection returned normally.
 pub fn send_goodbye(socket: net.Conn, reason: listener.EndReason) {
   match reason {
-    :full => _ = Net.write(socket, "error overloaded\n")
-    :draining => _ = Net.write(socket, "closing\n")
+    :full => _ = Net.write(socket, overloaded_line)
+    :draining => _ = Net.write(socket, closing_line)
     :idle | :too_long | :stopped(_) | :closed | :aborted => {}
   }
 }

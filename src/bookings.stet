@@ -7,6 +7,9 @@ pub const max_bookings = 10_000
 // A donor who has been missed this many times is given up on.
 pub const max_misses = 3
 
+// Once the server is stopping, producers may have their last list, so no booking is granted.
+pub type Phase = running | stopping
+
 pub type Stage = due(at: MonotonicTime) | dialing(volunteer: VolunteerId, since: MonotonicTime)
 
 pub data Booking { appeal: Size, phone: Phone, stage: Stage, missed: Size = 0 }

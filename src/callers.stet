@@ -1,8 +1,8 @@
 // Accounts for everyone who has rung. Other modules can read where a caller is, but only the
 // methods here can move one.
-import ./bookings { Booking, Outcome, max_bookings, max_misses }
+import ./bookings { Booking, Outcome, Phase, max_bookings, max_misses }
 import ./ids { CallerId, VolunteerId }
-import ./notices { Problem }
+import ./notices { Notice }
 import ./patience { Curve, Patience }
 import ./phone { Phone }
 import ./script { Script }
@@ -395,24 +395,33 @@ spec fn Callers.has_same_other_bookings(self, before: Callers, id: CallerId) -> 
   }
 }
 
-pub spec fn Callers.may_book(self, id: CallerId, phone: Phone) -> Bool {
-  @bookings.size < 10_000
+pub spec fn Callers.may_book(self, id: CallerId, phone: Phone, phase: Phase) -> Bool {
+  phase is :running
+    and @bookings.size < 10_000
     and (any caller in @waiting { caller.id == id })
     and every _, booking in @bookings { booking.phone != phone }
 }
 
-// Moves a caller from the line to the list of ring-backs, or else returns why it can't.
-pub fn Callers.book(edit self, id: CallerId, phone: Phone, now: MonotonicTime) -> Problem? {
-  claim (result is none) == (old self).may_book(id, phone)
-  claim if result is none {
+// Moves a caller from the line to the list of ring-backs, if it can. Returns what they're to be
+// told.
+pub fn Callers.book(
+  edit self,
+  id: CallerId,
+  phone: Phone,
+  now: MonotonicTime,
+  phase: Phase,
+) -> Notice {
+  claim (result is :booked) == (old self).may_book(id, phone, phase)
+  claim if result is :booked {
     @is_after_booking(old self, id, phone, now)
   } else {
-    identical(self, old self)
+    identical(self, old self) and result is :refused(_) | :closing
   }
 
-  place = @waiting.find_where(caller => caller.id == id) else return :in_a_call
-  if @bookings.any((_, booking) => booking.phone == phone) { return :already_booked }
-  if @bookings.size >= max_bookings { return :too_many_ringbacks }
+  place = @waiting.find_where(caller => caller.id == id) else return :refused(:in_a_call)
+  if phase is :stopping { return :closing }
+  if @bookings.any((_, booking) => booking.phone == phone) { return :refused(:already_booked) }
+  if @bookings.size >= max_bookings { return :refused(:too_many_ringbacks) }
 
   caller = @waiting.remove(place)
   if not caller.was_cut_off { @patience.record_answer(now - caller.holding_since) }
@@ -422,7 +431,7 @@ pub fn Callers.book(edit self, id: CallerId, phone: Phone, now: MonotonicTime) -
     stage: :due(now),
   })
 
-  none
+  :booked
 }
 
 // Of the bookings that are due, the one whose donor rang first.

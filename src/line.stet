@@ -1,5 +1,6 @@
 // Pairs callers with volunteers. Nothing here waits or sends. Each method is given the time, and
 // adds what has to be sent to `mail`.
+import ./bookings { Phase }
 import ./callers { Callers, Capacity }
 import ./forecast { Outlook }
 import ./ids { CallerId, Party, VolunteerId }
@@ -149,19 +150,24 @@ pub spec fn Line.is_after_asking_to_book(
   id: CallerId,
   phone: Phone,
   now: MonotonicTime,
+  phase: Phase,
 ) -> Bool {
-  if not before.callers.may_book(id, phone) { return identical(self, before) }
+  if not before.callers.may_book(id, phone, phase) { return identical(self, before) }
   @callers.is_after_booking(before.callers, id, phone, now)
 }
 
-pub fn Line.book(edit self, id: CallerId, phone: Phone, now: MonotonicTime, edit mail: List<Mail>) {
-  claim @is_after_asking_to_book(old self, id, phone, now)
+pub fn Line.book(
+  edit self,
+  id: CallerId,
+  phone: Phone,
+  now: MonotonicTime,
+  phase: Phase,
+  edit mail: List<Mail>,
+) {
+  claim @is_after_asking_to_book(old self, id, phone, now, phase)
   claim @adds_only_new_calls(old self, old mail, mail)
 
-  mail.push(match @callers.book(id, phone, now) {
-    some(problem) => Mail { to: :caller(id), notice: :refused(problem) }
-    none => Mail { to: :caller(id), notice: :booked }
-  })
+  mail.push(Mail { to: :caller(id), notice: @callers.book(id, phone, now, phase) })
 }
 
 // Returns none if there's no room for another volunteer.

@@ -2,6 +2,7 @@
 // change runs on a draft, so if it panics, the state stays as it was and the others carry on.
 import shared_state { SharedState, Table, Tx, Visitor }
 import tasks
+import ./bookings { Phase }
 import ./ids { CallerId, Party }
 import ./line { Line }
 import ./notices { Mail, Problem, Speech }
@@ -72,7 +73,7 @@ pub fn State.obey(
   party: Party,
   command: Command,
   now: MonotonicTime,
-  is_stopping: Bool = false,
+  phase: Phase,
 ) {
   claim if command is :hang_up { @line.is_after_hang_up(old @line, party, now) }
   claim if command is :say(_) { identical(@line.value, old @line.value) }
@@ -84,8 +85,8 @@ pub fn State.obey(
   claim if command is :set(_) { @line.callers.appeals == old @line.callers.appeals }
   claim if command is :set(_) and party is :caller(_) { identical(@line.value, old @line.value) }
   claim if command is :ring_back(number) {
-    if party is :caller(id) and number is some(phone) and not is_stopping {
-      @line.is_after_asking_to_book(old @line, id, phone, now)
+    if party is :caller(id) and number is some(phone) {
+      @line.is_after_asking_to_book(old @line, id, phone, now, phase)
     } else {
       identical(@line.value, old @line.value)
     }
@@ -93,7 +94,7 @@ pub fn State.obey(
 
   // Once a shutdown has begun, the list may have been sent already, so nothing adds to it.
   claim every id, _ in @line.callers.bookings {
-    not is_stopping or (old @line).callers.bookings.has(id)
+    phase is :running or (old @line).callers.bookings.has(id)
   }
 
   claim if command is :no_answer {
@@ -110,11 +111,8 @@ pub fn State.obey(
     (:volunteer(id), :set(availability)) => {
       @line.edit_value(line => line.set_availability(id, availability, now, edit mail))
     }
-    (:caller(id), :ring_back(some(_))) if is_stopping and not @line.callers.talking.has(id) => {
-      mail.push(Mail { to: party, notice: :closing })
-    }
     (:caller(id), :ring_back(some(phone))) => {
-      @line.edit_value(line => line.book(id, phone, now, edit mail))
+      @line.edit_value(line => line.book(id, phone, now, phase, edit mail))
     }
     (:caller(_), :ring_back(none)) => mail.push(Mail { to: party, notice: :refused(:bad_number) })
     (:volunteer(id), :no_answer) => @line.edit_value(line => line.no_answer(id, now, edit mail))
@@ -179,13 +177,14 @@ pub fn keeps_words_private(
   other_words: Speech,
   outsider: Party,
   now: MonotonicTime,
+  phase: Phase,
 ) -> ProofOnly<Bool> fails nothing {
   claim result
 
   if state.line.partner_of(speaker) == outsider { return proof_only(true) }
   var one = copy state, other = copy state
-  one.obey(edit tx, speaker, :say(words), now)
-  other.obey(edit tx, speaker, :say(other_words), now)
+  one.obey(edit tx, speaker, :say(words), now, phase)
+  other.obey(edit tx, speaker, :say(other_words), now, phase)
   proof_only(
     identical(one.line.value, other.line.value)
       and one.outboxes.get(outsider) == other.outboxes.get(outsider)

@@ -293,7 +293,7 @@ fn Model.set(edit self, edit state: State, desk: Desk, availability: line.Availa
   var tx = Tx.for_test()
   volunteer = Int(desk)
   person = @people[volunteer]
-  state.obey(edit tx, person.party else return, :set(availability), @now)
+  state.obey(edit tx, person.party else return, :set(availability), @now, @phase())
   if person.duty is :talking | :dialing { return @people[volunteer].told.add("error in-a-call\n") }
   if availability is not :ready {
     @people[volunteer].is_reserve = availability is :reserve
@@ -347,6 +347,7 @@ fn Model.act(edit self, edit state: State, action: Action) {
         @party(index),
         :say(Speech.of("from {index}") else panic("it's plain")),
         @now,
+        @phase(),
       )
       match @people[index].partner {
         some(partner) => @people[partner].told += "heard from {index}\n"
@@ -356,7 +357,7 @@ fn Model.act(edit self, edit state: State, action: Action) {
     }
     :hang_up(who) => {
       index = @index_of(who) else return
-      state.obey(edit tx, @party(index), :hang_up, @now)
+      state.obey(edit tx, @party(index), :hang_up, @now, @phase())
       @hang_up(index)
     }
     :drop(who) => {
@@ -378,18 +379,12 @@ fn Model.act(edit self, edit state: State, action: Action) {
     }
     :ring_back(who, number) => {
       index = @index_of(who) else return
-      state.obey(
-        edit tx,
-        @party(index),
-        :ring_back(phone.parse(numbers[number])),
-        @now,
-        @is_stopping,
-      )
+      state.obey(edit tx, @party(index), :ring_back(phone.parse(numbers[number])), @now, @phase())
       @book(index, numbers[number])
     }
     :no_answer(who) => {
       index = @index_of(who) else return
-      state.obey(edit tx, @party(index), :no_answer, @now)
+      state.obey(edit tx, @party(index), :no_answer, @now, @phase())
       @no_answer(index)
     }
     :appeal => {
@@ -407,6 +402,10 @@ fn Model.act(edit self, edit state: State, action: Action) {
     }
     :begin_stopping => @is_stopping = true
   }
+}
+
+fn Model.phase(self) -> Phase {
+  if @is_stopping { :stopping } else { :running }
 }
 
 fn Model.party(self, index: Size) -> Party { @people[index].party else panic("they're connected") }
@@ -629,13 +628,13 @@ test "speech is refused once the listener has 16 KB unsent, until they catch up"
   var state = State { line: Frozen.of(Line(capacity, policy)) }, tx = Tx.for_test()
   now = MonotonicTime.distant_past()
   volunteer = state.sign_in(edit tx, "ann") else panic("there's room")
-  state.obey(edit tx, volunteer, :set(:ready), now)
+  state.obey(edit tx, volunteer, :set(:ready), now, :running)
   caller = state.ring(edit tx, now) else panic("there's room")
   for party in [volunteer, caller] { _ = state.take_outbox(party) }
 
   words = Speech.of("x".repeat(1024 - "heard \n".size)) else panic("it's plain")
   for _ in 0..2 {
-    for _ in 0..17 { state.obey(edit tx, caller, :say(words), now) }
+    for _ in 0..17 { state.obey(edit tx, caller, :say(words), now, :running) }
     expect state.take_outbox(caller).text == "error not-delivered\n"
     expect state.take_outbox(volunteer).text == "heard {words}\n".repeat(16)
   }

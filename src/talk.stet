@@ -5,6 +5,7 @@ import tasks
 import server/auth_throttle
 import server/config
 import server/listener
+import ./bookings { Phase }
 import ./ids { Party }
 import ./link { Link }
 import ./notices { Notice, Problem }
@@ -145,8 +146,8 @@ fn serve_party(edit connection: listener.Connection, presence: Presence) {
       and parsed == command
   }
 
-  claim before State.obey(_, _, _, _, _, is_stopping) {
-    last listener.is_stopping returned answer and answer == is_stopping
+  claim before State.obey(_, _, _, _, _, phase) {
+    last listener.is_stopping returned answer and answer == (phase is :stopping)
   }
 
   // The connection only counts as ended once it has no more lines to give.
@@ -173,10 +174,10 @@ fn serve_party(edit connection: listener.Connection, presence: Presence) {
 
     // A typo doesn't cost a donor their place.
     if requests.parse_command(line) is some(command) {
-      is_stopping = listener.is_stopping()
+      phase: Phase = if listener.is_stopping() { :stopping } else { :running }
       shared_state.change(
         Shared,
-        (state, tx) => state.obey(edit tx, party, command, Clock.monotonic(), is_stopping),
+        (state, tx) => state.obey(edit tx, party, command, Clock.monotonic(), phase),
       )
     } else {
       refuse_party(party, :bad_command)

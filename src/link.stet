@@ -4,6 +4,8 @@ import sockets { OptionValue, SocketOption, Sockets }
 import tasks
 import server/listener
 
+pub const max_line_size = 1024
+
 // Replies to a burst of commands are sent together, up to about this size.
 const batch_size = 4 << 10
 
@@ -109,16 +111,16 @@ fn Link.lose(edit self, health: Health) { self = Link { socket: @socket, health 
 
 // Call this before each read. If the client can no longer be written to, it ends their connection
 // once no more lines have arrived.
-pub fn Link.end_if_spent(self, edit connection: listener.Connection, max_line_size: Size) {
+pub fn Link.end_if_spent(self, edit connection: listener.Connection) {
   claim if fails { @health is :stalled(_) or last has_line returned false }
 
   if @health is :open { return }
   is_overdue = @health is :stalled(since) and Clock.monotonic() - since >= last_lines_timeout
-  if is_overdue or not has_line(edit connection, max_line_size) { fail listener.EndReason.aborted }
+  if is_overdue or not has_line(edit connection) { fail listener.EndReason.aborted }
 }
 
 // Whether a whole line has arrived, or enough of one to be too long. This doesn't wait.
-pub fn has_line(edit connection: listener.Connection, max_line_size: Size) -> Bool {
+pub fn has_line(edit connection: listener.Connection) -> Bool {
   while not connection.buffered().has('\n') and connection.buffered_size() <= max_line_size + 1 {
     if Net.peek(connection.socket) is :quiet { return false }
     connection.fill_buffer() catch _ { return false }  // There will be no more.

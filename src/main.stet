@@ -12,6 +12,7 @@ import ./line { Line }
 import ./notices { Notice }
 import ./phone { Phone }
 import ./planner { Guess, Policy, Retry }
+import ./producer
 import ./reports
 import ./roster { Roster, max_volunteers }
 import ./state { Shared, State }
@@ -32,12 +33,12 @@ claim never uses State.post except [State.deliver, State.say]
 claim never uses Roster.sign_in except [State.sign_in]
 claim never uses State.sign_in except [talk.sign_in]
 claim never uses talk.sign_in except [talk.handle_connection]
-claim never uses talk.serve_producer except [talk.handle_connection]
-claim never uses Callers.start_appeal except [talk.serve_producer]
-claim never uses reports.status except [talk.serve_producer]
-claim never uses reports.report except [talk.serve_producer]
-claim never uses reports.curve except [talk.serve_producer]
-claim never uses reports.ringbacks except [talk.serve_producer]
+claim never uses producer.serve_producer except [talk.handle_connection]
+claim never uses Callers.start_appeal except [producer.serve_producer]
+claim never uses reports.status except [producer.serve_producer]
+claim never uses reports.report except [producer.serve_producer]
+claim never uses reports.curve except [producer.serve_producer]
+claim never uses reports.ringbacks except [producer.serve_producer]
 
 // No token is taken without a check that it can sign in.
 claim never uses config.tokens_from_env except [tokens.from_env]
@@ -110,7 +111,7 @@ fn serve(listening: listener.Options) {
       },
     )
     if not has_listened { tasks.quit(1) }
-    match talk.bookings_left() {
+    match producer.bookings_left() {
       1 => Log.line("stopped with 1 booking left")
       count => Log.line("stopped with {count} bookings left")
     }

@@ -1,4 +1,4 @@
-// Handles one connection, from its first line to its end.
+// Handles one connection, from its first line to its end. A producer's goes on in producer.stet.
 import net
 import shared_state
 import tasks
@@ -7,13 +7,11 @@ import server/config
 import server/listener
 import ./bookings { Phase }
 import ./ids { Party }
-import ./link { Link }
+import ./link { Link, max_line_size }
 import ./notices { Notice, Problem }
-import ./reports
-import ./requests { Order }
+import ./producer
+import ./requests
 import ./state { Shared, State, doorbell }
-
-const max_line_size = 1024
 
 pub const options: listener.Options = listener.Options {
   files_per_connection: 0,
@@ -54,7 +52,7 @@ pub fn handle_connection(edit connection: listener.Connection, staff: Staff) {
   // No volunteer can be given a donor until their link is watched.
   claim before sign_in(_) { link.watch called }
 
-  claim before serve_producer(_) {
+  claim before producer.serve_producer(_) {
     last check_token(_, _, tokens) returned some(_) and identical(tokens, staff.producers)
   }
 
@@ -85,7 +83,7 @@ pub fn handle_connection(edit connection: listener.Connection, staff: Staff) {
     }
     :producer(token) => {
       if check_token(edit connection, token, staff.producers) is none { return }
-      serve_producer(edit connection)
+      producer.serve_producer(edit connection)
     }
   }
 }
@@ -187,14 +185,14 @@ fn serve_party(edit connection: listener.Connection, presence: Presence) {
 
 // Returns none if there may be more to send first, or if the line is refused for its length.
 fn next_line(edit connection: listener.Connection, edit client: Link, party: Party) -> List<u8>? {
-  client.end_if_spent(edit connection, max_line_size)
+  client.end_if_spent(edit connection)
   is_behind = client.is_behind()
   if is_behind and shared_state.read(Shared, state => state.is_flooding(party)) {
     client.flush()
     return none
   }
 
-  if is_behind and not link.has_line(edit connection, max_line_size) {
+  if is_behind and not link.has_line(edit connection) {
     client.wait_for_room()
     return none
   }
@@ -214,65 +212,6 @@ fn next_line(edit connection: listener.Connection, edit client: Link, party: Par
 fn refuse_party(party: Party, problem: Problem) {
   shared_state.change(Shared, (state, tx) => state.refuse(edit tx, party, problem))
 }
-
-fn serve_producer(edit connection: listener.Connection) {
-  claim never uses listener.Connection.send  // It would lose their last lines if it failed.
-  claim never uses disconnect
-
-  var client = Link(connection.socket)
-  client.add("ok\n")
-  connection.idle_timeout = forever
-  take_orders(edit connection, edit client) catch :draining {
-    // No booking is granted by now. The shutdown may have canceled this task.
-    as_cleanup(() => send_last_list(edit client))
-    fail listener.EndReason.draining
-  }
-}
-
-fn send_last_list(edit client: Link) {
-  if bookings_left() > 0 { client.add(carry_out(:ringbacks)) }
-  client.flush()
-}
-
-pub fn bookings_left() -> Size {
-  shared_state.read(Shared, state => state.line.callers.bookings.size)
-}
-
-fn take_orders(edit connection: listener.Connection, edit client: Link) {
-  loop {
-    client.send_what_fits(connection)
-    if client.is_behind() { client.flush() }
-    connection.mark_idle()
-    client.end_if_spent(edit connection, max_line_size)
-    line = connection.read_line(max_line_size) catch :too_long {
-      connection.skip_line()
-      client.add(refusal(:too_long))
-      continue
-    }
-
-    if requests.parse_order(line) is some(order) {
-      client.add(carry_out(order))
-    } else {
-      client.add(refusal(:bad_command))
-    }
-  }
-}
-
-fn carry_out(order: Order) -> Text {
-  match order {
-    :appeal(name) => {
-      number = shared_state.change(Shared, (state, _) => state.start_appeal(name))
-        else return refusal(:too_many_appeals)
-      "on-air {number}\n"
-    }
-    :status => shared_state.read(Shared, state => reports.status(state.line, Clock.monotonic()))
-    :report => shared_state.read(Shared, state => reports.report(state.line, Clock.monotonic()))
-    :curve => shared_state.read(Shared, state => reports.curve(state.line, Clock.monotonic()))
-    :ringbacks => shared_state.read(Shared, state => reports.ringbacks(state.line))
-  }
-}
-
-fn refusal(problem: Problem) -> Text { "{problem.line()}\n" }
 
 // These are worked out at build time, since a server that's full may have no memory to spare.
 const overloaded_line = "{Problem.overloaded.line()}\n"

@@ -39,31 +39,54 @@ pub fn watch(socket: net.Conn) {
   }
 }
 
-type Health = open | broken | stalled(since: MonotonicTime)
+// Nothing more is written unless it's `open`. It's `broken` once a write has failed, and `given_up`
+// once the client has taken nothing for `write_timeout`.
+type Health = open | broken | given_up(at: MonotonicTime)
 
-// Writes to a client in place of `listener.Connection.send`, which lets nothing be read while it
-// waits, and loses the lines that had already arrived when it fails.
+// Reads a client's lines and writes their replies. It stands in for `listener.Connection.send`,
+// which lets nothing be read while it waits, and loses the lines that had arrived when it fails.
 pub type Link {
   socket: net.ConnId,
   health: Health = :open,
   unsent: List<u8> = [],
   // This is set while they've had no room for some of that. It's when they last took anything.
-  blocked_since: MonotonicTime? = none,
+  no_room_since: MonotonicTime? = none,
 }
 
 pub fn Link.new(socket: net.ConnId) -> Link { Link { socket } }
 
+// ## Writing
+
+// Sends as much as the client has room for, and keeps the rest. It doesn't wait.
+pub fn Link.send(edit self, connection: listener.Connection, text: Str) {
+  @add(text)
+  @send_what_fits(connection)
+}
+
+// Sends the connection's last text, and waits until the client has taken everything, if they will.
+pub fn Link.send_last(edit self, text: Str) {
+  @add(text)
+  @flush()
+}
+
+// If the client is behind, this sends what they now have room for. Returns true if they've caught
+// up, or weren't behind.
+pub fn Link.try_to_catch_up(edit self, connection: listener.Connection) -> Bool {
+  if @is_behind() { @send_what_fits(connection) }
+  not @is_behind()
+}
+
 // Whether the client has had no room for something that has yet to be sent.
-pub fn Link.is_behind(self) -> Bool { @blocked_since is not none }
+fn Link.is_behind(self) -> Bool { @no_room_since is not none }
 
 // The text is dropped if the client can no longer be written to.
-pub fn Link.add(edit self, text: Str) {
+fn Link.add(edit self, text: Str) {
   if @health is :open { @unsent.extend(text) }
 }
 
-// Sends what the client has room for, and doesn't wait. If their next line can be read at once, a
-// little is held back, so that a burst of commands doesn't cost a write for each.
-pub fn Link.send_what_fits(edit self, connection: listener.Connection) {
+// If the client's next line can be read at once, a little is held back, so that a burst of commands
+// doesn't cost a write for each.
+fn Link.send_what_fits(edit self, connection: listener.Connection) {
   if @unsent.is_empty() or (@unsent.size < batch_size and connection.buffered().has('\n')) {
     return
   }
@@ -73,14 +96,14 @@ pub fn Link.send_what_fits(edit self, connection: listener.Connection) {
 }
 
 // Sends what the client has room for, and waits for room for a moment at most.
-pub fn Link.wait_for_room(edit self) {
+fn Link.wait_for_room(edit self) {
   (outcome, count) = tasks.limit_waits(max_wait, () => net.write_counted(@socket, @unsent, forever))
   if outcome is :closed | :malformed or tasks.is_canceled() { return @lose(:broken) }
   @record_sent(count)
 }
 
 // Waits until the client has taken everything, or can no longer be written to.
-pub fn Link.flush(edit self) {
+fn Link.flush(edit self) {
   if @unsent.is_empty() { return }
   match net.write_counted(@socket, @unsent, write_timeout).0 {
     :sent => @record_sent(@unsent.size)
@@ -92,35 +115,84 @@ pub fn Link.flush(edit self) {
 fn Link.record_sent(edit self, count: Size) {
   if count > 0 {
     @unsent = copy @unsent[count..]  // This frees the space that a long reply took.
-    @blocked_since = none
+    @no_room_since = none
   }
 
   if @unsent.is_empty() { return }
   now = Clock.monotonic()
-  since = @blocked_since else now
-  @blocked_since = since
+  since = @no_room_since else now
+  @no_room_since = since
   if now - since >= write_timeout { @give_up() }
 }
 
 fn Link.give_up(edit self) {
   Log.line("dropping a client who has taken nothing for {write_timeout}")
-  @lose(:stalled(Clock.monotonic()))
+  @lose(:given_up(Clock.monotonic()))
 }
 
 fn Link.lose(edit self, health: Health) { self = Link { socket: @socket, health } }
 
-// Call this before each read. If the client can no longer be written to, it ends their connection
-// once no more lines have arrived.
-pub fn Link.end_if_spent(self, edit connection: listener.Connection) {
-  claim if fails { @health is :stalled(_) or last has_line returned false }
+// ## Reading
 
+// Reads the next line of a client who is only sent replies, once they've taken those so far. It
+// fails with `:too_long` as `listener.Connection.read_line` does.
+pub fn Link.read_line(edit self, edit connection: listener.Connection) -> List<u8> {
+  if @is_behind() { @flush() }
+  @begin_read(edit connection)
+  connection.read_line(max_line_size)
+}
+
+pub type Event =
+  | line(List<u8>)
+  | too_long  // None of that line has been taken yet, so skip it.
+  | time_to_send
+
+// Waits for the next line of a client who is also sent mail, or until it's time to send them more.
+// Their lines are read even while they're behind, unless they're flooding the server.
+pub fn Link.next_event(
+  edit self,
+  edit connection: listener.Connection,
+  doorbell: tasks.Notify,
+  has_mail: concurrent nonblocking fn() -> Bool,
+  is_flooding: fn() -> Bool,
+) -> Event {
+  @begin_read(edit connection)
+  is_behind = @is_behind()
+  if is_behind and is_flooding() {
+    @flush()
+    return :time_to_send
+  }
+
+  if is_behind and not has_line(edit connection) {
+    @wait_for_room()
+    return :time_to_send
+  }
+
+  // If they're behind, a line is waiting, and their mail can't be sent yet anyway.
+  line = connection.read_line_or(
+    max_line_size,
+    doorbell,
+    () => not is_behind and has_mail(),
+  ) catch :too_long {
+    return :too_long
+  }
+
+  :line(line else return :time_to_send)
+}
+
+// Lets a shutdown end the connection here. It also ends if the client can no longer be written to,
+// once no more lines have arrived.
+fn Link.begin_read(self, edit connection: listener.Connection) {
+  claim if fails { @health is :given_up(_) or last has_line returned false }
+
+  connection.mark_idle()
   if @health is :open { return }
-  is_overdue = @health is :stalled(since) and Clock.monotonic() - since >= last_lines_timeout
+  is_overdue = @health is :given_up(at) and Clock.monotonic() - at >= last_lines_timeout
   if is_overdue or not has_line(edit connection) { fail listener.EndReason.aborted }
 }
 
 // Whether a whole line has arrived, or enough of one to be too long. This doesn't wait.
-pub fn has_line(edit connection: listener.Connection) -> Bool {
+fn has_line(edit connection: listener.Connection) -> Bool {
   while not connection.buffered().has('\n') and connection.buffered_size() <= max_line_size + 1 {
     if Net.peek(connection.socket) is :quiet { return false }
     connection.fill_buffer() catch _ { return false }  // There will be no more.

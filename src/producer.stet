@@ -1,7 +1,7 @@
 // Serves a producer who has signed in: their orders, and their last list at a shutdown.
 import shared_state
 import server/listener
-import ./link { Link, max_line_size }
+import ./link { Link }
 import ./notices { Problem }
 import ./reports
 import ./requests { Order }
@@ -13,18 +13,17 @@ pub fn serve_producer(edit connection: listener.Connection) {
   claim never uses talk.disconnect
 
   var client = Link(connection.socket)
-  client.add("ok\n")
+  client.send(connection, "ok\n")
   connection.idle_timeout = forever
   take_orders(edit connection, edit client) catch :draining {
     // No booking is granted by now. The shutdown may have canceled this task.
-    as_cleanup(() => send_last_list(edit client))
+    as_cleanup(() => client.send_last(last_list()))
     fail listener.EndReason.draining
   }
 }
 
-fn send_last_list(edit client: Link) {
-  if bookings_left() > 0 { client.add(carry_out(:ringbacks)) }
-  client.flush()
+fn last_list() -> Text {
+  if bookings_left() > 0 { carry_out(:ringbacks) } else { "" }
 }
 
 pub fn bookings_left() -> Size {
@@ -33,22 +32,19 @@ pub fn bookings_left() -> Size {
 
 fn take_orders(edit connection: listener.Connection, edit client: Link) {
   loop {
-    client.send_what_fits(connection)
-    if client.is_behind() { client.flush() }
-    connection.mark_idle()
-    client.end_if_spent(edit connection)
-    line = connection.read_line(max_line_size) catch :too_long {
+    line = client.read_line(edit connection) catch :too_long {
+      // A producer has no outbox to hold the refusal, so it has to wait until the line has ended.
       connection.skip_line()
-      client.add(refusal(:too_long))
+      client.send(connection, refusal(:too_long))
       continue
     }
 
-    if requests.parse_order(line) is some(order) {
-      client.add(carry_out(order))
-    } else {
-      client.add(refusal(:bad_command))
-    }
+    client.send(connection, reply_to(line))
   }
+}
+
+fn reply_to(line: [u8]) -> Text {
+  carry_out(requests.parse_order(line) else return refusal(:bad_command))
 }
 
 fn carry_out(order: Order) -> Text {

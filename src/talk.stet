@@ -149,63 +149,54 @@ fn serve_party(edit connection: listener.Connection, presence: Presence) {
   }
 
   // The connection only counts as ended once it has no more lines to give.
-  claim if fails { next_line failed _ }
+  claim if fails {
+    Link.next_event failed _ or listener.Connection.skip_line failed _
+  }
 
   claim before State.take_outbox(_, party) { party == presence.party }
   claim never uses disconnect
 
   party = presence.party
   var client = Link(connection.socket)
-  connection.idle_timeout = forever  // They may wait in silence. TCP keepalive drops a dead one.
+
+  // They may wait in silence. A volunteer's dead link is noticed by `link.watch`, and a donor's
+  // only by the system's usual keepalive.
+  connection.idle_timeout = forever
   loop {
     // While they're behind, their mail stays in the outbox, where there's a limit on it.
-    if client.is_behind() { client.send_what_fits(connection) }
-    if not client.is_behind() {
+    if client.try_to_catch_up(connection) {
       outbox = shared_state.change(Shared, (state, _) => state.take_outbox(party))
-      client.add(outbox.text)
-      if outbox.is_last { return client.flush() }
-      client.send_what_fits(connection)
+      if outbox.is_last { return client.send_last(outbox.text) }
+      client.send(connection, outbox.text)
     }
 
-    connection.mark_idle()
-    line = next_line(edit connection, edit client, party) else continue
-
-    // A typo doesn't cost a donor their place.
-    if requests.parse_command(line) is some(command) {
-      phase: Phase = if listener.is_stopping() { :stopping } else { :running }
-      shared_state.change(
-        Shared,
-        (state, tx) => state.obey(edit tx, party, command, Clock.monotonic(), phase),
-      )
-    } else {
-      refuse_party(party, :bad_command)
+    event = client.next_event(
+      edit connection,
+      doorbell(party),
+      has_mail: () => shared_state.read(Shared, state => state.has_mail(party)),
+      is_flooding: () => shared_state.read(Shared, state => state.is_flooding(party)),
+    )
+    match event {
+      :line(line) => obey_line(party, line)
+      :too_long => {
+        // Nothing is sent until the line ends, but mail can come meanwhile. Refusing first keeps
+        // the refusal ahead of that mail, which could end the connection.
+        refuse_party(party, :too_long)
+        connection.skip_line()
+      }
+      :time_to_send => {}
     }
   }
 }
 
-// Returns none if there may be more to send first, or if the line is refused for its length.
-fn next_line(edit connection: listener.Connection, edit client: Link, party: Party) -> List<u8>? {
-  client.end_if_spent(edit connection)
-  is_behind = client.is_behind()
-  if is_behind and shared_state.read(Shared, state => state.is_flooding(party)) {
-    client.flush()
-    return none
-  }
-
-  if is_behind and not link.has_line(edit connection) {
-    client.wait_for_room()
-    return none
-  }
-
-  connection.read_line_or(
-    max_line_size,
-    doorbell(party),
-    () => not is_behind and shared_state.read(Shared, state => state.has_mail(party)),
-  ) catch :too_long {
-    refuse_party(party, :too_long)
-    connection.skip_line()
-    none
-  }
+// A typo doesn't cost a donor their place.
+fn obey_line(party: Party, line: [u8]) {
+  command = requests.parse_command(line) else return refuse_party(party, :bad_command)
+  phase: Phase = if listener.is_stopping() { :stopping } else { :running }
+  shared_state.change(
+    Shared,
+    (state, tx) => state.obey(edit tx, party, command, Clock.monotonic(), phase),
+  )
 }
 
 // This goes through their outbox, so that it follows any replies that are waiting there.

@@ -29,9 +29,11 @@ pub data Appeal {
   finished: Size = 0,
   abandoned: Size = 0,
   turned_away: Size = 0,
-  won_back: Size = 0,   // Those of the finished who were reached by a ring-back.
-  unreached: Size = 0,  // Those of the abandoned who booked, and were missed too often.
-  cut_off: Size = 0,    // Those of the abandoned who gave up after they were cut off.
+  // Those of the finished who were reached by a ring-back.
+  won_back: Size = 0,
+  // Those of the abandoned who booked and were missed too often, and those who'd been cut off.
+  unreached: Size = 0,
+  gave_up_after_cut_off: Size = 0,
 }
 
 pub data Counts { waiting: Int, talking: Int, finished: Int, abandoned: Int, turned_away: Int }
@@ -65,14 +67,14 @@ pub type Callers {
   claim every _, booking in @bookings { booking.appeal < @appeals.size }
 
   // The estimate of patience has one hang-up for each caller who abandoned their first hold, and no
-  // other. Everyone who was answered or who booked is in it once, as answered.
+  // other. Everyone who was answered or who booked is in it once, as a censored hold.
   claim @patience.hang_ups()
-    == @appeals.sum(appeal => appeal.abandoned - appeal.unreached - appeal.cut_off)
-  claim @patience.answers()
+    == @appeals.sum(appeal => appeal.abandoned - appeal.unreached - appeal.gave_up_after_cut_off)
+  claim @patience.censored()
     == @talking.size
       + @bookings.size
       + @waiting.count(caller => caller.was_cut_off)
-      + @appeals.sum(appeal => appeal.finished + appeal.unreached + appeal.cut_off)
+      + @appeals.sum(appeal => appeal.finished + appeal.unreached + appeal.gave_up_after_cut_off)
 
   // The line is in the order that callers rang, and nobody has been answered ahead of a caller who
   // has yet to be.
@@ -196,7 +198,7 @@ pub spec fn Callers.keeps_bookings(self, before: Callers) -> Bool {
 }
 
 // This caller has rung, and is no longer on hold, in a call or on the list.
-pub spec fn Callers.is_past_booking(self, id: CallerId) -> Bool {
+pub spec fn Callers.has_left(self, id: CallerId) -> Bool {
   Int(id) <= @rung
     and not @bookings.has(id)
     and not @talking.has(id)
@@ -264,7 +266,7 @@ pub fn Callers.answer(
   claim @records_hold(old self, (old @waiting)[0], now, is_hang_up: false)
 
   caller = @waiting.remove(0)
-  if not caller.was_cut_off { @patience.record_answer(now - caller.holding_since) }
+  if not caller.was_cut_off { @patience.record_censored(now - caller.holding_since) }
   @talking[caller.id] = Call { appeal: caller.appeal, volunteer, script, answered_at: now }
   caller.id
 }
@@ -297,7 +299,7 @@ pub spec fn Callers.is_after_cut_off(
 
 // Puts a caller who was in a call back on hold, and returns their place, counting from 1. They go
 // by when they first rang, which puts them ahead of everyone who has yet to be answered.
-pub fn Callers.put_back(edit self, id: CallerId, now: MonotonicTime) -> Size {
+pub fn Callers.return_to_hold(edit self, id: CallerId, now: MonotonicTime) -> Size {
   claim @is_after_cut_off(old self, id, now) and not @talking.has(id)
   claim @waiting.get(result - 1)?.id == id
 
@@ -363,7 +365,7 @@ pub fn Callers.leave(edit self, id: CallerId, now: MonotonicTime) {
     caller = @waiting.remove(place)
     @appeals[caller.appeal].abandoned += 1
     if caller.was_cut_off {
-      @appeals[caller.appeal].cut_off += 1
+      @appeals[caller.appeal].gave_up_after_cut_off += 1
     } else {
       @patience.record_hang_up(now - caller.holding_since)
     }
@@ -424,7 +426,7 @@ pub fn Callers.book(
   if @bookings.size >= max_bookings { return :refused(:too_many_ringbacks) }
 
   caller = @waiting.remove(place)
-  if not caller.was_cut_off { @patience.record_answer(now - caller.holding_since) }
+  if not caller.was_cut_off { @patience.record_censored(now - caller.holding_since) }
   @bookings.edit_value(list => list[id] = Booking {
     appeal: caller.appeal,
     phone,
@@ -511,7 +513,7 @@ pub fn Callers.miss(edit self, id: CallerId, due_at: MonotonicTime) {
   booking = @bookings[id]
   if booking.missed + 1 < max_misses {
     @bookings.edit_value(list => list[id].missed += 1)
-    @put_off(id, due_at)
+    @reschedule(id, due_at)
   } else {
     _ = @bookings.edit_value(list => list.swap_remove(id))
     @appeals[booking.appeal].abandoned += 1
@@ -520,7 +522,7 @@ pub fn Callers.miss(edit self, id: CallerId, due_at: MonotonicTime) {
 }
 
 // Takes a booking back from its volunteer, to be dialed again.
-pub fn Callers.put_off(edit self, id: CallerId, due_at: MonotonicTime) {
+pub fn Callers.reschedule(edit self, id: CallerId, due_at: MonotonicTime) {
   claim @is_after_ring_back(old self, id, :dropped(due_at))
 
   @bookings.edit_value(list => list[id].stage = :due(due_at))

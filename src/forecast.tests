@@ -39,7 +39,7 @@ test "before anyone has hung up, the guess stands in" {
 
 test "the guess fades as donors are seen to hold" {
   var patience = Patience()
-  for _ in 0..10 { patience.record_answer(30s) }
+  for _ in 0..10 { patience.record_censored(30s) }
   for _ in 0..4 { patience.record_hang_up(20s) }
   expect mean_patience(patience.curve([]), 2m) == (120s + 300s + 80s) / 5
 }
@@ -54,7 +54,7 @@ test "a later second comes into use as soon as a fifth hold has reached it" {
 
 test "a caller who has held for days has the same risk as any past the curve" {
   var patience = Patience()
-  for _ in 0..each(0, 4) { patience.record_answer(2h) }
+  for _ in 0..each(0, 4) { patience.record_censored(2h) }
   outlook = Outlook { ..outlook_of(patience, [100h], [1m]), mean_patience: 1m }
   expect shown(outlook.risks(1m)) == "0.63"
 }
@@ -138,7 +138,7 @@ test "agrees with a plain version" {
     most => List.filled_by(rng.below(most), _ => rng.below(90))
   ) else panic("there are four")
   for seconds in hung_up { patience.record_hang_up(seconds * 1s) }
-  for seconds in answered { patience.record_answer(seconds * 1s) }
+  for seconds in answered { patience.record_censored(seconds * 1s) }
 
   risks = outlook_of(patience, holds.map(n => n * 1s), free_in.map(n => n * 1s)).risks(23s)
   plain = plain_risks(hung_up, answered, holds, free_in, 23)

@@ -59,7 +59,7 @@ pub type Line {
   claim every method except [hang_up, no_answer] { @callers.keeps_bookings((old self).callers) }
   claim every method {
     every id: CallerId {
-      if (old self).callers.is_past_booking(id) { @callers.is_past_booking(id) }
+      if (old self).callers.has_left(id) { @callers.has_left(id) }
     }
   }
 
@@ -466,7 +466,10 @@ pub fn Line.disconnect(edit self, party: Party, now: MonotonicTime, edit mail: L
   if @roster.caller_of(id) is some(caller) { return @cut_off(id, caller, now, edit mail) }
 
   // A volunteer who drops while dialing hasn't said that the donor was reached.
-  if @roster.dialed_by(id) is some(donor) { @callers.put_off(donor, now + @planner.policy.retry) }
+  if @roster.dialed_by(id) is some(donor) {
+    @callers.reschedule(donor, now + @planner.policy.retry)
+  }
+
   @roster.sign_out(id)
 }
 
@@ -485,7 +488,7 @@ fn Line.cut_off(
   claim @is_news_of_cut_off(caller, mail[old mail.size..])
 
   @roster.sign_out(volunteer)
-  place = @callers.put_back(caller, now)
+  place = @callers.return_to_hold(caller, now)
   mail.push(Mail { to: :caller(caller), notice: :cut_off })
   if @roster.next_ready() is some(next) {
     // A volunteer was ready, so nobody else is on hold.

@@ -62,7 +62,7 @@ claim never uses Line.no_answer except [State.obey]
 
 // Only a hang-up or the end of a connection makes a caller leave a hold or a call.
 claim never uses Callers.leave except [Line.hang_up]
-claim never uses Callers.put_back except [Line.disconnect]
+claim never uses Callers.return_to_hold except [Line.disconnect]
 claim never uses Line.hang_up except [State.obey, State.disconnect]
 claim never uses State.disconnect except [talk.disconnect]
 claim never uses talk.disconnect except [talk.handle_connection]

@@ -1,8 +1,8 @@
 // Estimates how long donors will hold, by the Kaplan-Meier method.
 //
-// A hang-up shows exactly how patient a donor was. One who was answered, or is still holding, shows
-// only that they'd hold at least that long. So they count among those at risk for as long as they
-// held, and never as a hang-up.
+// A hang-up shows exactly how patient a donor was. One who was answered, booked a ring-back or is
+// still holding shows only that they'd hold at least that long. So they count among those at risk
+// for as long as they held, and never as a hang-up.
 
 // The curve covers the first hour of a hold. All longer holds are recorded together, after that.
 const curve_seconds = 3600
@@ -26,7 +26,7 @@ pub fn Patience.new() -> Patience { Patience {} }
 
 pub spec fn Patience.hang_ups(self) -> Int { @seconds.sum(second => second.hung_up) }
 
-pub spec fn Patience.answers(self) -> Int { @seconds.sum(second => second.censored) }
+pub spec fn Patience.censored(self) -> Int { @seconds.sum(second => second.censored) }
 
 // How many holds lasted until this second began.
 pub spec fn Patience.at_risk(self, at: Int) -> Int { at_risk_at(@seconds, at) }
@@ -45,15 +45,16 @@ pub spec fn Patience.adds_hold(self, before: Patience, held: Duration, is_hang_u
 }
 
 pub fn Patience.record_hang_up(edit self, held: Duration) {
-  claim @hang_ups() == (old self).hang_ups() + 1 and @answers() == (old self).answers()
+  claim @hang_ups() == (old self).hang_ups() + 1 and @censored() == (old self).censored()
   claim @adds_hold(old self, held, is_hang_up: true)
 
   at = make_room(edit @seconds, held)
   @seconds[at].hung_up += 1
 }
 
-pub fn Patience.record_answer(edit self, held: Duration) {
-  claim @hang_ups() == (old self).hang_ups() and @answers() == (old self).answers() + 1
+// Records a hold that ended in an answer or a booking.
+pub fn Patience.record_censored(edit self, held: Duration) {
+  claim @hang_ups() == (old self).hang_ups() and @censored() == (old self).censored() + 1
   claim @adds_hold(old self, held, is_hang_up: false)
 
   at = make_room(edit @seconds, held)

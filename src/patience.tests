@@ -1,7 +1,7 @@
 fn patience_of(hung_up: [Int], answered: [Int]) -> Patience {
   var patience = Patience()
   for seconds in hung_up { patience.record_hang_up(seconds * 1s) }
-  for seconds in answered { patience.record_answer(seconds * 1s) }
+  for seconds in answered { patience.record_censored(seconds * 1s) }
   patience
 }
 

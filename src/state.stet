@@ -191,8 +191,9 @@ pub fn keeps_words_private(
   )
 }
 
-// If the listener has fallen behind, it's the speaker who is refused. Dropping the listener would
-// let any caller cut a volunteer off by flooding them.
+// Returns the speech for the speaker's partner, or else the speaker's refusal. If the listener has
+// fallen behind, it's the speaker who is refused. Whether the listener is then dropped depends on
+// how long they take nothing for, and link.stet decides that.
 fn State.relay(self, speaker: Party, speech: Speech) -> Mail {
   claim if result.notice is :heard(words) {
     words == speech and @line.partner_of(speaker) == result.to
@@ -253,7 +254,8 @@ pub fn State.take_outbox(edit self, party: Party) -> Outbox {
   replace(edit @outboxes.at_to_edit(party), Outbox {})
 }
 
-// A call keeps its script, so no volunteer is ever told two scripts for one call.
+// Adds each item to its party's outbox. It has to agree with the line as it now stands, so a `call`
+// or a `dial` can only reach the volunteer who has it, and no speech can come this way.
 fn State.deliver(edit self, edit tx: Tx, mail: [Mail]) {
   proved require every item in mail { @line.agrees_with(item) }
   claim every party: Party { @outboxes.has(party) == (old @outboxes).has(party) }

@@ -2,7 +2,7 @@
 
 import cli
 import net
-import shared_state
+import shared_state { Tx }
 import tasks
 import server/config
 import server/listener
@@ -106,9 +106,7 @@ fn serve(listening: listener.Options) {
       port => Console.line("listening on {address.line_with_port(port)}"),
       connection => talk.handle_connection(edit connection, staff),
       talk.send_goodbye,
-      background: () => {
-        _ = tasks.all(keep_reviewing_reserves, keep_starting_ring_backs)
-      },
+      background: keep_up_with_the_clock,
     )
     if not has_listened { tasks.quit(1) }
     match producer.bookings_left() {
@@ -141,24 +139,22 @@ fn room_for_volunteers(connections: Int, max_waiting: Capacity) -> Size {
   room
 }
 
-fn keep_reviewing_reserves() {
-  while tasks.sleep(1s) is :woke {
-    tasks.isolated(() => {
-      shared_state.change(Shared, (state, tx) => state.review_reserves(edit tx, Clock.monotonic()))
-    }) catch why {
-      Log.line("couldn't review the reserves: {why}")
-    }
-  }
+// Time alone can call for a reserve or make a booking due. A booking has to be dialed within a
+// second of that, and a whole second's sleep could end just too late.
+fn keep_up_with_the_clock() {
+  _ = tasks.all(
+    () => change_every(1s, "review the reserves", State.review_reserves),
+    () => change_every(500ms, "start the ring-backs", State.start_ring_backs),
+  )
 }
 
-// A booking has to be dialed within a second of falling due, and a whole second's sleep could end
-// just too late for that.
-fn keep_starting_ring_backs() {
-  while tasks.sleep(500ms) is :woke {
+// If the change panics, that's logged, and it's tried again next time.
+fn change_every(interval: Duration, job: Literal, change: fn(edit State, edit Tx, MonotonicTime)) {
+  while tasks.sleep(interval) is :woke {
     tasks.isolated(() => {
-      shared_state.change(Shared, (state, tx) => state.start_ring_backs(edit tx, Clock.monotonic()))
+      shared_state.change(Shared, (state, tx) => change(edit state, edit tx, Clock.monotonic()))
     }) catch why {
-      Log.line("couldn't start the ring-backs: {why}")
+      Log.line("couldn't {job}: {why}")
     }
   }
 }

@@ -36,7 +36,10 @@ pub data Appeal {
   gave_up_after_cut_off: Size = 0,
 }
 
-pub data Counts { waiting: Int, talking: Int, finished: Int, abandoned: Int, turned_away: Int }
+// The callers who have yet to leave. `booked` is how many of the waiting are to be rung back.
+pub data Present { waiting: Int, talking: Int, booked: Int }
+
+pub data Counts { present: Present, finished: Int, abandoned: Int, turned_away: Int }
 
 pub type Callers {
   pub readonly capacity: Capacity,
@@ -126,24 +129,35 @@ pub fn Callers.start_appeal(edit self, name: Str) -> Size? {
 
 pub fn Callers.counts(self, number: Size) -> Counts {
   require number < @appeals.size
-  claim result.waiting + result.talking + result.finished + result.abandoned + result.turned_away
+  claim result.present.waiting
+      + result.present.talking
+      + result.finished
+      + result.abandoned
+      + result.turned_away
     == @appeals[number].calls
 
   appeal = @appeals[number]
   Counts {
-    waiting: @waiting.count(caller => caller.appeal == number) + @booked_in(number),
-    talking: @talking.count((_, call) => call.appeal == number) + @bookings.count(
-      (_, booking) => booking.appeal == number and booking.stage is :dialing(_, _)
-    ),
+    present: @present_in(other => other == number),
     finished: appeal.finished,
     abandoned: appeal.abandoned,
     turned_away: appeal.turned_away,
   }
 }
 
-// How many of an appeal's callers are waiting to be rung back.
-pub fn Callers.booked_in(self, number: Size) -> Size {
-  @bookings.count((_, booking) => booking.appeal == number and booking.stage is :due(_))
+// Those who have yet to leave, in all of the appeals.
+pub fn Callers.present(self) -> Present { @present_in(_ => true) }
+
+// A donor on the list is waiting, or talking while they're dialed.
+inline fn Callers.present_in(self, has_appeal: fn(Size) -> Bool) -> Present {
+  dialing =
+    @bookings.count((_, booking) => has_appeal(booking.appeal) and booking.stage is :dialing(_, _))
+  booked = @bookings.count((_, booking) => has_appeal(booking.appeal)) - dialing
+  Present {
+    waiting: @waiting.count(caller => has_appeal(caller.appeal)) + booked,
+    talking: @talking.count((_, call) => has_appeal(call.appeal)) + dialing,
+    booked,
+  }
 }
 
 // How long each caller in line has held, from the front to the back.

@@ -1,4 +1,5 @@
 const start = MonotonicTime.distant_past()
+const one_on_hold = Present { waiting: 1, talking: 0, booked: 0 }
 
 test "a full line turns a caller away, until someone leaves it" {
   var callers = Callers(1)
@@ -8,7 +9,7 @@ test "a full line turns a caller away, until someone leaves it" {
   callers.leave(CallerId(1), start)
   expect callers.ring(start) == CallerId(3)
   expect callers.counts(0)
-    == Counts { waiting: 1, talking: 0, finished: 0, abandoned: 1, turned_away: 1 }
+    == Counts { present: one_on_hold, finished: 0, abandoned: 1, turned_away: 1 }
 }
 
 test "a caller can only abandon once" {
@@ -28,7 +29,7 @@ test "the first to ring is answered first, and then finishes instead of abandoni
   callers.leave(CallerId(1), start)
   callers.leave(CallerId(1), start)
   expect callers.counts(0)
-    == Counts { waiting: 1, talking: 0, finished: 1, abandoned: 0, turned_away: 0 }
+    == Counts { present: one_on_hold, finished: 1, abandoned: 0, turned_away: 0 }
 }
 
 test "there's room for a thousand appeals" {

@@ -8,10 +8,8 @@ import ./script { Script }
 pub fn status(line: Line, now: MonotonicTime) -> Text {
   outlook = line.outlook(now)
   planner = line.planner
-  dialing = line.callers.bookings.count((_, booking) => booking.stage is :dialing(_, _))
-  booked = line.callers.bookings.size - dialing
-  var row = "line waiting={line.callers.waiting.size + booked}"
-  row.add(" talking={line.callers.talking.size + dialing}")
+  present = line.callers.present()
+  var row = "line waiting={present.waiting} talking={present.talking}"
   row.add(" on-duty={outlook.free_in.size} summoned={line.roster.summoned_count()}")
   row.add(" standing-by={line.roster.standing_by().size}")
   row.add(" script={planner.next_script(outlook).name} limit={planner.policy.limit}")
@@ -20,7 +18,7 @@ pub fn status(line: Line, now: MonotonicTime) -> Text {
     row.add(" {script.name}-seconds={planner.call_length(script).seconds()}")
   }
 
-  row + " booked={booked}\nend\n"
+  row + " booked={present.booked}\nend\n"
 }
 
 // One row for each appeal, oldest first. An appeal's estimated losses are the callers it has lost
@@ -37,12 +35,13 @@ pub fn report(line: Line, now: MonotonicTime) -> Text {
   var rows = ""
   for number, appeal in line.callers.appeals {
     counts = line.callers.counts(number)
+    present = counts.present
     predicted = forecast.total(risks_by_appeal[number])
     losses = predicted + Losses.units(100 * (counts.abandoned + counts.turned_away))
-    rows.add("appeal {number} calls={appeal.calls} waiting={counts.waiting}")
-    rows.add(" talking={counts.talking} finished={counts.finished} abandoned={counts.abandoned}")
+    rows.add("appeal {number} calls={appeal.calls} waiting={present.waiting}")
+    rows.add(" talking={present.talking} finished={counts.finished} abandoned={counts.abandoned}")
     rows.add(" turned-away={counts.turned_away} predicted={predicted} losses={losses}")
-    rows.add(" booked={line.callers.booked_in(number)} won-back={appeal.won_back}")
+    rows.add(" booked={present.booked} won-back={appeal.won_back}")
     rows.add(" name={line.callers.appeal_names.value[number]}\n")
   }
 

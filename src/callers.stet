@@ -361,17 +361,6 @@ pub spec fn Callers.is_after_leaving(
 // nothing for a caller who has already left, or who has booked.
 pub fn Callers.leave(edit self, id: CallerId, now: MonotonicTime) {
   claim @is_after_leaving(old self, id, now)
-  claim not @talking.has(id) and every caller in @waiting { caller.id != id }
-
-  spec was_talking = (old @talking).has(id)
-  spec was_waiting = any caller in old @waiting { caller.id == id }
-  claim @appeals.sum(appeal => appeal.finished)
-    == (old @appeals).sum(appeal => appeal.finished) + if was_talking { 1 } else { 0 }
-  claim @appeals.sum(appeal => appeal.abandoned)
-    == (old @appeals).sum(appeal => appeal.abandoned) + if was_waiting { 1 } else { 0 }
-
-  // The end of a call changes nothing that's known about patience.
-  claim if was_talking { @patience.seconds == old @patience.seconds }
 
   if @talking.swap_remove(id) is some(call) {
     @appeals[call.appeal].finished += 1

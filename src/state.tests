@@ -1,505 +1,110 @@
-// Runs generated evenings on both the real state and a plain model of README.md and NOTES.md. The
-// model works out for itself what a forecast goes by. It only borrows the step from an outlook to
-// its losses, which forecast.tests checks.
+// Runs evenings on both the real state and the plain model in model.tests, and compares them after
+// each action.
 import random
 import ./forecast { Losses, Outlook }
-import ./patience { Curve, Step, everyone }
+import ./model { Action, Desk, Model, Person, Who, capacity, numbers }
 import ./phone
 import ./planner { Policy }
 import ./reports
-import ./script { Script }
 
-const capacity = 3
-
-type Desk = ann | bo | cy
-type Recent = Int where 0 <= it <= 3  // A caller, counting back from the latest.
-type Who = caller(Recent) | volunteer(Desk)
-
-// There are few numbers, so that donors often give the same one. The first is malformed.
-const numbers: List<Text> = ["555", "5550101", "+5550101", "05550101", "5550102", "5550103"]
-type Number = Int where 0 <= it <= 5
-
-type Action =
-  | ring
-  | ready(Desk)
-  | pause(Desk)
-  | reserve(Desk)
-  | say(Who)
-  | hang_up(Who)
-  | drop(Who)
-  | come_back(Desk)
-  | ring_back(Who, Number)
-  | no_answer(Who)
-  | appeal
-  | wait(u8)
-  | start_ring_backs
-  | begin_stopping
-
-type Fate = waiting | talking | finished | abandoned | turned_away
-type Duty = paused | ready | talking | dialing | wrapping_up | standing_by | summoned
-
-// Callers and volunteers are both "people", and each has what they should have been told.
-data Person {
-  party: Party?,  // This is none once their connection has ended.
-  told: Text = "",
-  partner: Size? = none,
-  since: MonotonicTime,  // When a caller rang, or a volunteer's duty began.
-  // For a caller:
-  appeal: Int = 0,
-  fate: Fate = :waiting,
-  held: Duration? = none,             // This is set when their first hold ends.
-  cut_off_at: MonotonicTime? = none,  // The latest time, if there were several.
-  phone: Text? = none,                // This is set when they book, and stays set.
-  due_at: MonotonicTime = MonotonicTime.distant_past(),
-  missed: Int = 0,
-  // For a volunteer:
-  sign_in: Int = 0,  // A tie goes to whoever signed in first.
-  duty: Duty = :paused,
-  script: Script = :long,
-  is_reserve: Bool = false,
-  dialed: Size? = none,
-}
-
-// The first three people are the volunteers, and the rest are callers in the order that they rang.
-data Model {
-  policy: Policy,
-  people: List<Person> = [],
-  talks: List<(Script, Duration)> = [],
-  gaps: List<Duration> = [],
-  appeal: Int = 0,
-  is_stopping: Bool = false,
+// The real state, and what the server keeps beside it.
+data Server {
+  state: State,
+  parties: Map<Person, Party> = Map(),  // Everyone who is connected.
+  rung: Size = 0,
+  appeals: Size = 0,
+  phase: Phase = :running,
   now: MonotonicTime = MonotonicTime.distant_past(),
 }
 
-fn Model.callers(self) -> [Person] { @people[3..] }
-
-fn Person.is_on_hold(self) -> Bool { @fate is :waiting and @phone is none }
-
-fn Person.is_booked(self) -> Bool { @fate is :waiting and @phone is not none }
-
-fn Person.is_listed(self) -> Bool { @fate is :waiting | :talking and @phone is not none }
-
-fn Person.hung_up(self) -> Bool {
-  @fate is :abandoned and @phone is none and @cut_off_at is none
-}
-
-fn Person.end_hold(edit self, now: MonotonicTime) { @held = @held else (now - @since) }
-
-// Those who were cut off come first, and each group is in the order that it rang.
-fn Model.queue(self) -> List<Int> {
-  List
-    .filled_by(@callers().size, n => n + 3)
-    .filter(n => @people[n].is_on_hold())
-    .sorted_by(n => @people[n].cut_off_at is none)
-}
-
-fn Model.waiting(self) -> List<Person> { @queue().map(n => @people[n]) }
-
-fn Model.volunteers_who_are(self, duty: Duty) -> List<Int> {
-  [0, 1, 2]
-    .filter(n => @people[n].duty == duty)
-    .sorted_by(n => (@people[n].since, @people[n].sign_in))
-}
-
-fn Model.index_of(self, who: Who) -> Size? {
-  index = match who {
-    :volunteer(desk) => Int(desk)
-    :caller(back) => if back < @callers().size { @people.size - 1 - back } else { return none }
-  }
-
-  if @people[index].party is none { none } else { index }
-}
-
-// ## The forecast
-
-// As much of the curve as the forecast goes by.
-fn Model.curve(self) -> Curve {
-  holds = @callers()
-    .filter(person => person.fate is not :turned_away)
-    .map(person => ((person.held else (@now - person.since)).seconds(), person.hung_up()))
-  longest = holds.map(hold => hold.0).max() else -1
-  var steps = List<Step>(), holding = everyone
-  for second in 0..min(longest + 1, 3600) {
-    at_risk = holds.count(hold => hold.0 >= second)
-    if at_risk < 5 { break }
-    hung_up = holds.count(hold => hold == (second, true))
-    holding -= holding * hung_up / at_risk
-    steps.push(Step { at_risk, hung_up, holding })
-  }
-
-  Curve { steps }
-}
-
-fn mean(guess: Duration, lengths: [Duration]) -> Duration {
-  (guess * 5 + lengths.sum(length => length.ms()) * 1ms) / (5 + lengths.size)
-}
-
-fn Model.mean_talk(self, script: Script) -> Duration {
-  guess = if script is :long { @policy.long_call } else { @policy.short_call }
-  mean(guess, @talks.filter(talk => talk.0 == script and talk.1 >= guess / 10).map(talk => talk.1))
-}
-
-fn Model.call_length(self, script: Script) -> Duration { @mean_talk(script) + mean(0s, @gaps) }
-
-fn Model.free_in(self, volunteer: Person) -> Duration? {
-  so_far = @now - volunteer.since
-  gap = mean(0s, @gaps)
-  (usual, afterward) = match volunteer.duty {
-    :ready => (0s, 0s)
-    :talking => (@mean_talk(volunteer.script), gap)
-    :dialing => (@mean_talk(:long), gap)
-    :wrapping_up if so_far <= 30s => (gap, 0s)
-    :summoned => (15s, 0s)
-    else => return none
-  }
-
-  max(usual - so_far, usual / 4) + afterward
-}
-
-fn Model.outlook(self) -> Outlook {
-  curve = @curve()
-  Outlook {
-    mean_patience: forecast.mean_patience(curve, @policy.patience),
-    curve,
-    holds: @waiting().map(person => @now - (person.cut_off_at else person.since)),
-    free_in: @people[..3].filter_map(volunteer => @free_in(volunteer)),
-  }
-}
-
-fn Model.losses(self, outlook: Outlook, script: Script) -> Losses {
-  forecast.total(outlook.risks(@call_length(script)))
-}
-
-fn Model.next_script(self, outlook: Outlook) -> Script {
-  if @losses(outlook, :long) > @policy.limit { :short } else { :long }
-}
-
-// ## Actions
-
-fn Model.begin(edit self, volunteer: Int, duty: Duty) {
-  if @people[volunteer].duty != duty { @people[volunteer].since = @now }
-  @people[volunteer].duty = duty
-}
-
-fn Model.announce(edit self, volunteer: Int, duty: Duty) {
-  @begin(volunteer, duty)
-  @people[volunteer].told += "{duty.name.replace("_", "-")}\n"
-}
-
-fn Model.pair_up(edit self) {
-  caller = @queue().first() else return
-  volunteer = @volunteers_who_are(:ready).sorted_by(n => @people[n].is_reserve).first() else return
-  script = @next_script(@outlook())
-  @people[caller].end_hold(@now)
-  @people[caller].fate = :talking
-  @people[caller].partner = volunteer
-  @people[caller].told += "answered {Desk.all[volunteer].name}\n"
-  @begin(volunteer, :talking)
-  @people[volunteer].script = script
-  @people[volunteer].partner = caller
-  @people[volunteer].told += "call {caller - 2} {script.name}\n"
-}
-
-fn Model.ring(edit self, party: Party?) {
-  ahead = @waiting().size
-  expect (party is none) == (ahead >= capacity)
-  @people.push(Person {
-    party,
-    since: @now,
-    appeal: @appeal,
-    fate: if ahead >= capacity { :turned_away } else { :waiting },
-  })
-
-  @pair_up()
-  edit caller = @people[@people.size - 1]
-  if caller.fate is :waiting { caller.told += "holding {ahead + 1}\n" }
-}
-
-fn Model.cut_off(edit self, volunteer: Size) {
-  donor = @people[volunteer].partner.take() else return
-  @begin(volunteer, :paused)
-  @people[donor] = Person { ..@people[donor], partner: none, fate: :waiting, cut_off_at: @now }
-  @people[donor].told += "cut-off\n"
-  @pair_up()
-  if @queue().find(donor) is some(ahead) { @people[donor].told += "holding {ahead + 1}\n" }
-}
-
-fn Model.start_ring_backs(edit self) {
-  if not @waiting().is_empty() { return }
-  for volunteer in @volunteers_who_are(:ready).filter(n => not @people[n].is_reserve) {
-    donor = @people.find_where(person => person.is_booked() and person.due_at <= @now) else return
-    @people[donor].fate = :talking
-    @begin(volunteer, :dialing)
-    @people[volunteer].dialed = donor
-    @people[volunteer].told += "dial {donor - 2} {@people[donor].phone else panic("they booked")}\n"
-  }
-}
-
-fn Model.end_ring_back(edit self, volunteer: Size, fate: Fate) {
-  donor = @people[volunteer].dialed.take() else panic("they're dialing")
-  @people[donor].fate = fate
-  @people[donor].due_at = @now + @policy.retry
-  @begin(volunteer, :wrapping_up)
-  @people[volunteer].told += "ended\n"
-}
-
-fn Model.no_answer(edit self, index: Size) {
-  if index >= 3 { return @people[index].told.add("error bad-command\n") }
-  donor = @people[index].dialed else return @people[index].told.add("error not-dialing\n")
-  @people[donor].missed += 1
-  @end_ring_back(index, if @people[donor].missed == 3 { :abandoned } else { :waiting })
-}
-
-fn Model.hang_up(edit self, index: Size) {
-  if @people[index].duty is :dialing {
-    @end_ring_back(index, :finished)
-  } else if @people[index].partner is some(partner) {
-    volunteer = min(index, partner)
-    @talks.push((@people[volunteer].script, @now - @people[volunteer].since))
-    @begin(volunteer, :wrapping_up)
-    @people[max(index, partner)].fate = :finished
-    for side in [index, partner] {
-      @people[side].partner = none
-      @people[side].told += "ended\n"
-    }
-  } else if index < 3 {
-    @people[index].told += "error not-in-a-call\n"
-  } else {
-    @people[index].fate = :abandoned
-    @people[index].end_hold(@now)
-    @people[index].told += "ended\n"
-  }
-}
-
-fn Model.book(edit self, index: Size, number: Text) {
-  is_taken = @callers().any(person => person.is_listed() and person.phone == number)
-  edit person = @people[index]
-  if index < 3 { return person.told.add("error bad-command\n") }
-  if number == numbers[0] { return person.told.add("error bad-number\n") }
-  if person.fate is :talking { return person.told.add("error in-a-call\n") }
-  if @is_stopping {
-    person.fate = :abandoned
-    person.end_hold(@now)
-    return person.told.add("closing\n")
-  }
-
-  if is_taken { return person.told.add("error already-booked\n") }
-  person.phone = number
-  person.end_hold(@now)
-  person.told += "booked\n"
-}
-
-fn Model.set(edit self, edit state: State, desk: Desk, availability: line.Availability) {
-  var tx = Tx.for_test()
-  volunteer = Int(desk)
-  person = @people[volunteer]
-  state.obey(edit tx, person.party else return, :set(availability), @now, @phase())
-  if person.duty is :talking | :dialing { return @people[volunteer].told.add("error in-a-call\n") }
-  if availability is not :ready {
-    @people[volunteer].is_reserve = availability is :reserve
-    return @announce(volunteer, if availability is :reserve { :standing_by } else { :paused })
-  }
-
-  gap = @now - person.since
-  if person.duty is :wrapping_up and gap <= 30s { @gaps.push(gap) }
-  @begin(volunteer, :ready)
-  @pair_up()
-  @start_ring_backs()
-  if @people[volunteer].duty is :ready { @announce(volunteer, :ready) }
-}
-
-fn Model.review_reserves(edit self) {
-  for n in @volunteers_who_are(:summoned) {
-    if @now - @people[n].since >= 30s { @announce(n, :paused) }
-  }
-
-  for n in @volunteers_who_are(:ready) {
-    if @people[n].is_reserve and @now - @people[n].since >= 60s { @announce(n, :standing_by) }
-  }
-
-  // Summon one at a time, until there are enough.
-  for n in @volunteers_who_are(:standing_by) {
-    if @volunteers_who_are(:summoned).size >= @waiting().size { return }
-    outlook = @outlook()
-    if not outlook.free_in.is_empty() and @losses(outlook, :short) <= @policy.limit { return }
-    @announce(n, :summoned)
-  }
-}
-
-fn Model.sign_in(self, edit state: State, desk: Desk) -> Person {
-  var tx = Tx.for_test()
-  sign_in = 1 + (@people.map(person => person.sign_in).max() else 0)
-  Person { party: state.sign_in(edit tx, desk.name), told: "paused\n", since: @now, sign_in }
-}
-
-// Takes one action in both the model and the state.
-fn Model.act(edit self, edit state: State, action: Action) {
+// The model is only asked whom an action means, so it has to take the action after this.
+fn Server.act(edit self, action: Action, expected: Model) {
   var tx = Tx.for_test()
   match action {
-    :ring => @ring(state.ring(edit tx, @now))
-    :ready(desk) => @set(edit state, desk, :ready)
-    :pause(desk) => @set(edit state, desk, :pause)
-    :reserve(desk) => @set(edit state, desk, :reserve)
+    :ring => {
+      if @state.ring(edit tx, @now) is some(party) { @parties[:caller(@rung)] = party }
+      @rung += 1
+    }
+    :ready(desk) => @obey(:volunteer(desk), :set(:ready))
+    :pause(desk) => @obey(:volunteer(desk), :set(:pause))
+    :reserve(desk) => @obey(:volunteer(desk), :set(:reserve))
     :say(who) => {
-      index = @index_of(who) else return
-      state.obey(
-        edit tx,
-        @party(index),
-        :say(Speech.of("from {index}") else panic("it's plain")),
-        @now,
-        @phase(),
-      )
-      match @people[index].partner {
-        some(partner) => @people[partner].told += "heard from {index}\n"
-        none if @people[index].duty is :dialing => @people[index].told += "error not-delivered\n"
-        none => @people[index].told += "error not-in-a-call\n"
-      }
+      speaker = expected.find(who) else return
+      @obey(speaker, :say(Speech.of(model.words_of(speaker)) else panic("it's plain")))
     }
-    :hang_up(who) => {
-      index = @index_of(who) else return
-      state.obey(edit tx, @party(index), :hang_up, @now, @phase())
-      @hang_up(index)
-    }
-    :drop(who) => {
-      index = @index_of(who) else return
-      for _ in 0..2 { state.disconnect(edit tx, @party(index), @now) }
-      if @people[index].duty is :dialing {
-        @end_ring_back(index, :waiting)
-      } else if index < 3 {
-        @cut_off(index)
-      } else {
-        @hang_up(index)
-      }
-
-      @people[index] = Person { ..@people[index], party: none, duty: :paused }
-    }
-    :come_back(desk) => {
-      if @people[Int(desk)].party is not none { return }
-      @people[Int(desk)] = @sign_in(edit state, desk)
+    :hang_up(who) => @obey(expected.find(who) else return, :hang_up)
+    :drop(who) => @disconnect(expected.find(who) else return, times: 2)
+    :come_back(desk) => if not @parties.has(:volunteer(desk)) {
+      @parties[:volunteer(desk)] = @state.sign_in(edit tx, desk.name) else panic("there's room")
     }
     :ring_back(who, number) => {
-      index = @index_of(who) else return
-      state.obey(edit tx, @party(index), :ring_back(phone.parse(numbers[number])), @now, @phase())
-      @book(index, numbers[number])
+      @obey(expected.find(who) else return, :ring_back(phone.parse(numbers[number])))
     }
-    :no_answer(who) => {
-      index = @index_of(who) else return
-      state.obey(edit tx, @party(index), :no_answer, @now, @phase())
-      @no_answer(index)
-    }
+    :no_answer(who) => @obey(expected.find(who) else return, :no_answer)
     :appeal => {
-      @appeal += 1
-      expect state.start_appeal("Number {@appeal}") == @appeal
+      @appeals += 1
+      expect @state.start_appeal("Number {@appeals}") == @appeals
     }
     :wait(seconds) => {
       @now += Int(seconds) * 1s
-      state.review_reserves(edit tx, @now)
-      @review_reserves()
+      @state.review_reserves(edit tx, @now)
     }
-    :start_ring_backs => {
-      state.start_ring_backs(edit tx, @now)
-      @start_ring_backs()
-    }
-    :begin_stopping => @is_stopping = true
+    :start_ring_backs => @state.start_ring_backs(edit tx, @now)
+    :begin_stopping => @phase = :stopping
   }
 }
 
-fn Model.phase(self) -> Phase {
-  if @is_stopping { :stopping } else { :running }
-}
-
-fn Model.party(self, index: Size) -> Party { @people[index].party else panic("they're connected") }
-
-// ## Comparing
-
-fn Model.status(self, outlook: Outlook) -> Text {
-  [
-    "line waiting={@callers().count(person => person.fate is :waiting)}",
-    "talking={@callers().count(person => person.fate is :talking)}",
-    "on-duty={outlook.free_in.size} summoned={@volunteers_who_are(:summoned).size}",
-    "standing-by={@volunteers_who_are(:standing_by).size}",
-    "script={@next_script(outlook).name} limit={@policy.limit}",
-    "long-losses={@losses(outlook, :long)} long-seconds={@call_length(:long).seconds()}",
-    "short-losses={@losses(outlook, :short)} short-seconds={@call_length(:short).seconds()}",
-    "booked={@callers().count(person => person.is_booked())}\nend\n",
-  ].join(" ")
-}
-
-fn Model.report(self, outlook: Outlook) -> Text {
-  risks = outlook.risks(@call_length(@next_script(outlook)))
-  waiting = @waiting()
-  var rows = ""
-  for appeal in 0..=@appeal {
-    callers = @callers().filter(person => person.appeal == appeal)
-    fates = callers.map(person => person.fate)
-    counts =
-      Fate.all.map(fate => "{fate.name.replace("_", "-")}={fates.count(other => other == fate)}")
-    predicted = forecast.total(List.filled_by(risks.size, n => if waiting[n].appeal == appeal {
-      risks[n]
-    } else {
-      0.0
-    }))
-
-    lost = Losses.units(100 * fates.count(fate => fate is :abandoned | :turned_away))
-    name = if appeal == 0 { "Before the first appeal" } else { "Number {appeal}" }
-    rows += "appeal {appeal} calls={fates.size} {counts.join(" ")} predicted={predicted}"
-    rows += " losses={predicted + lost} booked={callers.count(person => person.is_booked())}"
-    won_back = callers.count(person => person.fate is :finished and person.phone is not none)
-    rows += " won-back={won_back} name={name}\n"
-  }
-
-  rows + "end\n"
-}
-
-fn Model.ringbacks(self) -> Text {
-  var rows = ""
-  for n, person in @callers() {
-    if not person.is_listed() { continue }
-    rows += "ringback {n + 1} appeal={person.appeal} missed={person.missed}"
-    rows += " dialing={if person.fate is :talking { "yes" } else { "no" }}"
-    rows += " phone={person.phone else panic("they booked")}\n"
-  }
-
-  rows + "end\n"
-}
-
-fn Model.compare(edit self, edit state: State) {
+fn Server.obey(edit self, person: Person, command: Command) {
   var tx = Tx.for_test()
-  for index, edit person in @people {
-    party = person.party else continue
-    outbox = state.take_outbox(party)
-    expect outbox.text == replace(edit person.told, "")
-    expect outbox.is_last == (person.fate is :finished | :abandoned or person.phone is not none)
+  @state.obey(edit tx, @parties.get(person) else return, command, @now, @phase)
+}
+
+// A cleanup that's interrupted runs again, so this has to be safe to repeat.
+fn Server.disconnect(edit self, person: Person, times: Size = 1) {
+  var tx = Tx.for_test()
+  party = @parties.swap_remove(person) else panic("they're connected")
+  for _ in 0..times { @state.disconnect(edit tx, party, @now) }
+}
+
+// Sends everyone their mail, and closes the connections that are done.
+fn Server.compare_mail(edit self, edit expected: Model) {
+  expect Set.of(@parties.keys()) == Set.of(expected.told.keys())
+  for person in @parties.keys() {
+    outbox = @state.take_outbox(@parties[person])
+    expect outbox.text == replace(edit expected.told[person], "")
+    expect outbox.is_last == expected.is_done(person)
     if outbox.is_last {
-      state.disconnect(edit tx, party, @now)
-      person.party = none
+      @disconnect(person)
+      expected.told.swap_remove(person)
     }
   }
 
-  expect state.outboxes.size() == @people.count(person => person.party is not none)
+  expect @state.outboxes.size() == @parties.size
+}
 
-  outlook = @outlook()
-  real = state.line.outlook(@now)
+fn Server.compare_figures(self, expected: Model) {
+  outlook = expected.outlook()
+  real = @state.line.outlook(@now)
   expect Outlook { ..real, free_in: real.free_in.sorted() }
     == Outlook { ..outlook, free_in: outlook.free_in.sorted() }
-  expect reports.status(state.line, @now) == @status(outlook)
-  expect reports.report(state.line, @now) == @report(outlook)
-  expect reports.ringbacks(state.line) == @ringbacks()
-
-  hang_ups = state.line.callers.patience.seconds.sum(second => second.hung_up)
-  expect hang_ups == @callers().count(person => person.hung_up())
+  expect reports.status(@state.line, @now) == expected.status(outlook)
+  expect reports.report(@state.line, @now) == expected.report(outlook)
+  expect reports.ringbacks(@state.line) == expected.ringbacks()
+  expect @state.line.callers.patience.seconds.sum(second => second.hung_up) == expected.hang_ups()
 }
 
+// Every volunteer signs in first.
 fn check_against_model(actions: [Action], limit: Losses = 0.5) {
   policy = Policy { limit, patience: 90s, long_call: 1m, short_call: 20s, retry: 20s }
-  var state = State { line: Frozen.of(Line(capacity, policy)) }
-
-  var model = Model { policy }
-  for desk in Desk.all { model.people.push(model.sign_in(edit state, desk)) }
-
-  for action in actions {
-    model.act(edit state, action)
-    model.compare(edit state)
+  var server = Server { state: State { line: Frozen.of(Line(capacity, policy)) } }
+  var expected = Model(policy)
+  var evening = Desk.all.map(desk => Action.come_back(desk))
+  evening.extend(actions)
+  for action in evening {
+    server.act(action, expected)
+    expected.act(action)
+    server.compare_mail(edit expected)
+    server.compare_figures(expected)
   }
 }
 

@@ -110,9 +110,27 @@ fn check_against_model(actions: [Action], limit: Losses = 0.5) {
 
 test "the state agrees with a plain model" (actions: List<Action>) { check_against_model(actions) }
 
-// Volunteers never drop here, since the evening would soon have none left.
-fn random_action(edit rng: random.Rng) -> Action {
-  desk = Desk.all[rng.below(3)]
+// ## Drawn evenings
+// A generated list is short and has every action alike, so each of these is long and favors some.
+
+// `draw` is given each step's number, and returns that step's actions.
+fn draw_evening(
+  seed: Int,
+  steps: Size,
+  draw: fn(edit random.Rng, Int) -> List<Action>,
+) -> List<Action> {
+  var rng = random.new(u64(seed)), actions = List<Action>()
+  for step in 0..steps { actions.append(draw(edit rng, step)) }
+  actions
+}
+
+fn any_desk(edit rng: random.Rng) -> Desk { Desk.all[rng.below(3)] }
+
+fn short_wait(edit rng: random.Rng) -> Action { :wait(u8(rng.below(4) * 5)) }
+
+// The usual traffic of calls. An evening adds its own bookings, cut-offs or shutdown to this.
+fn usual_action(edit rng: random.Rng) -> Action {
+  desk = any_desk(edit rng)
   caller = Who.caller(rng.below(4))
   who = if rng.below(3) == 0 { caller } else { :volunteer(desk) }
   match rng.below(20) {
@@ -128,90 +146,85 @@ fn random_action(edit rng: random.Rng) -> Action {
   }
 }
 
-// Generated lists are too short to have several volunteers ready at once very often.
+// Several volunteers are often ready at once.
 test "the state agrees with the model over long evenings" {
-  var rng = random.new(u64(each(0..20)))
-  check_against_model(List.filled_by(200, _ => random_action(edit rng)))
+  check_against_model(draw_evening(each(0..20), 200, (rng, _) => [usual_action(edit rng)]))
 }
 
-// In the evenings above, time seldom passes and few reserves stand by for long.
+// Time passes at every step, while donors hold and reserves stand by.
 test "the state agrees with the model when reserves are needed" {
-  var rng = random.new(u64(each(0..4))), actions = List<Action>()
-  for _ in 0..60 {
-    actions.push(match rng.below(5) {
+  evening = draw_evening(each(0..4), 60, (rng, _) => {
+    action: Action = match rng.below(5) {
       0 => :ring
-      1 => :reserve(Desk.all[rng.below(3)])
-      else => random_action(edit rng)
-    })
+      1 => :reserve(any_desk(edit rng))
+      else => usual_action(edit rng)
+    }
 
-    actions.push(:wait(u8(rng.below(4) * 5)))
-  }
+    [action, short_wait(edit rng)]
+  })
 
-  check_against_model(actions, Losses.units(each(0, 40, 80, 300)))
+  check_against_model(evening, Losses.units(each(0, 40, 80, 300)))
 }
 
-// The evenings above have no bookings, apart from the short generated ones.
+// Donors often book, and late in the evening the volunteers who would dial them begin to drop.
 test "the state agrees with the model when donors book ring-backs" {
-  var rng = random.new(u64(each(0..12))), actions = List<Action>()
-  for n in 0..150 {
-    if n == 100 or n == 125 { actions.push(:drop(:volunteer(Desk.all[rng.below(3)]))) }
-    actions.push(match rng.below(11) {
+  check_against_model(draw_evening(each(0..12), 150, (rng, step) => {
+    drops: List<Action> = if step is 100 | 125 {
+      [:drop(:volunteer(any_desk(edit rng)))]
+    } else {
+      []
+    }
+
+    action: Action = match rng.below(11) {
       0..=1 => :ring
       2..=3 => :ring_back(:caller(rng.below(2)), rng.below(numbers.size))
-      4 => :wait(u8(rng.below(4) * 5))
+      4 => short_wait(edit rng)
       5 => :start_ring_backs
-      else => random_action(edit rng)
-    })
-  }
+      else => usual_action(edit rng)
+    }
 
-  check_against_model(actions)
+    drops + [action]
+  }))
 }
 
-// Of the evenings above, only the short generated ones have a shutdown.
+// The latest donor tries to book at every step, both before the shutdown begins and after.
 test "the state agrees with the model when donors book during a shutdown" {
-  var rng = random.new(u64(each(0..8))), actions = List<Action>()
-  for n in 0..60 {
-    if n == 20 { actions.push(:begin_stopping) }
-    actions.extend([random_action(edit rng), :ring_back(:caller(0), rng.below(numbers.size))])
-  }
-
-  check_against_model(actions)
+  check_against_model(draw_evening(each(0..8), 60, (rng, step) => {
+    signal: List<Action> = if step == 20 { [:begin_stopping] } else { [] }
+    signal + [usual_action(edit rng), :ring_back(:caller(0), rng.below(numbers.size))]
+  }))
 }
 
-// In the evenings above, a donor is seldom missed three times.
+// Most ring-backs are missed, and the retry time often passes, so donors reach their third miss.
 test "the state agrees with the model when donors don't answer" {
-  var rng = random.new(u64(each(0..8))), actions = List<Action>()
-  for _ in 0..150 {
-    desk = Desk.all[rng.below(3)]
-    actions.extend(match rng.below(8) {
+  check_against_model(draw_evening(each(0..8), 150, (rng, _) => {
+    desk = any_desk(edit rng)
+    match rng.below(8) {
       0 => [:ring, :ring_back(:caller(0), rng.below(numbers.size))]
       1..=3 => [:no_answer(:volunteer(desk)), :ready(desk)]
       4 => [:wait(u8(rng.below(3) * 10)), :start_ring_backs]
       5 => [:wait(u8(rng.below(3) * 10)), :ready(desk)]
-      else => [random_action(edit rng), :no_answer(:caller(0))]
-    })
-  }
-
-  check_against_model(actions)
+      else => [usual_action(edit rng), :no_answer(:caller(0))]
+    }
+  }))
 }
 
-// In the evenings above, a volunteer seldom drops during a call.
+// Volunteers often drop and come straight back, and their donors then hold, book or give up.
 test "the state agrees with the model when volunteers are cut off" {
-  var rng = random.new(u64(each(0..16))), actions = List<Action>()
-  for _ in 0..150 {
-    desk = Desk.all[rng.below(3)]
-    actions.extend(match rng.below(12) {
+  check_against_model(draw_evening(each(0..16), 150, (rng, _) => {
+    desk = any_desk(edit rng)
+    match rng.below(12) {
       0..=2 => [:drop(:volunteer(desk)), :come_back(desk)]
-      3 => [:wait(u8(rng.below(4) * 5))]
+      3 => [short_wait(edit rng)]
       4 => [:ring_back(:caller(rng.below(4)), rng.below(numbers.size))]
       5 => [:hang_up(:caller(rng.below(4)))]
       6 => [:ready(desk)]
-      else => [random_action(edit rng)]
-    })
-  }
-
-  check_against_model(actions)
+      else => [usual_action(edit rng)]
+    }
+  }))
 }
+
+// ## Edges
 
 // Generated waits seldom end exactly on a deadline.
 test "the state agrees with the model on each side of a deadline" {

@@ -1,31 +1,44 @@
 # Telethon Patience Line
 
-A waiting line for a telethon's donors, served over TCP. It pairs donors with volunteers and carries their conversations. It learns how long donors will hold, by the Kaplan-Meier method, and predicts how many of those in line will hang up. When that's over a limit, new calls get the short script, and if that isn't enough, it summons reserve volunteers. A donor who can't wait may leave a number, to be rung back once the line is quiet. One whose volunteer is cut off goes back to the front of the line. Producers see each appeal's estimated losses.
+Every on-air appeal sends a wave of donors to a telethon's volunteers, and donors who hold for too long hang up. This program is a waiting line that tries to keep them. It's a TCP server that pairs donors with volunteers and carries their conversations.
 
-## Running it
-Build it with `stet build`, and start it with a token for each volunteer and producer. Use random tokens of 16 bytes or more. If one has white space in it or is over 1,000 bytes, the server exits with 2 before it listens. Its message names the variable and the token's owner, and never shows the token.
+As the evening goes on, it learns how long donors will hold, by the Kaplan-Meier method, and predicts how many of those in line will hang up. When that's over a limit, it asks volunteers to use a short script for new calls. If that isn't enough, it summons reserve volunteers. A donor who can't wait may leave a number, to be rung back once the line is quiet, and one whose volunteer is cut off goes back to the front of the line. The show's producers can see each appeal's estimated losses.
 
+## Running an evening
+Build the server, and start it with a token for each volunteer and producer.
+
+    stet build
     export VOLUNTEER_TOKENS=ann:ann-0123456789abcdef PRODUCER_TOKENS=pat:pat-0123456789abcdef
     tmp/main --listen 127.0.0.1:7000
 
-Then connect from three terminals, with `nc 127.0.0.1 7000` or the like. You type the lines marked `>`.
+Once it says that it's listening, open three more terminals: one for a producer, one for a volunteer and one for a donor. Connect each with `nc 127.0.0.1 7000` or the like. Then take these steps in order. A connection is closed if it sends no first line for a minute.
 
-    A donor                  A volunteer
-    > call                   > volunteer ann-0123456789abcdef
-    holding 1                paused
-                             > ready
-    answered ann             call 1 long
-    > say Twenty dollars     heard Twenty dollars
-                             > hangup
-    ended                    ended
+| Step | Who | Types | And is told | Meanwhile |
+|-|-|-|-|-|
+| 1 | The producer | `producer pat-0123456789abcdef` | `ok` | |
+| 2 | The volunteer | `volunteer ann-0123456789abcdef` | `paused` | |
+| 3 | The producer | `appeal The new ward` | `on-air 1` | |
+| 4 | The donor | `call` | `holding 1` | |
+| 5 | The volunteer | `ready` | `call 1 long` | The donor is told `answered ann` |
+| 6 | The donor | `say Twenty dollars` | | The volunteer is told `heard Twenty dollars` |
+| 7 | The volunteer | `hangup` | `ended` | The donor is told `ended` |
 
-    A producer
-    > producer pat-0123456789abcdef
-    ok
-    > report
-    appeal 0 calls=1 waiting=0 talking=0 finished=1 abandoned=0 turned-away=0 predicted=0.00 losses=0.00 booked=0 won-back=0 name=Before the first appeal
+If the producer now types `report`, it shows that one donor rang during the appeal, and finished their call.
+
+    appeal 0 calls=0 waiting=0 talking=0 finished=0 abandoned=0 turned-away=0 predicted=0.00 losses=0.00 booked=0 won-back=0 name=Before the first appeal
+    appeal 1 calls=1 waiting=0 talking=0 finished=1 abandoned=0 turned-away=0 predicted=0.00 losses=0.00 booked=0 won-back=0 name=The new ward
     end
 
+To end the evening, send the server SIGTERM. Everyone who is still connected is told `closing`.
+
+### Before a real evening
+Use random tokens of 16 bytes or more, and put commas between people, as in `ann:TOKEN,bo:TOKEN`. If a token has white space in it or is over 1,000 bytes, the server exits with 2 before it listens. Its message names the variable and the token's owner, and never shows the token.
+
+Connections aren't encrypted, and anyone who can reach the port can fill the line or skew the curve. So put it behind a phone gateway or a TLS proxy that you trust.
+
+Everything is kept in memory, so a restart begins a new evening. **Keep a producer connected while you stop the server,** and save what they're sent, or the booked donors' numbers are lost. Once a shutdown has begun, no booking is granted, and that donor gets `closing`. If the list isn't empty, each producer is sent it, as `ringbacks` gives it, just before `closing`. The log says how many bookings were left, and never their numbers. Stopping can take up to 9 s if a producer is slow to read.
+
+### Options and limits
 | Option | Default | What it sets |
 |-|-|-|
 | `--limit` | 1 | The number of predicted hang-ups above which the short script is used |
@@ -38,12 +51,10 @@ A lone donor never crosses the default limit, so they bring no reserve while a v
 
 Up to 1,000 volunteers may sign in. If the machine's limits on open files and memory can't hold that many calls beside a full line, the server takes fewer volunteers, and logs how many when it starts.
 
-Everything is kept in memory, so a restart begins a new evening. **Keep a producer connected while you stop the server,** and save what they're sent, or the booked donors' numbers are lost. Once a shutdown has begun, no booking is granted, and that donor gets `closing`. If the list isn't empty, each producer is sent it, as `ringbacks` gives it, just before `closing`. The log says how many bookings were left, and never their numbers. Stopping can take up to 9 s if a producer is slow to read.
-
-Connections aren't encrypted, and anyone who can reach the port can fill the line or skew the curve. So put it behind a phone gateway or a TLS proxy that you trust.
+Memory is measured by hand. At the largest sizes, it depends on the order in which people arrive and on how much they send. The peak was about 180 MB resident with callers ringing one at a time, and 335 MB when they all rang at once. A full list of bookings adds about 1 MB, and 1,000 cut-offs beside a full line about 30 MB. It reached 420 MB when every caller sent a line of 60 KB, or a flood of commands. The server budgets 64 KB for each connection, in half of its memory limit. That isn't a cap: a client who floods it and never reads can hold about 180 KB, besides the kernel's buffers. If enough do that to reach the limit, connections are ended and counted as hang-ups. In trials, only those who were flooding were ended.
 
 ## The protocol
-Each message is a line of UTF-8, and a client's may have up to 1,024 bytes. The first says who is there.
+Each message is a line of UTF-8, and a client's may have up to 1,024 bytes. A line only counts once its ending has arrived. A connection's first line says who is there.
 
 | Who | Sends | Is told |
 |-|-|-|
@@ -63,6 +74,8 @@ Each message is a line of UTF-8, and a client's may have up to 1,024 bytes. The 
 | | `status` | A row with the staffing and each script's predicted losses, and `end` |
 | | `curve` | A row for each second of holding in which someone hung up, and `end` |
 | | `ringbacks` | A row for each booking on the list, by caller's number, and `end` |
+
+A volunteer sends `ready` after each call, so that late words for one donor can't reach the next.
 
 A donor who drops their connection has hung up. **Volunteers: send `hangup` before you leave.** Otherwise your donor is put back in line, even if their pledge was complete. Whole lines that have reached the server are carried out, in order, before their sender's connection counts as ended. Only `ended` shows that a `hangup` did reach it. A `hangup` takes effect within a second, however much its sender has yet to read, though a client who floods the server without reading is made to wait.
 
@@ -101,60 +114,38 @@ So that one long hold can't speak for a whole surge, the forecast only goes by t
 In a simulated evening of 360 donors and ten volunteers, the long script alone lost 230 of them. Switching scripts lost 151, and with twenty reserves as well, 27.
 
 ## What's proved
-These hold whatever order things happen in. They have three gaps in common:
-- They begin once the server has read and understood a line, or has noticed that a connection ended. That it reads every line which has reached it, and how soon it notices a dead link, are only tested.
-- They say which notices the server draws up. That those are then queued and sent is only tested. Speech is proved as far as the listener's queue of unsent lines, which is called their outbox.
-- They take the time that they're given as right, and trust Stet's libraries to check a token and commit a change. They say nothing of how soon things happen, or of a change that panics, which is dropped whole.
+`stet prove` shows that the following hold, whatever order things happen in.
 
-**Counting callers**
-- Each `call` that's read as a first line counts one caller, who is turned away exactly when the line is full. In each appeal, the waiting, talking, finished, abandoned and turned away add up to those who rang, and no caller is both waiting and talking.
-- A `hangup`, or the end of a donor's connection, makes just one caller leave, if any: that caller, or the one whom that volunteer was talking to. They're counted in their own appeal, as abandoned if they were on hold and as finished if they were in a call. Everyone else stays where they were, and nothing else makes a caller leave, apart from the end of a ring-back.
-- Each command from a donor or a volunteer is carried out, for the connection that sent it. That a producer's commands are carried out is only tested.
-- When a connection ends, its caller or volunteer is disconnected, and nobody else is. One that's refused, or that's a producer's, disconnects nobody. If the server has to stop a connection, as after a panic, this is only tested.
+The proofs are about the server's decisions. They begin once it has read and understood a line, or has noticed that a connection ended. They end when it has drawn up its notices, or has added speech to the listener's queue of unsent lines. They take the time that they're given as right, and trust Stet's libraries to check a token and commit a change. They say nothing of how soon things happen, or of a change that panics, which is dropped whole.
 
-**Patience**
-- The record of patience has as many hang-ups as there are callers who abandoned their first hold. The end of a call, a ring-back or a hold after a cut-off changes nothing in it.
-- A caller who is answered, books or hangs up on their first hold is at risk for as long as they held, up to an hour. Only the one who hangs up is a hang-up, in the last second of their hold.
-- The curve that the forecast is given is the Kaplan-Meier estimate from that record and everyone still on their first hold, with each step rounded up to a billionth. It has exactly the seconds of the first hour that five or more holds have reached, and the average rate that the forecast is given is worked out from that curve and `--patience` alone.
+**Every caller is counted exactly once.** Each `call` counts one caller, who is turned away exactly when the line is full. In each appeal, the waiting, talking, finished, abandoned and turned away add up to those who rang. A `hangup`, or the end of a donor's connection, makes only the donor concerned leave. They've abandoned if they were on hold, and finished if they were in a call. Nothing else makes a caller leave, apart from the end of a ring-back.
 
-**Scripts and pairing**
-- A new call gets the short script exactly when the forecast's losses are over the limit. A call keeps its script and its volunteer until it ends. Its donor only gets a new call if that volunteer has gone.
-- A `call` notice only goes to the volunteer in that call, and has that call's script. None is sent to a volunteer who was in a call already.
-- Of those on hold, the caller who is answered is the one who rang first, and nobody holds while a volunteer is ready.
-- A volunteer who isn't in a call or dialing and sends `ready` gets the first caller in line. If there's none, they get a ring-back or are ready. If they send `pause` they're paused, and if they send `reserve` they're standing by.
-- A summons never takes the reserves on their way above the number on hold.
-- A call that's timed counts toward its own script's mean length exactly when it lasted at least a tenth of that script's first guess. So neither mean ever falls below that tenth. Which calls are timed, and how long they lasted, is only tested.
+**Donors are answered in turn.** The donor who is answered is the one on hold who rang first, and nobody holds while a volunteer is ready. A volunteer who is free and sends `ready` gets that donor if there is one, and `pause` and `reserve` do as they say. A summons never takes the reserves on their way above the number on hold.
 
-**Cut-offs**
-- When a volunteer's connection ends during a call, their donor begins to hold at that moment or has a new call, with the same number and appeal. Nobody else moves, and nobody is counted as having left.
-- That donor's notices are `cut-off`, and then either `holding` with their true place or `answered`. The only other notice is the new volunteer's `call`.
-- The end of a volunteer's connection never marks a donor's connection to be closed. That it then stays open is only tested.
-- A donor who was cut off is never on hold behind someone who has yet to be answered.
+**Only real hang-ups count against patience.** Each donor's first hold is recorded for as long as it lasted, up to an hour, and it's a hang-up only if they gave up during it. Calls, ring-backs and holds after a cut-off change nothing in that record. The forecast is given the Kaplan-Meier estimate from the record and from those still on their first hold, for exactly the seconds that five or more holds have reached. Its average rate depends only on that curve and `--patience`.
 
-**Ring-backs**
-- Before a shutdown, a donor's `ringback` with a well-formed number is granted exactly when they're on hold, that number isn't on the list, and fewer than 10,000 are. They're then due at once, in their own appeal. Otherwise nothing in the line changes, and only a donor on the list is told `booked`.
-- No command adds to the list if the listener has just said that a shutdown has begun. That the donor then gets `closing`, and that producers are sent the list, is only tested.
-- A booking stays on the list, with its number, until the volunteer who's dialing it sends `hangup`, or sends `no-answer` for its third miss. The donor is then counted as finished and won back, or as abandoned, and is never on the list or dialed again. After an earlier miss or a dropped connection, it's due again after the retry time, and only the miss is counted.
-- A booking and a volunteer always agree that one is being dialed by the other, so no donor is with two volunteers.
-- A ring-back only starts when nobody is on hold and its booking is due, and never with a reserve. Each time that ring-backs are handed out, none is left due while a volunteer who isn't a reserve is ready. That a volunteer counts as a reserve from `reserve` until `pause` is only tested.
-- A `dial` notice only goes to the volunteer who has that booking, and has its number. A booked number is only turned back into text for a notice, or for `ringbacks`, which only a producer's connection can ask for.
+**The short script is chosen exactly when the forecast's losses are over the limit.** A call keeps its script and its volunteer until it ends. Only that volunteer is told of the call, with the right script, and never while they're in another. When a call is timed, it counts toward its script's mean length exactly if it lasted a tenth of the first guess or more, so neither mean falls below that tenth.
 
-**Privacy and roles**
-- A caller and a volunteer always agree that they're talking to each other. Speech is added to the other person's outbox, unless they're 16 KB behind or their connection is ending. The words make no difference to the line or to anyone else's outbox, and a connection only reads its own outbox.
-- A connection only becomes a volunteer or a producer once its token has been accepted against that role's tokens. A caller's `ready`, `pause` or `reserve` changes nothing in the line, and only a producer's connection starts an appeal or asks for figures.
+**A donor who is cut off is kept.** They go straight back on hold or into a new call, with the same number and appeal, and never hold behind someone who has yet to be answered. Their notices are `cut-off` and then their true place or `answered`. Nobody else moves or is counted as having left, and no donor's connection is marked to be closed.
 
-## What's checked at run time
-The ranges of the options, each token's size and that it has no white space, and that speech and appeals' names have no control characters. Indexes, sums and lookups that aren't proved safe have guards. If one fails, that ends one connection, or one review of the reserves.
+**No booking is lost.** A well-formed `ringback` is granted exactly when the donor is on hold, the number isn't on the list, the list has room and the server hasn't just been told that it's stopping. Only a donor on the list is told `booked`. They stay on it until they're reached or missed three times, and are never dialed after that. After an earlier miss or a volunteer's drop, they're due again after the retry time.
+
+**Ring-backs take their turn.** One only starts when it's due and nobody is on hold, never with a reserve, and never with two volunteers at once. Each time that they're handed out, none is left due while a volunteer who could dial it is ready.
+
+**Words and numbers stay private.** Speech is queued for the other person in the call, unless they're 16 KB behind or their connection is ending. What's said makes no difference to the line or to what anyone else is sent. A booked number is only written out in a `dial` for the volunteer who has that booking, or in the list for a producer.
+
+**Each connection acts only for itself.** It only becomes a volunteer or a producer with one of that role's tokens. A donor can't take calls, and only a producer can start an appeal or ask for figures. Each command from a donor or a volunteer is carried out for the connection that sent it, and a connection only reads its own queue. When it ends, its own donor or volunteer is disconnected, and nobody else is.
 
 ## What's only tested
-- The sum that gives the average rate, and the step from that and the curve to predicted losses. The proof about scripts takes the losses as they come. They're compared with a plain version, and with simulated queues.
-- What else the forecast goes by: the options, the lengths of calls, the gap before `ready`, and who is on duty. Also which volunteer gets a call, how many reserves are summoned and when they're stood down. A plain model checks every notice, `status`, `report` and `ringbacks` over generated evenings.
-- That a broken call isn't timed, and that a shutdown sends a donor in a call nothing but `closing`.
-- Which booking goes to which volunteer, that it goes within a second, that `--retry` sets the retry time, and which refusal is given.
-- Parsing, reading each role's tokens, that every token which is accepted can sign in, the text of notices and reports, that each notice reaches its connection, and that speech and phone numbers aren't logged.
-- Timeouts, the limits on volunteers, appeals and wrong tokens, leaving enough connections to count every donor, running out of them, a connection's task being stopped, and several people acting at once.
-- That a dead link is noticed within 30 s and a break of 5 s ends nothing, that lines sent just before leaving are carried out, and that someone who is behind with their reading can hang up. Scripts try these on real sockets, and need Linux and Python. slow/long_silence.sh adds five minutes of silence.
-- That a surge of donors joins the line in the order that they rang. The proofs begin once a `call` has been read.
-- The largest sizes together: 10,000 on hold, 10,000 bookings, 1,000 volunteers and 1,000 appeals, and a cut-off of all 1,000 calls, which leaves 11,000 on hold. The server is then stopped with a full list. A call then takes about a millisecond. That script needs about 19,000 open files, and skips itself on a machine with fewer.
+`stet test --scripts` checks the rest, in three ways.
 
-Memory is measured by hand. At the largest sizes, it depends on the order in which people arrive and on how much they send. The peak was about 180 MB resident with callers ringing one at a time, and 335 MB when they all rang at once. A full list of bookings adds about 1 MB, and 1,000 cut-offs beside a full line about 30 MB. It reached 420 MB when every caller sent a line of 60 KB, or a flood of commands. The server budgets 64 KB for each connection, in half of its memory limit. That isn't a cap: a client who floods it and never reads can hold about 180 KB, besides the kernel's buffers. If enough do that to reach the limit, connections are ended and counted as hang-ups. In trials, only those who were flooding were ended.
+**The forecast's figures, and the choices that follow from them,** are compared with plain versions over generated evenings, and with simulated queues. That covers the sum that gives the average rate, and the step from the curve to predicted losses. It covers what else the forecast goes by, such as who is on duty, which calls are timed and how long they lasted. It also covers which volunteer gets a call or a booking, which refusal is given, who counts as a reserve, when reserves are summoned and stood down, and the text of every notice and report.
+
+**Everything between the network and those decisions** is tried by running the real server on a simulated network and clock, often with several people acting at once. That covers reading the options, the tokens and each line, carrying out producers' commands, sending each notice, and logging no speech or phone number. It covers all timing, such as timeouts and dialing within a second of `--retry`, and the limits on volunteers, appeals, wrong tokens and connections. It also covers a connection that the server has to stop, that a donor's connection stays open after a cut-off, and what everyone is sent at a shutdown, including the producers' last list.
+
+**What only real sockets can show** is tried by the scripts in test/, which need Python and mostly Linux. They check that a dead link is noticed within 30 s, and that a break of 5 s ends nothing. They check that lines sent just before leaving are carried out, that someone who is behind with their reading can hang up, and that a surge of donors joins the line in the order that they rang. slow/long_silence.sh, which is run by hand, adds five minutes of silence.
+
+One script runs the largest sizes together: 10,000 on hold, 10,000 bookings, 1,000 volunteers and 1,000 appeals. It cuts off all 1,000 calls, which leaves 11,000 on hold, and ends by stopping the server with a full list. A call takes about a millisecond at that size. The script needs about 19,000 open files, and skips itself on a machine with fewer.
+
+## What's checked at run time
+The server checks the ranges of the options, each token's size and that it has no white space, and that speech and appeals' names have no control characters. Indexes, sums and lookups that aren't proved safe have guards. If one fails, that ends one connection, or one round of reviewing the reserves or handing out ring-backs.

@@ -2,9 +2,26 @@
 import tasks
 import server/scenarios { close }
 import ../main { with_server }
-import ./helpers { appeal_row, send, sign_in, sign_in_producer, start_call }
+import ./helpers { appeal_row, receive, send, sign_in, sign_in_producer, start_call }
 
 with scenarios
+
+test "the evening in README.md runs as shown" {
+  with_server(() => {
+    sign_in_producer()
+    sign_in("ann")
+    expect send("pat", "appeal The new ward\n") == "on-air 1\n"
+    expect send("a", "call\n") == "holding 1\n"
+    expect [send("ann", "ready\n"), receive("a")] == ["call 1 long\n", "answered ann\n"]
+    expect [send("a", "say Twenty dollars\n"), receive("ann")] == ["", "heard Twenty dollars\n"]
+    expect [send("ann", "hangup\n"), receive("a")] == ["ended\n", "ended\n"]
+    expect send("pat", "report\n").lines() == [
+      "appeal 0 calls=0 waiting=0 talking=0 finished=0 abandoned=0 turned-away=0 predicted=0.00 losses=0.00 booked=0 won-back=0 name=Before the first appeal",
+      "appeal 1 calls=1 waiting=0 talking=0 finished=1 abandoned=0 turned-away=0 predicted=0.00 losses=0.00 booked=0 won-back=0 name=The new ward",
+      "end",
+    ]
+  })
+}
 
 test "each caller is counted once, in the appeal that they rang during" {
   with_server(["--max-waiting", "2"], () => {

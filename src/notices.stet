@@ -3,26 +3,24 @@ import ./ids { CallerId, Party }
 import ./phone { Phone }
 import ./script { Script }
 
-pub type Problem =
-  | bad_command
-  | too_long
-  | in_a_call
-  | not_in_a_call
-  | not_delivered
-  | bad_number
-  | already_booked
-  | too_many_ringbacks
-  | not_dialing
-  | too_many_appeals
+pub table Problem     | line: Str {
+  bad_command         | "error bad-command\n"
+  too_long            | "error too-long\n"
+  in_a_call           | "error in-a-call\n"
+  not_in_a_call       | "error not-in-a-call\n"
+  not_delivered       | "error not-delivered\n"
+  bad_number          | "error bad-number\n"
+  already_booked      | "error already-booked\n"
+  too_many_ringbacks  | "error too-many-ringbacks\n"
+  not_dialing         | "error not-dialing\n"
+  too_many_appeals    | "error too-many-appeals\n"
   // The connection is closed after these.
-  | bad_greeting
-  | bad_token
-  | try_later
-  | too_many_volunteers
-  | overloaded
-
-// Returns the line to send, without its ending.
-pub fn Problem.line(self) -> Text { "error {@name.replace("_", "-")}" }
+  bad_greeting        | "error bad-greeting\n"
+  bad_token           | "error bad-token\n"
+  try_later           | "error try-later\n"
+  too_many_volunteers | "error too-many-volunteers\n"
+  overloaded          | "error overloaded\n"
+}
 
 // Text that one client writes and another reads. With a control character, it could pass for a
 // line from the server, or take over the reader's terminal.
@@ -46,22 +44,22 @@ pub type Notice =
 
 pub data Mail { to: Party, notice: Notice }
 
-// Returns the line to send, without its ending.
+// Returns the line to send, with its ending.
 pub fn Notice.line(self) -> Text {
   match self {
-    :holding(place) => "holding {place}"
-    :answered(name) => "answered {name}"
-    :call(id, script) => "call {Int(id)} {script.name}"
-    :dial(id, phone) => "dial {Int(id)} {phone.written()}"
-    :heard(speech) => "heard {speech}"
-    :ended => "ended"
-    :cut_off => "cut-off"
-    :booked => "booked"
-    :closing => "closing"
-    :ready => "ready"
-    :paused => "paused"
-    :standing_by => "standing-by"
-    :summoned => "summoned"
-    :refused(problem) => problem.line()
+    :holding(place) => "holding {place}\n"
+    :answered(name) => "answered {name}\n"
+    :call(id, script) => "call {Int(id)} {script.name}\n"
+    :dial(id, phone) => "dial {Int(id)} {phone.written()}\n"
+    :heard(speech) => "heard {speech}\n"
+    :ended => "ended\n"
+    :cut_off => "cut-off\n"
+    :booked => "booked\n"
+    :closing => "closing\n"
+    :ready => "ready\n"
+    :paused => "paused\n"
+    :standing_by => "standing-by\n"
+    :summoned => "summoned\n"
+    :refused(problem) => problem.line
   }
 }

@@ -35,7 +35,7 @@ fn take_orders(edit connection: listener.Connection, edit client: Link) {
     line = client.read_line(edit connection) catch :too_long {
       // A producer has no outbox to hold the refusal, so it has to wait until the line has ended.
       connection.skip_line()
-      client.send(connection, refusal(:too_long))
+      client.send(connection, Problem.too_long.line)
       continue
     }
 
@@ -44,14 +44,14 @@ fn take_orders(edit connection: listener.Connection, edit client: Link) {
 }
 
 fn reply_to(line: [u8]) -> Text {
-  carry_out(requests.parse_order(line) else return refusal(:bad_command))
+  carry_out(requests.parse_order(line) else return Problem.bad_command.line)
 }
 
 fn carry_out(order: Order) -> Text {
   match order {
     :appeal(name) => {
       number = shared_state.change(Shared, (state, _) => state.start_appeal(name))
-        else return refusal(:too_many_appeals)
+        else return Problem.too_many_appeals.line
       "on-air {number}\n"
     }
     :status => shared_state.read(Shared, state => reports.status(state.line, Clock.monotonic()))
@@ -60,5 +60,3 @@ fn carry_out(order: Order) -> Text {
     :ringbacks => shared_state.read(Shared, state => reports.ringbacks(state.line))
   }
 }
-
-fn refusal(problem: Problem) -> Text { "{problem.line()}\n" }

@@ -288,7 +288,7 @@ fn State.post(edit self, edit tx: Tx, item: Mail) {
   Mail { to, notice } = item
   edit outbox = @outboxes.at_to_edit(to)
   if outbox.is_last { return }
-  outbox.text.add("{notice.line()}\n")
+  outbox.text.add(notice.line())
   outbox.is_last = to is :caller(_) and notice is :ended | :booked | :closing
   tx.wake_all(doorbell(to))
 }

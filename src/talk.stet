@@ -65,11 +65,10 @@ pub fn handle_connection(edit connection: listener.Connection, staff: Staff) {
 
   // A bad first line closes the connection, since the client may be speaking some other protocol.
   line = connection.read_line(max_line_size) catch :too_long {
-    return refuse_newcomer(edit connection, :bad_greeting)
+    return connection.send(Problem.bad_greeting.line)
   }
 
-  greeting =
-    requests.parse_greeting(line) else return refuse_newcomer(edit connection, :bad_greeting)
+  greeting = requests.parse_greeting(line) else return connection.send(Problem.bad_greeting.line)
   match greeting {
     :call => {
       party = ring() else return connection.send("busy\n")
@@ -78,7 +77,7 @@ pub fn handle_connection(edit connection: listener.Connection, staff: Staff) {
     :volunteer(token) => {
       name = check_token(edit connection, token, staff.volunteers) else return
       link.watch(connection.socket)
-      party = sign_in(name) else return refuse_newcomer(edit connection, :too_many_volunteers)
+      party = sign_in(name) else return connection.send(Problem.too_many_volunteers.line)
       serve_party(edit connection, Presence { party })
     }
     :producer(token) => {
@@ -111,15 +110,11 @@ fn check_token(edit connection: listener.Connection, token: Str, tokens: config.
 
   match auth_throttle.verify_token_text(connection.socket, token, tokens) {
     :valid(name) => return name
-    :invalid => refuse_newcomer(edit connection, :bad_token)
-    :try_later => refuse_newcomer(edit connection, :try_later)
+    :invalid => connection.send(Problem.bad_token.line)
+    :try_later => connection.send(Problem.try_later.line)
   }
 
   none
-}
-
-fn refuse_newcomer(edit connection: listener.Connection, problem: Problem) {
-  connection.send("{problem.line()}\n")
 }
 
 // However a connection ends, even in a panic, this is dropped and its party is accounted for.
@@ -204,14 +199,13 @@ fn refuse_party(party: Party, problem: Problem) {
   shared_state.change(Shared, (state, tx) => state.refuse(edit tx, party, problem))
 }
 
-// These are worked out at build time, since a server that's full may have no memory to spare.
-const overloaded_line = "{Problem.overloaded.line()}\n"
-const closing_line = "{Notice.closing.line()}\n"
+// This is worked out at build time, so that a goodbye needs no memory.
+const closing_line = Notice.closing.line()
 
 // The listener calls this whenever a connection ends, unless handle_connection returned normally.
 pub fn send_goodbye(socket: net.Conn, reason: listener.EndReason) {
   match reason {
-    :full => _ = Net.write(socket, overloaded_line)
+    :full => _ = Net.write(socket, Problem.overloaded.line)
     :draining => _ = Net.write(socket, closing_line)
     :idle | :too_long | :stopped(_) | :closed | :aborted => {}
   }
